@@ -1,0 +1,28 @@
+# File formats
+
+## The design file
+Numbers are little-endian. A length is an `i32` in micrometres, and the y axis points up. A name is a `u8` size and then 1 to 255 bytes of printable UTF-8. A list is a `u32` count and then its items.
+
+| Part | Its fields, in order |
+|-|-|
+| File | `SAIL`, the `u8` version 1, name, roll width, tolerance, mark spacing, list of seam kinds, list of panels, list of seams, and the `u32` CRC-32 (as in zip) of all that comes before it |
+| Seam kind | name, allowance on the seam's first edge, allowance on its second |
+| Panel | name, `i32` grain angle, list of at least one edge |
+| Edge | name, hem, list of at least one segment |
+| Segment | x, y, bow |
+| Seam | five `u32` positions, from 0: its kind, the first edge's panel, the first edge, the second edge's panel, the second edge |
+
+- **Outlines are sewing lines,** with no allowance in them. Draw every panel as seen from the same side of the sail. It may run clockwise or counterclockwise.
+- **A segment** starts at (x, y), and ends where the panel's next segment starts. The last ends at the first. Its bow is how far its middle stands to the left of its chord: 0 for a line, and up to half the chord for a circular arc, negative for one that bows right.
+- **A seam** joins two whole edges, so where one side of a panel meets two panels, make it two edges. An edge that's in no seam gets its hem as its allowance.
+- **The grain angle** is the direction in the panel that has to lie along the roll's length, in thousandths of a degree counterclockwise from the x axis.
+- **The tolerance** is how much the two sides of a seam may differ in length. **The mark spacing** is the most that neighboring marks may be apart along a seam.
+
+| Field | Range |
+|-|-|
+| x, y, bow | -200 m to 200 m |
+| allowance, hem | 0 to 1 m |
+| roll width | 0.001 mm to 1,000 m |
+| tolerance | 0 to 1,000 m |
+| mark spacing | 10 mm to 1,000 m |
+| grain angle | -360° to 360° |
