@@ -26,3 +26,6 @@ Numbers are little-endian. A length is an `i32` in micrometres, and the y axis p
 | tolerance | 0 to 1,000 m |
 | mark spacing | 10 mm to 1,000 m |
 | grain angle | -360° to 360° |
+
+## A design in JSON
+`sailcheck pack` makes a design file from JSON with the same fields, as in examples/jib.json. Lengths there are in millimetres and angles in degrees, with up to three places. A seam names its kind, and each side as `["panel", "edge"]`. `hem` and `bow` are 0 if they're left out.
