@@ -1,5 +1,5 @@
 // Small designs for the tests, given in whole millimetres.
-import ./design { Edge, Panel, Segment }
+import ./design { Design, Edge, EdgeId, Panel, Seam, SeamKind, Segment }
 import ./point { Point }
 
 pub const mm = 1000
@@ -19,4 +19,23 @@ pub fn panel_of(name: Str, starts: [(Int, Int, Int)]) -> Panel {
 // Its edges are the bottom, right, top and left, which run counterclockwise.
 pub fn rectangle(name: Str, length: Int, width: Int) -> Panel {
   panel_of(name, [(0, 0, 0), (length, 0, 0), (length, width, 0), (0, width, 0)])
+}
+
+pub fn edge_id(panel: u32, edge: u32) -> EdgeId { EdgeId { panel, edge } }
+
+pub fn seam_of(first: (u32, u32), second: (u32, u32)) -> Seam {
+  Seam { kind: 0, first: edge_id(first.0, first.1), second: edge_id(second.0, second.1) }
+}
+
+// Its one kind of seam adds 10 mm to the first edge and 20 mm to the second.
+pub fn design_of(panels: [Panel], seams: [Seam]) -> Design {
+  Design {
+    name: "sample",
+    roll_width: 1000 * mm,
+    tolerance: 2 * mm,
+    mark_spacing: 300 * mm,
+    kinds: [SeamKind { name: "felled", first: 10 * mm, second: 20 * mm }],
+    panels,
+    seams,
+  }
 }
