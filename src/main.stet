@@ -2,13 +2,17 @@
 import cli
 import io
 import system
+import ./design_reader
 import ./design_writer
+import ./report
+import ./sail { Invalid, Sail }
 import ./source
 
 // Checks the seams of a sail design, and writes its cutting file.
 data Options { command: Command }
 
 type Command =
+  | check(design: cli.File)              // report on a design's seams
   | pack(source: cli.File, PackOptions)  // make a binary design from one written in JSON
 
 data PackOptions {
@@ -21,6 +25,7 @@ PackOptions is cli.Cli { out as "-o --out" }
 // The command couldn't do its job.
 data Refusal { message: Text }
 
+const exit_flagged: u8 = 1
 const exit_refused: u8 = 2
 
 fn main() -> u8 {
@@ -37,13 +42,30 @@ fn main() -> u8 {
 
 fn run(command: Command) -> u8 {
   match command {
+    :check(file) => check_design(file)
     :pack(file, options) => pack(file, options.out)
   }
 }
 
+fn check_design(file: cli.File) -> u8 {
+  sail = load(file)
+  io.write_stdout(report.describe(sail))
+  if sail.design.seams.any(seam => sail.is_mismatched(seam)) { exit_flagged } else { 0 }
+}
+
+fn load(file: cli.File) -> Sail {
+  contents = io.read(file.path())
+  design = design_reader.decode(contents) catch damage { fail refusal(file, damage.message()) }
+  Sail(design) catch Invalid(invalid) { fail refusal(file, invalid.message) }
+}
+
+fn refusal(file: cli.File, reason: Str) -> Refusal {
+  Refusal { message: "{file.text()}: {reason}" }
+}
+
 fn pack(file: cli.File, out: cli.File) -> u8 {
   design = source.parse(io.read(file.path())) catch source.BadSource(bad) {
-    fail Refusal { message: "{file.text()}: {bad.message}" }
+    fail refusal(file, bad.message)
   }
 
   save_output(file.path(), out.path(), design_writer.encode(design))

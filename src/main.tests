@@ -2,7 +2,6 @@
 import server/scenarios {
   CommandResult, check_all_or_nothing, read_file, read_file_bytes, run_command, write_file,
 }
-import ./design_reader
 
 const jib_json: [u8] = embed "../examples/jib.json"
 
@@ -17,6 +16,45 @@ fn with_jib(scene: fn()) {
 
 fn refused(message: Str) -> CommandResult {
   CommandResult { exit_code: 2, stderr: "sailcheck: {message}\n" }
+}
+
+// Packs the example with one change, as changed.sail.
+fn change_jib(before: Str, after: Str) {
+  expect jib_json.contains(before)
+  write_file("changed.json", jib_json.replace(before, after))
+  expect run_command("pack changed.json -o changed.sail") == CommandResult {}
+}
+
+const jib_report: [u8] = embed "../test/jib.out"
+
+test "check reports on a good design" with scenarios {
+  with_jib(() => {
+    expect run_command("check jib.sail") == CommandResult { stdout: jib_report.utf8_lossy() }
+  })
+}
+
+test "check flags a seam whose sides differ" with scenarios {
+  with_jib(() => {
+    change_jib(`"bow": -16`, `"bow": -60`)
+    outcome = run_command("check changed.sail")
+    expect outcome.exit_code == 1
+    expect outcome.stdout.lines()
+        .filter(line => line.contains("MISMATCHED"))
+        .map(line => line.trim()[..1])
+      == ["2"]
+  })
+}
+
+test "check refuses a file that isn't a usable design" with scenarios {
+  with_jib(() => {
+    expect run_command("check jib.json") == refused("jib.json: it isn't a sail design file")
+    write_file("short.sail", (read_file_bytes("jib.sail") else [])[..100])
+    expect run_command("check short.sail")
+      == refused("short.sail: it's damaged or incomplete, as its checksum doesn't match")
+    change_jib(`["jib 1", "upper"]`, `["jib 1", "foot"]`)
+    expect run_command("check changed.sail")
+      == refused("changed.sail: seam 1: jib 1/foot also has a hem, so it would get two allowances")
+  })
 }
 
 test "pack writes the design that the JSON describes" with scenarios {
