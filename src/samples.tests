@@ -39,3 +39,17 @@ pub fn design_of(panels: [Panel], seams: [Seam]) -> Design {
     seams,
   }
 }
+
+// Counts the crossings of a ray, which shares nothing with the program's own geometry.
+pub fn encloses(corners: [Point], x: F64, y: F64) -> Bool {
+  var is_inside = false
+  for at, from in corners {
+    to = corners[(at + 1) % corners.size]
+    if (F64(from.y) > y) != (F64(to.y) > y)
+        and x < F64(from.x) + (y - F64(from.y)) * F64(to.x - from.x) / F64(to.y - from.y) {
+      is_inside = not is_inside
+    }
+  }
+
+  is_inside
+}

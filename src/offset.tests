@@ -1,0 +1,121 @@
+import ./design { Panel }
+import ./samples { at_mm, encloses, mm, panel_of, rectangle }
+
+fn cut(panel: Panel, allowances: [Int]) -> List<Point> {
+  cutting_line(Outline(panel), allowances.map(allowance => allowance * mm))
+}
+
+fn points(pairs: [(Int, Int)]) -> List<Point> { pairs.map(((x, y)) => at_mm(x, y)) }
+
+test "each edge moves out by its own allowance, whichever way the panel is drawn" {
+  expected = points([(-40, -10), (320, -10), (320, 200), (-40, 200)])
+  expect cut(rectangle("p", 300, 200), [10, 20, 0, 40]) == expected
+  expect cut(panel_of("p", [(0, 0, 0), (0, 200, 0), (300, 200, 0), (300, 0, 0)]), [40, 0, 20, 10])
+    == expected
+}
+
+test "the cut steps where the allowance changes along a straight side" {
+  panel = panel_of("p", [(0, 0, 0), (50, 0, 0), (100, 0, 0), (100, 100, 0), (0, 100, 0)])
+  expect cut(panel, [10, 20, 0, 0, 0])
+    == points([(0, -10), (50, -10), (50, -20), (100, -20), (100, 100), (0, 100)])
+}
+
+test "allowances share the cloth at an inside corner, and fill a narrow slot" {
+  ell = panel_of("p", [(0, 0, 0), (90, 0, 0), (90, 30, 0), (30, 30, 0), (30, 90, 0), (0, 90, 0)])
+  expect cut(ell, [0, 0, 10, 5, 0, 0])
+    == points([(0, 0), (90, 0), (90, 40), (35, 40), (35, 90), (0, 90)])
+
+  slotted = panel_of("p", [
+    (0, 0, 0),
+    (90, 0, 0),
+    (90, 60, 0),
+    (50, 60, 0),
+    (50, 20, 0),
+    (40, 20, 0),
+    (40, 60, 0),
+    (0, 60, 0),
+  ])
+  expect cut(slotted, [8; 8]) == points([(-8, -8), (98, -8), (98, 68), (-8, 68)])
+}
+
+test "a sharp tip doesn't grow a long spike" {
+  corners = cut(panel_of("p", [(0, 0, 0), (1000, 0, 0), (0, 10, 0)]), [10, 10, 10])
+  expect corners.size == 4
+  expect corners.all(corner => corner.x < 1021 * mm)
+}
+
+test "a disc's radius grows by its allowance" {
+  for corner in cut(panel_of("disc", [(-500, 0, 500), (500, 0, 500)]), [15, 15]) {
+    expect corner.vector().length().is_near(515_000.0, 2.0)
+  }
+}
+
+test "a hollow edge is cut at its allowance from the true arc, with no extra corners" {
+  // The arc's center is at (400, 975), and its radius is 625 mm.
+  panel = panel_of("p", [(0, 0, 0), (800, 0, 0), (775, 475, 125), (25, 475, 0)])
+  hollow = cut(panel, [0, 0, 20, 0]).filter(corner => 100 * mm < corner.x < 700 * mm)
+  expect 50 < hollow.size < Outline(panel).sides.size
+  for corner in hollow {
+    expect corner.minus(at_mm(400, 975)).vector().length().is_near(605_000.0, 2.0)
+  }
+}
+
+type Cell = Int where 0 <= it <= 6
+type Bow = Int where -1 <= it <= 1
+type Width = Int where 0 <= it <= 3
+
+// Takes each start that leaves the outline valid, which makes notches, slots and sharp tips.
+fn grow_panel(starts: [(Cell, Cell, Bow)]) -> Panel {
+  var kept: List<(Int, Int, Int)> = [(0, 0, 0), (60, 0, 0), (30, 60, 0)]
+  for at, (x, y, bow) in starts.first_items(12) {
+    var tried = copy kept
+    tried.insert(at % kept.size, (x * 10, y * 10, bow * 2))
+    _ = Outline(panel_of("p", tried)) catch _ { continue }
+    kept = tried
+  }
+
+  panel_of("p", kept)
+}
+
+fn distance(point: Vector, line: Line) -> F64 {
+  (offset, step) = (point - line.from.vector(), line.step().vector())
+  (offset - step * (offset.dot(step) / step.dot(step)).clamp(0.0, 1.0)).length()
+}
+
+test "any panel gets all of each allowance, and no cloth that's far from its sewing line" (
+  starts: List<(Cell, Cell, Bow)>,
+  widths: [Width; 15],
+) {
+  outline = Outline(grow_panel(starts))
+  allowances: List<Allowance> = widths.map(width => width * 5 * mm)
+  corners = cutting_line(outline, allowances)
+  cuts = ring_through(corners)
+  for side in outline.sides {
+    outward = right_of(direction(side.line.from, side.line.to))
+    for (along, across) in [(0.02, 1.0), (0.5, 1.0), (0.98, 1.0), (0.3, 0.4)] {
+      depth = F64(allowances[side.edge]) * across
+      probe = side.line.from.vector() + side.line.step().vector() * along + outward * depth
+      expect encloses(corners, probe.x, probe.y) or cuts.any(line => distance(probe, line) <= 2.0)
+    }
+  }
+
+  // The furthest is the corner of a tip that was cut off, at one width out and two along.
+  widest = F64(allowances.max() else 0)
+  for corner in corners {
+    expect outline.sides.any(
+      side => distance(corner.vector(), side.line) <= widest * 5.0.sqrt() + 2.0
+    )
+  }
+}
+
+test "a triangle gets no more than each allowance" (x: Cell, y: Cell, widths: [Width; 3]) {
+  outline = Outline(panel_of("p", [(0, 0, 0), (30, 0, 0), (x * 10, y * 10 + 1, 0)]))
+  allowances: List<Allowance> = widths.map(width => width * 5 * mm)
+  corners = cutting_line(outline, allowances)
+  for side in outline.sides {
+    outward = right_of(direction(side.line.from, side.line.to))
+    probe = side.line.from.plus(side.line.to).vector() / 2.0
+      + outward * (F64(allowances[side.edge]) + 3.0)
+    expect not encloses(corners, probe.x, probe.y)
+  }
+}
