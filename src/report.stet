@@ -1,6 +1,7 @@
 // What the command tells its user about a design.
 import unicode
 import ./design { Seam }
+import ./marks
 import ./sail { Sail, edge_name }
 import ./source { Thousandths }
 
@@ -21,10 +22,10 @@ pub fn describe(sail: Sail) -> Text {
 
 fn seam_table(sail: Sail) -> Text {
   var rows: List<List<Text>> = [
-    ["Seam", "Kind", "First", "Length", "Second", "Length", "Difference", "Result"],
+    ["Seam", "Kind", "First", "Length", "Second", "Length", "Difference", "Marks", "Result"],
   ]
   for at, seam in sail.design.seams { rows.push(seam_row(sail, at + 1, seam)) }
-  unicode.format_table(rows, [:right, :left, :left, :right, :left, :right, :right])
+  unicode.format_table(rows, [:right, :left, :left, :right, :left, :right, :right, :right])
 }
 
 fn seam_row(sail: Sail, number: Int, seam: Seam) -> List<Text> {
@@ -36,6 +37,7 @@ fn seam_row(sail: Sail, number: Int, seam: Seam) -> List<Text> {
     edge_name(sail.design, seam.second),
     millimetres(sail.length(seam.second)),
     millimetres(sail.difference(seam)),
+    "{marks.of_seam(sail, seam).size}",
     if sail.is_mismatched(seam) { "MISMATCHED" } else { "ok" },
   ]
 }

@@ -1,0 +1,94 @@
+// Places the alignment marks. They're only ever made in pairs, one for each side of a seam.
+import ./design { EdgeId, Seam, Spacing }
+import ./sail { Sail }
+
+// Two marks that meet when the seam is sewn, as distances from where each edge was drawn from.
+pub data Pair { first: Size, second: Size }
+
+// Divides a seam into equal parts, and marks the middle of each. So no mark falls on a corner, and
+// any difference in length is spread evenly.
+pub fn pairs(
+  first_length: Size,
+  second_length: Size,
+  spacing: Spacing,
+  is_opposite: Bool,
+) -> List<Pair> {
+  // It takes two marks to show which way round a seam goes.
+  claim result.size >= 2
+  claim result.size * spacing >= max(first_length, second_length)
+  claim every pair in result { pair.first <= first_length and pair.second <= second_length }
+
+  // Someone who sews along the seam comes to the marks in the same order on both sides.
+  claim every earlier in 0..result.size {
+    every later in earlier..result.size {
+      result[earlier].first <= result[later].first
+        and if is_opposite {
+          result[earlier].second >= result[later].second
+        } else {
+          result[earlier].second <= result[later].second
+        }
+    }
+  }
+
+  // If the sides are as long as each other, paired marks land exactly together.
+  claim if first_length == second_length {
+    every pair in result {
+      if is_opposite { pair.first + pair.second == first_length } else { pair.first == pair.second }
+    }
+  }
+
+  count = max(2, max(first_length, second_length).ceil_div(spacing))
+  List.filled_by(count, part => {
+    along_second = middle_of_part(second_length, part, count)
+    Pair {
+      first: middle_of_part(first_length, part, count),
+      second: if is_opposite { second_length - along_second } else { along_second },
+    }
+  })
+}
+
+fn middle_of_part(length: Size, part: Int, count: Int) -> Size {
+  Int(i128(length) * i128(2 * part + 1) / i128(2 * count))
+}
+
+// If two neighboring panels are drawn the same way round, their outlines go opposite ways along the
+// seam between them.
+pub fn runs_opposite(sail: Sail, seam: Seam) -> Bool {
+  sail.outlines[seam.first.panel].is_drawn_clockwise
+    == sail.outlines[seam.second.panel].is_drawn_clockwise
+}
+
+pub fn of_seam(sail: Sail, seam: Seam) -> List<Pair> {
+  (first, second) = (sail.length(seam.first), sail.length(seam.second))
+  pairs(first, second, sail.design.mark_spacing, runs_opposite(sail, seam))
+}
+
+// The mark at position `pair` of the seam at position `seam`, on one of its sides.
+pub data Mark { seam: Int, pair: Int, edge: EdgeId, distance: Size }
+
+// Both marks of a pair have the same label, and no others have it.
+pub fn Mark.label(self) -> Text { "{@seam + 1}-{@pair + 1}" }
+
+// Returns the marks that go on each panel.
+pub fn of_panels(sail: Sail) -> List<List<Mark>> {
+  var marks = List.filled(sail.design.panels.size, List<Mark>())
+  for at, seam in sail.design.seams {
+    for pair, distances in of_seam(sail, seam) {
+      marks[seam.first.panel].push(Mark {
+        seam: at,
+        pair,
+        edge: seam.first,
+        distance: distances.first,
+      })
+
+      marks[seam.second.panel].push(Mark {
+        seam: at,
+        pair,
+        edge: seam.second,
+        distance: distances.second,
+      })
+    }
+  }
+
+  marks
+}
