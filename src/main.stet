@@ -4,6 +4,7 @@ import io
 import system
 import ./design_reader
 import ./design_writer
+import ./plan
 import ./report
 import ./sail { Invalid, Sail }
 import ./source
@@ -12,14 +13,19 @@ import ./source
 data Options { command: Command }
 
 type Command =
-  | check(design: cli.File)              // report on a design's seams
-  | pack(source: cli.File, PackOptions)  // make a binary design from one written in JSON
+  | check(design: cli.File, CheckOptions)  // report on a design's seams and panels
+  | pack(source: cli.File, PackOptions)    // make a binary design from one written in JSON
+
+data CheckOptions {
+  roll: source.RollWidth?,  // the roll's width in mm, in place of the design's
+}
 
 data PackOptions {
   out: cli.File,  // the design file to write
 }
 
 Options is cli.Cli { command as "COMMAND" }
+CheckOptions is cli.Cli { roll as "--roll MM" }
 PackOptions is cli.Cli { out as "-o --out" }
 
 // The command couldn't do its job.
@@ -42,20 +48,21 @@ fn main() -> u8 {
 
 fn run(command: Command) -> u8 {
   match command {
-    :check(file) => check_design(file)
+    :check(file, options) => check_design(load(file, options.roll))
     :pack(file, options) => pack(file, options.out)
   }
 }
 
-fn check_design(file: cli.File) -> u8 {
-  sail = load(file)
-  io.write_stdout(report.describe(sail))
-  if sail.design.seams.any(seam => sail.is_mismatched(seam)) { exit_flagged } else { 0 }
+fn check_design(sail: Sail) -> u8 {
+  entries = plan.make(sail)
+  io.write_stdout(report.describe(sail, entries))
+  if plan.is_all_cut(entries) { 0 } else { exit_flagged }
 }
 
-fn load(file: cli.File) -> Sail {
+fn load(file: cli.File, roll: source.RollWidth?) -> Sail {
   contents = io.read(file.path())
-  design = design_reader.decode(contents) catch damage { fail refusal(file, damage.message()) }
+  var design = design_reader.decode(contents) catch damage { fail refusal(file, damage.message()) }
+  if roll is some(width) { design.roll_width = width.units }
   Sail(design) catch Invalid(invalid) { fail refusal(file, invalid.message) }
 }
 

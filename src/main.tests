@@ -45,6 +45,20 @@ test "check flags a seam whose sides differ" with scenarios {
   })
 }
 
+test "check flags the panels that a narrower roll can't take" with scenarios {
+  with_jib(() => {
+    outcome = run_command("check jib.sail --roll 850.5")
+    expect outcome.exit_code == 1
+
+    // The panel is 800 mm deep, with bows of 45 and 18 mm and allowances of 20 and 12 mm.
+    expect outcome.stdout.contains("895.000  HELD BACK: too wide by 44.5 mm\n")
+    expect outcome.stdout.contains(
+      "0 seams mismatched, 1 panel too wide.\n4 of 5 panels can be cut"
+    )
+    expect run_command("check jib.sail --roll {each("0", "wide", "1.0001")}").exit_code == 2
+  })
+}
+
 test "check refuses a file that isn't a usable design" with scenarios {
   with_jib(() => {
     expect run_command("check jib.json") == refused("jib.json: it isn't a sail design file")

@@ -2,6 +2,7 @@
 import unicode
 import ./design { Seam }
 import ./marks
+import ./plan { Entry }
 import ./sail { Sail, edge_name }
 import ./source { Thousandths }
 
@@ -10,13 +11,21 @@ pub fn millimetres(length: Int) -> Text { Thousandths.units(length).text() }
 
 fn short(length: Int) -> Text { "{millimetres(length).without_trailing_zeros()} mm" }
 
-pub fn describe(sail: Sail) -> Text {
+pub fn describe(sail: Sail, entries: [Entry]) -> Text {
   design = sail.design
   var text = "{design.name}: roll {short(design.roll_width)} wide, "
   text.add("seams to match within {short(design.tolerance)}\n\n")
   if not design.seams.is_empty() { text.add("{seam_table(sail)}\n") }
+  text.add("{panel_table(sail, entries)}\n")
+
   mismatched = design.seams.count(seam => sail.is_mismatched(seam))
-  text.add("{mismatched.with_noun("seam", "seams")} mismatched.\n")
+  too_wide = entries.count(entry => entry.is_too_wide)
+  text.add("{mismatched.with_noun("seam", "seams")} mismatched, ")
+  text.add("{too_wide.with_noun("panel", "panels")} too wide.\n")
+
+  ready = entries.count(entry => entry.start is not none)
+  text.add("{ready} of {entries.size.with_noun("panel", "panels")} can be cut, ")
+  text.add("from {short(plan.cloth_length(entries))} of cloth.\n")
   text
 }
 
@@ -40,4 +49,33 @@ fn seam_row(sail: Sail, number: Int, seam: Seam) -> List<Text> {
     "{marks.of_seam(sail, seam).size}",
     if sail.is_mismatched(seam) { "MISMATCHED" } else { "ok" },
   ]
+}
+
+fn panel_table(sail: Sail, entries: [Entry]) -> Text {
+  var rows: List<List<Text>> = [["Panel", "Grain", "Length", "Width", "Result"]]
+  for at, entry in entries {
+    rows.push([
+      entry.piece.name,
+      Thousandths.units(sail.design.panels[at].grain).text().without_trailing_zeros(),
+      millimetres(entry.piece.length),
+      millimetres(entry.piece.width),
+      if entry.start is none {
+        "HELD BACK: {why_held(entry, sail.design.roll_width)}"
+      } else {
+        "ok"
+      },
+    ])
+  }
+
+  unicode.format_table(rows, [:left, :right, :right, :right])
+}
+
+pub fn why_held(entry: Entry, roll_width: Int) -> Text {
+  var reasons = List<Text>()
+  if entry.is_too_wide {
+    reasons.push("too wide by {short(entry.piece.width - roll_width)}")
+  }
+
+  if entry.has_mismatched_seam { reasons.push("mismatched seam") }
+  reasons.join(", ")
 }

@@ -6,4 +6,12 @@ Seam  Kind    First          Length  Second         Length  Difference  Marks  R
    3  lap     jib 3/upper   956.402  jib 4/lower   956.000       0.402      3  ok
    4  lap     jib 4/upper   508.257  jib 5/lower   508.000       0.257      2  ok
 
-0 seams mismatched.
+Panel  Grain    Length    Width  Result
+jib 1      0  2377.581  895.000  ok
+jib 2      0  1933.623  850.000  ok
+jib 3      0  1477.720  832.000  ok
+jib 4      0  1029.720  827.000  ok
+jib 5      0   581.720  830.000  ok
+
+0 seams mismatched, 0 panels too wide.
+5 of 5 panels can be cut, from 7480.364 mm of cloth.

@@ -1,0 +1,107 @@
+// Decides which panels are cut, and where on the roll. They go end to end in the design's order,
+// each against the roll's lower edge.
+import ./design { Seam }
+import ./marks
+import ./piece { Piece }
+import ./sail { Sail }
+
+// The cloth that's left between two pieces, in micrometres.
+pub const gap = 20_000
+
+// `start` is how far along the roll the piece begins, and is none if it's held back.
+pub data Entry { piece: Piece, is_too_wide: Bool, has_mismatched_seam: Bool, start: Size? }
+
+// Returns an entry for each panel.
+pub fn make(sail: Sail) -> List<Entry> {
+  claim result.size == sail.design.panels.size
+
+  // A panel is flagged exactly when it should be, and is cut exactly when it isn't flagged.
+  claim every panel, entry in result {
+    entry.is_too_wide == (entry.piece.width > sail.design.roll_width)
+      and entry.has_mismatched_seam == is_in_mismatch(sail, sail.design.seams, panel)
+      and (entry.start is none) == (entry.is_too_wide or entry.has_mismatched_seam)
+  }
+
+  // The knife never leaves the roll.
+  claim every entry in result {
+    entry.start is none
+      or every corner in entry.piece.cut { 0 <= corner.y <= sail.design.roll_width }
+  }
+
+  // No piece is cut out of another.
+  claim every later, entry in result {
+    every other in result[..later] { is_clear_before(other, entry) }
+  }
+
+  is_mismatched = panels_with_mismatched_seams(sail)
+  var entries = List<Entry>(), next_start: Size = 0
+  for panel, piece in take pieces_of(sail) {
+    invariant every entry in entries {
+      if entry.start is some(start) { start + entry.piece.length < next_start }
+    }
+
+    invariant every later, entry in entries {
+      every other in entries[..later] { is_clear_before(other, entry) }
+    }
+
+    is_too_wide = piece.width > sail.design.roll_width
+    has_mismatched_seam = is_mismatched[panel]
+    start: Size? = if is_too_wide or has_mismatched_seam { none } else { next_start }
+    if start is not none { next_start += piece.length + gap }
+    entries.push(Entry { piece, is_too_wide, has_mismatched_seam, start })
+  }
+
+  entries
+}
+
+spec fn is_in_mismatch(sail: Sail, seams: [Seam], panel: Int) -> Bool {
+  any seam in seams {
+    (seam.first.panel == panel or seam.second.panel == panel) and sail.is_mismatched(seam)
+  }
+}
+
+spec fn is_clear_before(earlier: Entry, later: Entry) -> Bool {
+  earlier_start = earlier.start else return true
+  later_start = later.start else return true
+  every corner in earlier.piece.cut {
+    every other in later.piece.cut { earlier_start + corner.x < later_start + other.x }
+  }
+}
+
+fn pieces_of(sail: Sail) -> List<Piece> {
+  claim result.size == sail.design.panels.size
+
+  panel_marks = marks.of_panels(sail)
+  List.filled_by(sail.design.panels.size, at => {
+    Piece(sail.design.panels[at], sail.outlines[at], sail.allowances[at], panel_marks[at])
+  })
+}
+
+fn panels_with_mismatched_seams(sail: Sail) -> List<Bool> {
+  claim result.size == sail.design.panels.size
+  claim every panel, is_found in result {
+    is_found == is_in_mismatch(sail, sail.design.seams, panel)
+  }
+
+  var found = List.filled(sail.design.panels.size, false)
+  for at, seam in sail.design.seams {
+    invariant every panel, is_found in found {
+      is_found == is_in_mismatch(sail, sail.design.seams[..at], panel)
+    }
+
+    if sail.is_mismatched(seam) {
+      found[seam.first.panel] = true
+      found[seam.second.panel] = true
+    }
+  }
+
+  found
+}
+
+pub fn is_all_cut(entries: [Entry]) -> Bool { entries.all(entry => entry.start is not none) }
+
+// Returns the length of roll that the cut pieces take.
+pub fn cloth_length(entries: [Entry]) -> Int {
+  last = entries.last_where(entry => entry.start is not none) else return 0
+  (last.start else never) + last.piece.length
+}
