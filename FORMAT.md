@@ -29,3 +29,14 @@ Numbers are little-endian. A length is an `i32` in micrometres, and the y axis p
 
 ## A design in JSON
 `sailcheck pack` makes a design file from JSON with the same fields, as in examples/jib.json. Lengths there are in millimetres and angles in degrees, with up to three places. A seam names its kind, and each side as `["panel", "edge"]`. `hem` and `bow` are 0 if they're left out.
+
+## The cutting file
+It's ASCII DXF R12, in millimetres. The x axis runs along the roll, and y runs across it from 0 to the roll's width. Comments (code 999) at the top name the design and any panels that were held back.
+
+| Layer | Tool | What's on it |
+|-|-|-|
+| CUT | knife | a closed polyline for each panel, with its allowances |
+| SEW | pen | the sewing line |
+| MARK | pen | a stroke across the allowance for each alignment mark |
+| GRAIN | pen | a line along the grain |
+| LABEL | pen | the panel's name, and each mark's label: `3-2` is seam 3, mark 2 |

@@ -4,7 +4,8 @@ import io
 import system
 import ./design_reader
 import ./design_writer
-import ./plan
+import ./dxf
+import ./plan { Entry }
 import ./report
 import ./sail { Invalid, Sail }
 import ./source
@@ -14,9 +15,15 @@ data Options { command: Command }
 
 type Command =
   | check(design: cli.File, CheckOptions)  // report on a design's seams and panels
+  | cut(design: cli.File, CutOptions)      // report, and write the cutting file as DXF
   | pack(source: cli.File, PackOptions)    // make a binary design from one written in JSON
 
 data CheckOptions {
+  roll: source.RollWidth?,  // the roll's width in mm, in place of the design's
+}
+
+data CutOptions {
+  out: cli.File,            // the file to write
   roll: source.RollWidth?,  // the roll's width in mm, in place of the design's
 }
 
@@ -26,6 +33,7 @@ data PackOptions {
 
 Options is cli.Cli { command as "COMMAND" }
 CheckOptions is cli.Cli { roll as "--roll MM" }
+CutOptions is cli.Cli { out as "-o --out", roll as "--roll MM" }
 PackOptions is cli.Cli { out as "-o --out" }
 
 // The command couldn't do its job.
@@ -48,13 +56,29 @@ fn main() -> u8 {
 
 fn run(command: Command) -> u8 {
   match command {
-    :check(file, options) => check_design(load(file, options.roll))
+    :check(file, options) => {
+      sail = load(file, options.roll)
+      print_report(sail, plan.make(sail))
+    }
+    :cut(file, options) => write_plan(file, options.roll, options.out, dxf.cutting_file)
     :pack(file, options) => pack(file, options.out)
   }
 }
 
-fn check_design(sail: Sail) -> u8 {
+fn write_plan(
+  file: cli.File,
+  roll: source.RollWidth?,
+  out: cli.File,
+  render: fn(Sail, [Entry]) -> Text,
+) -> u8 {
+  sail = load(file, roll)
   entries = plan.make(sail)
+  save_output(file.path(), out.path(), render(sail, entries))
+  print_report(sail, entries)
+}
+
+// Returns the exit code.
+fn print_report(sail: Sail, entries: [Entry]) -> u8 {
   io.write_stdout(report.describe(sail, entries))
   if plan.is_all_cut(entries) { 0 } else { exit_flagged }
 }
@@ -80,6 +104,8 @@ fn pack(file: cli.File, out: cli.File) -> u8 {
 }
 
 fn save_output(input: Path, out: Path, contents: [u8]) {
+  claim before io.save(saved, _, _) { io.is_same_file(input, saved) returned false }
+
   if io.is_same_file(input, out) {
     fail Refusal { message: "the output would overwrite the input" }
   }

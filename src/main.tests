@@ -71,6 +71,34 @@ test "check refuses a file that isn't a usable design" with scenarios {
   })
 }
 
+test "cut reports, and writes the same file every time" with scenarios {
+  with_jib(() => {
+    expect run_command("cut jib.sail -o a.dxf") == CommandResult { stdout: jib_report.utf8_lossy() }
+    first = read_file("a.dxf") else panic("it was written")
+    expect first.count("POLYLINE\n8\nCUT\n") == 5
+    expect first.count("LINE\n8\nMARK\n") == 2 * (5 + 4 + 3 + 2)
+    expect run_command("cut jib.sail -o a.dxf").exit_code == 0
+    expect read_file("a.dxf") == first
+  })
+}
+
+test "a cutting file can't be given a second allowance" with scenarios {
+  with_jib(() => {
+    expect run_command("cut jib.sail -o a.dxf").exit_code == 0
+    expect run_command("cut a.dxf -o b.dxf") == refused("a.dxf: it isn't a sail design file")
+    expect read_file("b.dxf") is none
+  })
+}
+
+test "cut leaves out a flagged panel, and says so in the file" with scenarios {
+  with_jib(() => {
+    expect run_command("cut jib.sail --roll 850 -o a.dxf").exit_code == 1
+    file = read_file("a.dxf") else panic("it was written")
+    expect file.starts_with("999\nDinghy jib\n999\nHELD BACK, too wide by 45 mm: jib 1\n0\n")
+    expect file.count("POLYLINE\n8\nCUT\n") == 4 and not file.contains("\n1\njib 1\n")
+  })
+}
+
 test "pack writes the design that the JSON describes" with scenarios {
   with_jib(() => {
     expect design_reader.decode(read_file_bytes("jib.sail") else []) == source.parse(jib_json)
@@ -91,9 +119,14 @@ test "an output never replaces the input" with scenarios {
     expect run_command("pack jib.json -o ./jib.json")
       == refused("the output would overwrite the input")
     expect read_file_bytes("jib.json") == jib_json
+
+    design = read_file_bytes("jib.sail")
+    expect run_command("cut jib.sail -o jib.sail")
+      == refused("the output would overwrite the input")
+    expect read_file_bytes("jib.sail") == design
   })
 }
 
 test "whatever fails, an output is whole or absent" with scenarios {
-  with_jib(() => check_all_or_nothing("pack jib.json -o new.sail"))
+  with_jib(() => check_all_or_nothing(each("pack jib.json -o new", "cut jib.sail -o new")))
 }

@@ -1,0 +1,90 @@
+// What the knife and the pen do for each piece, in no particular file format.
+import ./lines { ring_through }
+import ./piece { Piece, Tick }
+import ./point { Point, nearest }
+
+// Only the cut layer is for the knife.
+pub table Layer | title: Str {
+  cut           | "CUT"
+  sewing        | "SEW"
+  mark          | "MARK"
+  grain         | "GRAIN"
+  label         | "LABEL"
+}
+
+pub type Figure = ring(List<Point>) | stroke(from: Point, to: Point) | words(Words)
+pub data Words { text: Text, center: Point, height: Int }
+pub data Shape { layer: Layer, figure: Figure }
+
+// In micrometres.
+const tick_reach = 10_000  // How far a mark goes on inside the sewing line.
+const tick_label_inset = 28_000
+const tick_label_height = 12_000
+const max_name_height = 50_000
+
+// Returns the shapes of a piece that begins this far along the roll. The cut comes last, since
+// cloth that's loose would slip under the pen.
+pub fn of_piece(piece: Piece, start: Int) -> List<Shape> {
+  // The knife follows the piece's outline, slid along the roll, and cuts nothing else.
+  claim result.count(shape => shape.layer == :cut) == 1
+  claim result.last() is some(last)
+    and last.layer == :cut
+    and last.figure is :ring(corners)
+    and corners.size == piece.cut.size
+    and every at, corner in corners {
+      corner.x == piece.cut[at].x + start and corner.y == piece.cut[at].y
+    }
+
+  shift = Point { x: start, y: 0 }
+  var shapes: List<Shape> = [Shape { layer: :sewing, figure: ring(piece.sewing, shift) }]
+  for tick in piece.ticks { shapes.extend(tick_shapes(tick, shift)) }
+  shapes.extend(grain_and_name(piece, shift))
+  shapes.push(Shape { layer: :cut, figure: ring(piece.cut, shift) })
+  shapes
+}
+
+fn ring(corners: [Point], shift: Point) -> Figure {
+  :ring(corners.map(corner => corner.plus(shift)))
+}
+
+// A mark crosses the allowance and the sewing line, so it shows however the seam is lapped.
+fn tick_shapes(tick: Tick, shift: Point) -> [Shape; 2] {
+  point = tick.point.plus(shift)
+  outer = point.moved(tick.outward * F64(tick.allowance))
+  inner = point.moved(tick.outward * F64(-tick_reach))
+  center = point.moved(tick.outward * F64(-tick_label_inset))
+  [
+    Shape { layer: :mark, figure: :stroke(outer, inner) },
+    Shape {
+      layer: :label,
+      figure: :words(Words { text: tick.label, center, height: tick_label_height }),
+    },
+  ]
+}
+
+fn grain_and_name(piece: Piece, shift: Point) -> [Shape; 2] {
+  heights = piece.sewing.map(corner => corner.y)
+  (bottom, top) =
+    (heights.min() else panic("it has corners"), heights.max() else panic("it has corners"))
+  y = (bottom + top) / 2
+
+  // Only a sliver that's under a micrometre wide has no span.
+  (left, right) = widest_span(piece.sewing, y) else (0, piece.length)
+  (middle, span) = (Point { x: (left + right) / 2, y }.plus(shift), right - left)
+  reach = Point { x: span / 4, y: 0 }
+  height = min(max_name_height, min(span / (piece.name.char_count() + 2), (top - bottom) / 6))
+  name = Words { text: piece.name, center: middle.plus(Point { x: 0, y: height }), height }
+  [
+    Shape { layer: :grain, figure: :stroke(middle.minus(reach), middle.plus(reach)) },
+    Shape { layer: :label, figure: :words(name) },
+  ]
+}
+
+// Returns the ends of the longest stretch of this height that's inside the outline.
+fn widest_span(corners: [Point], y: Int) -> (Int, Int)? {
+  var crossings = ring_through(corners)
+    .filter(line => (line.from.y > y) != (line.to.y > y))
+    .map(line => line.from.x + nearest(F64((y - line.from.y) * line.step().x) / F64(line.step().y)))
+  crossings.sort()
+  crossings.chunks(2).map(ends => (ends[0], ends[1])).max_by(((left, right)) => right - left)
+}
