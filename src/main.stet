@@ -9,20 +9,22 @@ import ./plan { Entry }
 import ./report
 import ./sail { Invalid, Sail }
 import ./source
+import ./svg
 
 // Checks the seams of a sail design, and writes its cutting file.
 data Options { command: Command }
 
 type Command =
   | check(design: cli.File, CheckOptions)  // report on a design's seams and panels
-  | cut(design: cli.File, CutOptions)      // report, and write the cutting file as DXF
+  | cut(design: cli.File, OutputOptions)   // report, and write the cutting file as DXF
+  | draw(design: cli.File, OutputOptions)  // report, and write a picture of the roll as SVG
   | pack(source: cli.File, PackOptions)    // make a binary design from one written in JSON
 
 data CheckOptions {
   roll: source.RollWidth?,  // the roll's width in mm, in place of the design's
 }
 
-data CutOptions {
+data OutputOptions {
   out: cli.File,            // the file to write
   roll: source.RollWidth?,  // the roll's width in mm, in place of the design's
 }
@@ -33,7 +35,7 @@ data PackOptions {
 
 Options is cli.Cli { command as "COMMAND" }
 CheckOptions is cli.Cli { roll as "--roll MM" }
-CutOptions is cli.Cli { out as "-o --out", roll as "--roll MM" }
+OutputOptions is cli.Cli { out as "-o --out", roll as "--roll MM" }
 PackOptions is cli.Cli { out as "-o --out" }
 
 // The command couldn't do its job.
@@ -61,6 +63,7 @@ fn run(command: Command) -> u8 {
       print_report(sail, plan.make(sail))
     }
     :cut(file, options) => write_plan(file, options.roll, options.out, dxf.cutting_file)
+    :draw(file, options) => write_plan(file, options.roll, options.out, svg.picture)
     :pack(file, options) => pack(file, options.out)
   }
 }

@@ -99,6 +99,16 @@ test "cut leaves out a flagged panel, and says so in the file" with scenarios {
   })
 }
 
+test "draw shows every panel, with those held back in red" with scenarios {
+  with_jib(() => {
+    change_jib("jib 1", "<foot> & tack")
+    expect run_command("draw changed.sail --roll 850 -o a.svg").exit_code == 1
+    picture = read_file("a.svg") else panic("it was written")
+    expect picture.count("<polygon") == 2 * 5 and picture.count("#d02020") == 1
+    expect picture.contains(">&lt;foot&gt; &amp; tack is held back: too wide by 45 mm</text>")
+  })
+}
+
 test "pack writes the design that the JSON describes" with scenarios {
   with_jib(() => {
     expect design_reader.decode(read_file_bytes("jib.sail") else []) == source.parse(jib_json)
