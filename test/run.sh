@@ -21,7 +21,20 @@ expect_text() {
 
 cp "$examples/jib.json" .
 expect_exit 0 "$PROGRAM" pack jib.json -o jib.sail
-expect_text jib.sail SAIL
+expect_exit 0 "$PROGRAM" cut jib.sail -o jib.dxf
+diff "$(dirname "$0")/jib.out" out
+
+expect_exit 1 "$PROGRAM" draw jib.sail --roll 850 -o jib.svg
+expect_text jib.svg 'jib 1 is held back'
+
+expect_exit 2 "$PROGRAM" cut jib.dxf -o again.dxf
+expect_text err "isn't a sail design file"
+
+# A second name for the design doesn't get it overwritten.
+ln -s jib.sail link.dxf
+expect_exit 2 "$PROGRAM" cut jib.sail -o link.dxf
+expect_text err 'would overwrite the input'
+expect_exit 0 "$PROGRAM" check jib.sail
 
 expect_exit 2 "$PROGRAM" pack missing -o x.sail
 expect_text err 'no such file or folder'

@@ -1,0 +1,140 @@
+#!/usr/bin/env python3
+# Writes designs by FORMAT.md, runs the built program on them, and measures its cutting files.
+# Lengths are in millimetres.
+import math
+import os
+import random
+import struct
+import subprocess
+import zlib
+
+
+def name(text):
+    return bytes([len(text)]) + text.encode()
+
+
+def thousandths(*numbers):
+    return b"".join(struct.pack("<i", round(number * 1000)) for number in numbers)
+
+
+def counted(items):
+    return struct.pack("<I", len(items)) + b"".join(items)
+
+
+# A panel is (grain, edges), an edge is (hem, segments), and a segment is (complex point, bow).
+def cut(panels, seams, roll, spacing=300):
+    def edge(hem, segments):
+        starts = [thousandths(point.real, point.imag, bow) for point, bow in segments]
+        return name("edge") + thousandths(hem) + counted(starts)
+
+    body = b"SAIL\1" + name("test") + thousandths(roll, 1, spacing)
+    body += counted([name("felled") + thousandths(10, 20)])
+    body += counted([
+        name(f"p{at}") + thousandths(grain) + counted([edge(*each) for each in edges])
+        for at, (grain, edges) in enumerate(panels)
+    ])
+    body += counted([struct.pack("<5I", 0, *seam) for seam in seams])
+    with open("test.sail", "wb") as file:
+        file.write(body + struct.pack("<I", zlib.crc32(body)))
+    for command, out in [("draw", "test.svg"), ("cut", "test.dxf")]:
+        run = [os.environ["PROGRAM"], command, "test.sail", "-o", out]
+        subprocess.run(run, check=True, stdout=subprocess.DEVNULL, timeout=60)
+    return read_pieces("test.dxf")
+
+
+# Returns each piece's rings by layer, and its marks' strokes by label. A CUT ring ends a piece.
+def read_pieces(path):
+    with open(path) as file:
+        lines = file.read().splitlines()
+    entities = []
+    for code, value in zip(lines[::2], lines[1::2]):
+        if code == "0":
+            entities.append({})
+        if entities:
+            entities[-1][int(code)] = value
+    assert entities[-1][0] == "EOF"
+
+    def point(entity, code):
+        return complex(float(entity[code]), float(entity[code + 10]))
+
+    pieces, piece = [], {"SEW": [], "CUT": [], "marks": {}}
+    for before, entity in zip(entities, entities[1:]):
+        if entity[0] == "VERTEX":
+            piece[entity[8]].append(point(entity, 10))
+        elif before.get(8) == "MARK":
+            assert entity[1] not in piece["marks"]
+            piece["marks"][entity[1]] = (point(before, 10), point(before, 11))
+        elif entity[0] == "SEQEND" and entity[8] == "CUT":
+            pieces.append(piece)
+            piece = {"SEW": [], "CUT": [], "marks": {}}
+    return pieces
+
+
+def box(points):
+    xs, ys = [point.real for point in points], [point.imag for point in points]
+    return complex(min(xs), min(ys)), complex(max(xs), max(ys))
+
+
+# Cuts a sheet 2 m long into strips 500 mm wide along arcs. Each strip is drawn at its own angle,
+# clockwise or not. Back on its grain, it has to come out as it lay in the sheet.
+def check_sheet(count):
+    bows = [0] + [random.uniform(0, 60) for _ in range(count - 1)] + [0]
+    panels, lowers, uppers = [], [], []
+    for at in range(count):
+        if random.random() < 0.5:
+            starts, lower, upper = [(0, bows[at]), (2000, 0), (2000 + 500j, -bows[at + 1]), (500j, 0)], 0, 2
+        else:
+            starts, lower, upper = [(0, 0), (500j, bows[at + 1]), (2000 + 500j, 0), (2000, -bows[at])], 3, 1
+        grain = random.randint(-360, 360)
+        turn = complex(math.cos(math.radians(grain)), math.sin(math.radians(grain)))
+        panels.append((grain, [(0, [(point * turn, bow)]) for point, bow in starts]))
+        lowers.append(lower)
+        uppers.append(upper)
+
+    seams = [(at, uppers[at], at + 1, lowers[at + 1]) for at in range(count - 1)]
+    pieces = cut(panels, seams, roll=600)
+    assert len(pieces) == count
+
+    end, marks = -1, {}
+    for at, piece in enumerate(pieces):
+        (low, high), (sewn_low, sewn_high) = box(piece["CUT"]), box(piece["SEW"])
+        assert low.real > end and low.imag == 0 and high.imag <= 600
+        end = high.real
+        assert abs(sewn_high - sewn_low - complex(2000, 500 + bows[at + 1])) < 0.02
+        assert abs(high.imag - sewn_high.imag - (10 if at < count - 1 else 0)) < 0.02
+        for label, (outer, inner) in piece["marks"].items():
+            allowance = abs(outer - inner) - 10
+            sewn = inner + (outer - inner) / abs(outer - inner) * 10
+            marks.setdefault(label, []).append((round(allowance, 1), sewn - sewn_low + 500j * at))
+
+    assert set(marks) == {f"{seam}-{mark}" for seam in range(1, count) for mark in range(1, 8)}
+    for (first_allowance, first), (second_allowance, second) in marks.values():
+        assert (first_allowance, second_allowance) == (10, 20) and abs(first - second) < 0.02
+
+
+# An outline that was traced by hand has many short segments, none quite in line with the next.
+def check_traced_outline(count):
+    turns = [2 * math.pi * at / count for at in range(count)]
+    points = [complex(math.cos(t), math.sin(t)) * (20_000 + random.uniform(0, 0.1)) for t in turns]
+    [piece] = cut([(0, [(40, [(point, 0) for point in points])])], [], roll=50_000)
+    center = sum(box(piece["SEW"])) / 2
+    assert all(20_039.5 < abs(point - center) < 20_041 for point in piece["CUT"])
+
+
+# Half circles on the sides of the largest square, with the widest hems and the closest marks.
+def check_largest_panel():
+    corners = [200_000 * corner for corner in (-1 - 1j, 1 - 1j, 1 + 1j, -1 + 1j)]
+    edges = [(hem, [(corner, -200_000)]) for hem, corner in zip((0, 1000, 0, 1000), corners)]
+    [piece] = cut([(90, edges)], [], roll=1_000_000)
+    low, high = box(piece["CUT"])
+    assert abs(high - low - complex(800_000, 802_000)) < 0.02
+
+    sleeve = [(0, [(corner, 0)]) for corner in corners]
+    [piece, _] = cut([(45, sleeve), (0, sleeve)], [(0, 0, 1, 2)], roll=1_000_000, spacing=10)
+    assert len(piece["marks"]) == 40_000
+
+
+random.seed(1)
+check_sheet(1000)
+check_traced_outline(100_000)
+check_largest_panel()
