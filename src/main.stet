@@ -11,6 +11,9 @@ import ./sail { Invalid, Sail }
 import ./source
 import ./svg
 
+// Every file is written by the one function that protects the input.
+claim never uses files except [files.read, save_output]
+
 // Checks the seams of a sail design, and writes its cutting file.
 data Options { command: Command }
 

@@ -30,6 +30,17 @@ pub fn pairs(
     }
   }
 
+  // Paired marks are at the same share of each side, counted from the ends that meet.
+  claim every part, pair in result {
+    is_mid_part(pair.first, first_length, part, result.size)
+      and is_mid_part(
+        if is_opposite { second_length - pair.second } else { pair.second },
+        second_length,
+        part,
+        result.size,
+      )
+  }
+
   // If the sides are as long as each other, paired marks land exactly together.
   claim if first_length == second_length {
     every pair in result {
@@ -45,6 +56,11 @@ pub fn pairs(
       second: if is_opposite { second_length - along_second } else { along_second },
     }
   })
+}
+
+// Whether a distance is within a micrometre of the middle of one of `count` equal parts.
+spec fn is_mid_part(distance: Int, length: Int, part: Int, count: Int) -> Bool {
+  (2 * count * distance - length * (2 * part + 1)).abs() < 2 * count
 }
 
 fn middle_of_part(length: Size, part: Int, count: Int) -> Size {
