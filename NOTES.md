@@ -13,3 +13,14 @@
 4. Nothing is cut off the side of the roll or out of another panel, and a panel that's left out is always flagged.
 5. A seam whose sides differ by more than the tolerance is always flagged.
 6. A damaged design is refused, and a design is never overwritten by its own output.
+
+## Other rules
+- A seam is divided into the fewest equal parts, at least two, that are no longer than the mark spacing on its longer side. Each part is marked at its middle, and marks are numbered from the start of the seam's first edge.
+- A seam that differs by exactly the tolerance matches, and a panel that's exactly as wide as the roll fits.
+- Lengths follow the true arcs. The cutting file has short lines in their place, which stray by at most about 0.01 mm, and a panel's width is measured on those.
+- Outside corners are mitred. A sharp tip is cut off where it would run on for more than twice the wider allowance.
+- At an inside corner, a dart or a narrow slot, the allowances share the cloth, and no slit is cut between them.
+- Panels go end to end in the design's order, 20 mm apart, against the roll's lower edge. They aren't nested or turned end for end.
+- A design is refused if it has no panels, two panels with one name, an outline that crosses or touches itself, a segment with no length, or an arc of more than a half circle.
+- `pack` checks only ranges and names. Outlines and links are checked by the other commands.
+- A refused design writes nothing, so an older output of that name stays as it was. Otherwise the output is replaced, even if every panel is held back.
