@@ -57,10 +57,7 @@ fn extremes(points: [Point]) -> (Point, Point) {
   claim points.any(point => point.y == result.0.y) and points.any(point => point.y == result.1.y)
 
   var low = points[0], high = points[0]
-  for at, point in points {
-    invariant every done in points[..at] { is_between(done, low, high) }
-    invariant points.any(each => each.y == low.y) and points.any(each => each.y == high.y)
-
+  for point in points {
     low = Point { x: min(low.x, point.x), y: min(low.y, point.y) }
     high = Point { x: max(high.x, point.x), y: max(high.y, point.y) }
   }

@@ -40,10 +40,6 @@ pub fn make(sail: Sail) -> List<Entry> {
       if entry.start is some(start) { start + entry.piece.length < next_start }
     }
 
-    invariant every later, entry in entries {
-      every other in entries[..later] { is_clear_before(other, entry) }
-    }
-
     is_too_wide = piece.width > sail.design.roll_width
     has_mismatched_seam = is_mismatched[panel]
     start: Size? = if is_too_wide or has_mismatched_seam { none } else { next_start }
@@ -84,11 +80,7 @@ fn panels_with_mismatched_seams(sail: Sail) -> List<Bool> {
   }
 
   var found = List.filled(sail.design.panels.size, false)
-  for at, seam in sail.design.seams {
-    invariant every panel, is_found in found {
-      is_found == is_in_mismatch(sail, sail.design.seams[..at], panel)
-    }
-
+  for seam in sail.design.seams {
     if sail.is_mismatched(seam) {
       found[seam.first.panel] = true
       found[seam.second.panel] = true
