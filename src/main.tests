@@ -59,6 +59,37 @@ test "check flags the panels that a narrower roll can't take" with scenarios {
   })
 }
 
+const designs = embed "../test/designs/"
+
+fn design_file(name: Str) -> Text {
+  (_, contents) = designs.first_where(file => file.0 == name) else panic("it's in test/designs")
+  contents.utf8_lossy()
+}
+
+// Runs a test's commands on a machine that has one of test/designs, as design.sail.
+fn with_design(name: Str, scene: fn()) {
+  scenarios.run(main, autostart: false, () => {
+    write_file("design.json", design_file("{name}.json"))
+    expect run_command("pack design.json -o design.sail") == CommandResult {}
+    scene()
+  })
+}
+
+test "a panel that's drawn to fill the cloth is cut, whatever its corners" with scenarios {
+  name = each("cross_cut", "corners")
+  with_design(name, () => {
+    expect run_command("cut design.sail -o a.dxf")
+      == CommandResult { stdout: design_file("{name}.out") }
+  })
+}
+
+test "a panel that fills the cloth is held back from a roll that's any narrower" with scenarios {
+  with_design("cross_cut", () => {
+    expect run_command("check design.sail --roll 913.999")
+      == CommandResult { exit_code: 1, stdout: design_file("cross_cut_narrow.out") }
+  })
+}
+
 test "check refuses a file that isn't a usable design" with scenarios {
   with_jib(() => {
     expect run_command("check jib.json") == refused("jib.json: it isn't a sail design file")

@@ -1,0 +1,11 @@
+Jib: roll 914 mm wide, seams to match within 1 mm
+
+Seam  Kind  First        Length  Second        Length  Difference  Marks  Result
+   1  lap   low/upper  2332.500  high/lower  2332.500       0.000      5  ok
+
+Panel  Grain    Length    Width  Result
+low        0  3084.000  914.000  ok
+high       0  2416.500  914.000  ok
+
+0 seams mismatched, 0 panels too wide.
+2 of 2 panels can be cut, from 5520.5 mm of cloth.
