@@ -1,4 +1,5 @@
-import ./design { Panel }
+import vectors { vec2 }
+import ./design { Edge, Panel, Segment }
 import ./samples { at_mm, encloses, mm, panel_of, rectangle }
 
 fn cut(panel: Panel, allowances: [Int]) -> List<Point> {
@@ -117,5 +118,118 @@ test "a triangle gets no more than each allowance" (x: Cell, y: Cell, widths: [W
     probe = side.line.from.plus(side.line.to).vector() / 2.0
       + outward * (F64(allowances[side.edge]) + 3.0)
     expect not encloses(corners, probe.x, probe.y)
+  }
+}
+
+// Returns a panel of straight segments, with an edge that starts at each list's first point.
+fn traced_panel(edges: [List<Vector>]) -> Panel {
+  traced = edges.map(starts => Edge {
+    name: "e",
+    hem: 0,
+    segments: starts.map(at => Segment { x: point.nearest(at.x), y: point.nearest(at.y) }),
+  })
+
+  Panel { name: "p", grain: 0, edges: traced }
+}
+
+// A mirror image also runs the other way round.
+fn mirrored(panel: Panel) -> Panel {
+  edges = panel.edges.map(edge => Edge {
+    ..edge,
+    segments: edge.segments.map(segment => Segment { ..segment, x: -segment.x, bow: -segment.bow }),
+  })
+
+  Panel { ..panel, edges }
+}
+
+// An edge that leaves the origin at `angle`, and turns left by `bend` radians in each micrometre.
+type TrueEdge { angle: F64, bend: F64 }
+
+// Returns the point that's `along` the edge, and then `out` to its right.
+fn TrueEdge.at(self, along: F64, out: F64) -> Vector {
+  (middle, end) = (@angle + @bend * along / 2.0, @angle + @bend * along)
+  chord = if @bend == 0.0 { along } else { 2.0 * (@bend * along / 2.0).sin() / @bend }
+  vec2(middle.cos(), middle.sin()) * chord + vec2(end.sin(), -end.cos()) * out
+}
+
+type Degrees = Int where 8 <= it <= 85
+type Millimetres = Int where 0 <= it <= 20
+
+// The narrower edge comes along the x axis to the origin, where the wider one leaves it.
+test "at any outside corner, the wider allowance ends on the narrower one's line, or steps" (
+  degrees: Degrees,
+  narrow_mm: Millimetres,
+  extra_mm: Millimetres,
+  bow: Bow,
+  is_traced: Bool,
+  is_mirrored: Bool,
+) {
+  (narrow, wide) = (narrow_mm * mm, (narrow_mm + 1 + extra_mm) * mm)
+  edge = TrueEdge { angle: F64(degrees).to_radians(), bend: F64(bow) / 2e6 }
+  (length, steps) = (200_000.0, if is_traced { 80 } else { 1 })
+  end = edge.at(length, 0.0)
+  var panel = traced_panel([
+    [vec2(-500_000.0, 0.0)],
+    List.filled_by(steps, step => edge.at(length * F64(step) / F64(steps), 0.0)),
+    [end],
+    [vec2(end.x, 500_000.0)],
+  ])
+  if not is_traced {
+    panel.edges[1].segments[0].bow =
+      point.nearest(-F64(bow) * (edge.at(length / 2.0, 0.0) - end / 2.0).length())
+  }
+
+  outline = Outline(if is_mirrored { mirrored(panel) } else { panel })
+  corners = cutting_line(outline, [narrow, wide, wide, narrow])
+    .map(corner => if is_mirrored { Point { ..corner, x: -corner.x } } else { corner })
+
+  // This follows the wider edge's true cutting line to the crossing. It starts a little before the
+  // corner, which is where the crossing is if the turn is nearly square.
+  var along = -F64(wide)
+  while along < length and edge.at(along, F64(wide)).y < -F64(narrow) { along += 20.0 }
+  run_on = edge.at(along, F64(wide)).x
+
+  // The program follows short lines in place of an arc, which moves the crossing a little.
+  slack = 600.0
+  lowest = corners.map(corner => corner.y).min() else panic("it has corners")
+  if run_on < F64(2 * wide) - slack {
+    expect lowest == -narrow
+    expect corners.any(corner => corner.y == -narrow and F64(corner.x).is_near(run_on, slack))
+  } else if run_on > F64(2 * wide) + slack {
+    expect corners.has(Point { x: 0, y: -narrow })
+    expect corners.any(corner => (corner.vector() - edge.at(0.0, F64(wide))).length() < slack)
+  }
+}
+
+type Chamfer = Int where 1 <= it <= 12
+
+// Each turn is 37 or 53 degrees, which is always mitred. Many chamfers are too short for it.
+test "a convex panel is cut along its edges' cutting lines, and never beyond one" (
+  chamfers: [Chamfer; 4],
+  widths: [Width; 8],
+  is_mirrored: Bool,
+) {
+  [a, b, c, d] = chamfers
+  drawn = panel_of("p", [
+    (3 * a, 0, 0),
+    (500 - 4 * b, 0, 0),
+    (500, 3 * b, 0),
+    (500, 400 - 3 * c, 0),
+    (500 - 4 * c, 400, 0),
+    (3 * d, 400, 0),
+    (0, 400 - 4 * d, 0),
+    (0, 4 * a, 0),
+  ])
+  outline = Outline(if is_mirrored { mirrored(drawn) } else { drawn })
+  allowances: List<Allowance> = widths.map(width => width * 13 * mm)
+  for line in ring_through(cutting_line(outline, allowances)) {
+    for probe in [line.from.vector(), line.from.plus(line.to).vector() / 2.0] {
+      beyond = outline.sides.map(side => {
+        outward = right_of(direction(side.line.from, side.line.to))
+        (probe - side.line.from.vector()).dot(outward) - F64(allowances[side.edge])
+      })
+
+      expect beyond.all(gap => gap <= 2.0) and beyond.any(gap => gap >= -2.0)
+    }
   }
 }
