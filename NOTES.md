@@ -1,24 +1,27 @@
 # Notes
 
 ## Open questions
-- **Does the loft already have a file layout?** SPEC.md calls the design file invented and gives no layout, so this project defines one.
-- **Can a design's outlines already include cloth for seams?** Taken as no: a design always holds sewing lines, and only the cutting file holds allowances.
-- **Can a panel be drawn face down?** Taken as no: every panel is drawn as seen from the same side of the sail, clockwise or not. That decides which ends of two joined edges meet.
-- **Should a flagged panel still be cut?** Taken as no, since cloth can't be uncut. A panel that's too wide, and both panels of a seam that doesn't match, are left out of the cutting file. The others are written.
+None.
 
 ## Rules that must always hold
 1. Both sides of a seam get the same number of marks, in matching order, even when the edges run opposite ways.
-2. An allowance is never added twice, and no edge goes without its own.
+2. An allowance is never added twice, and away from its corners every edge has the whole of its own.
 3. A panel is never turned off its grain to make it fit.
 4. Nothing is cut off the side of the roll or out of another panel, and a panel that's left out is always flagged.
 5. A seam whose sides differ by more than the tolerance is always flagged.
 6. A damaged design is refused, and a design is never overwritten by its own output.
+7. A panel is never held back for cloth beyond its mitred allowances.
 
 ## Other rules
+- The file layout is this project's own, as FORMAT.md gives it.
+- A design's outlines are always sewing lines, and only the cutting file holds allowances.
+- Every panel is drawn as seen from the same side of the sail, clockwise or not. That decides which ends of two joined edges meet.
+- A panel that's too wide, and both panels of a seam that doesn't match, are left out of the cutting file. The others are written.
 - A seam is divided into the fewest equal parts, at least two, that are no longer than the mark spacing on its longer side. Each part is marked at its middle, and marks are numbered from the start of the seam's first edge.
 - A seam that differs by exactly the tolerance matches, and a panel that's exactly as wide as the roll fits.
 - Lengths follow the true arcs. The cutting file has short lines in their place, which stray by at most about 0.01 mm, and a panel's width is measured on those.
-- Outside corners are mitred. A sharp tip is cut off where it would run on for more than twice the wider allowance.
+- A sharp tip is cut off where it would run on for more than twice the wider allowance.
+- Past a corner, an arc's cutting line runs straight on.
 - At an inside corner, a dart or a narrow slot, the allowances share the cloth, and no slit is cut between them.
 - Panels go end to end in the design's order, 20 mm apart, against the roll's lower edge. They aren't nested or turned end for end.
 - A design is refused if it has no panels, two panels with one name, an outline that crosses or touches itself, a segment with no length, or an arc of more than a half circle.

@@ -11,6 +11,11 @@ Build it with `stet release -o out/sailcheck`, and then try the example:
 
 Lengths are in millimetres, and `--roll` replaces the design's roll width. The exit code is 0 if every panel can be cut, 1 if any is flagged, and 2 if the command couldn't do its job. [FORMAT.md](FORMAT.md) describes the design file and the DXF, and [NOTES.md](NOTES.md) has the open questions and the smaller rules.
 
+## Corners
+Outside corners are mitred: the two cutting lines meet where they cross, and a wider allowance ends there, on the narrower one's line. If the edges are so nearly in line that the narrower line would run on past the corner for more than twice the wider allowance, the cut steps from one to the other.
+
+**If the wider edge is too short for its mitre,** the narrower line runs on until it meets the next cutting line, and the short edge keeps only what's inside it. The same limit applies, and past it the cut steps.
+
 ## What's proved
 - **Marks.** For any two lengths, marks come in pairs, at least two of them, each at the same share of both sides. They're in matching order, whether the edges run the same way or opposite ways. Finding which way the edges run, and drawing the marks on their panels, is only tested.
 - **Allowances.** Each edge is assigned exactly one: its side of its seam's kind, or else its hem. Links are refused exactly when they name something that doesn't exist, sew an edge twice or sew a hemmed edge. Moving the outline out by that much is only tested.
@@ -19,7 +24,7 @@ Lengths are in millimetres, and `--roll` replaces the design's roll width. The e
 - **Files.** No bytes can make the design file's decoder panic, and it accepts nothing with a wrong checksum.
 
 ## What's only tested, or checked at run time
-- The geometry is tested on hand-worked and generated panels: arcs, crossings, allowances and grain.
+- The geometry is tested on hand-worked and generated panels: arcs, crossings, allowances, mitres and grain.
 - The report, the DXF and the SVG are tested. test/cutting.py writes its own designs and measures the DXF, with 1,000 panels, with 100,000 segments in one panel, and at the format's largest coordinates. No real cutter or CAD program has read the DXF.
 - A design reads back as it was written, and an output is whole or absent after a crash. Both are tested.
 - Every save first checks that the output isn't the input. Arithmetic outside the decoder is checked for overflow as it runs.

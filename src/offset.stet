@@ -1,8 +1,10 @@
 // Adds allowances to a sewing line. Each side gets a strip of cloth as wide as its allowance, each
 // outside corner gets a patch between its two strips, and the cut goes around the lot. Where strips
-// overlap, as at an inside corner, they share the cloth.
+// overlap, as at an inside corner, they share the cloth. At an outside corner between unequal
+// allowances, the wider one is cut back to the narrower one's line.
 import ./boundary
 import ./design { Allowance }
+import ./fence { Fence }
 import ./lines { Line, ring_through }
 import ./outline { Outline }
 import ./point { Point, Vector, direction, right_of }
@@ -10,36 +12,42 @@ import ./point { Point, Vector, direction, right_of }
 // A corner's patch runs on past each strip by at most this many times the wider allowance.
 const miter_limit = 2.0
 
-type Strip { line: Line, heading: Vector, width: F64 }
+type Strip { line: Line, edge: Int, heading: Vector, width: F64 }
+
+// `rim` is the way from one strip's outer side to the next one's. At an inside corner, `wedge` is a
+// ring that closes the ends of both strips.
+type Joint { rim: List<Point>, wedge: List<Point> = [] }
 
 // Returns the corners of the cutting line, counterclockwise. `allowances` has one for each edge.
 // Only a design's sewing line can be an Outline, so what this returns can't be given to it again.
 pub fn cutting_line(outline: Outline, allowances: [Allowance]) -> List<Point> {
   strips = outline.sides.map(side => Strip {
     line: side.line,
+    edge: side.edge,
     heading: direction(side.line.from, side.line.to),
     width: F64(allowances[side.edge]),
   })
 
-  var rim = List<Point>(), strip_ends = List<Line>()
-  for at, before in strips {
-    after = strips[(at + 1) % strips.size]
-    corner = before.line.to
-    is_inside_corner = before.line.step().cross(after.line.step()) < 0
-    if is_gentle(before, after) {
-      rim.push(before.beyond_end(before.width * half_turn_tangent(before, after)))
-    } else if is_inside_corner {
-      ends = [before.beyond_end(0.0), after.before_start(0.0)]
-      rim.extend(ends)
-      for end in ends {
-        if end != corner { strip_ends.push(Line { from: corner, to: end }) }
-      }
-    } else {
-      rim.extend(patch(before, after))
-    }
-  }
+  var joints =
+    List.filled_by(strips.size, at => joint_between(strips[at], strips[(at + 1) % strips.size]))
+  for at in unequal_corners(strips) { cut_off_ears(edit joints, strips, at) }
 
-  boundary.around(ring_through(rim) + strip_ends)
+  rim = ring_through(joints.flat_map(joint => joint.rim))
+  boundary.around(rim + joints.flat_map(joint => ring_through(joint.wedge)))
+}
+
+// This is positive at an outside corner, and negative at an inside one.
+fn turn(before: Strip, after: Strip) -> Int { before.line.step().cross(after.line.step()) }
+
+fn joint_between(before: Strip, after: Strip) -> Joint {
+  if is_gentle(before, after) {
+    Joint { rim: [before.beyond_end(before.width * half_turn_tangent(before, after))] }
+  } else if turn(before, after) < 0 {
+    ends: List<Point> = [before.beyond_end(0.0), after.before_start(0.0)]
+    Joint { rim: ends, wedge: ends + [before.line.to] }
+  } else {
+    Joint { rim: patch(before, after) }
+  }
 }
 
 // These return points in line with the strip's outer side.
@@ -71,7 +79,7 @@ fn patch(before: Strip, after: Strip) -> List<Point> {
   // Divided by the sine, these are how far each outer side has to run on to meet the other.
   (run_on, run_back) = (after.width - before.width * cosine, before.width - after.width * cosine)
 
-  // The wider strip already stands out past the narrower one, so the cut just steps between them.
+  // The wider strip already stands out past the narrower one, so the rim just steps between them.
   if run_on <= 0.0 or run_back <= 0.0 { return [before.beyond_end(0.0), after.before_start(0.0)] }
 
   limit = miter_limit * max(before.width, after.width)
@@ -79,4 +87,86 @@ fn patch(before: Strip, after: Strip) -> List<Point> {
 
   // A sharp tip is cut off.
   [before.beyond_end(min(run_on / sine, limit)), after.before_start(min(run_back / sine, limit))]
+}
+
+// Returns the strips that end at an outside corner between unequal allowances. The widest come
+// first, since a narrower one's mitre may run past a short edge and through theirs.
+fn unequal_corners(strips: [Strip]) -> List<Int> {
+  var corners = List<(Int, F64)>()
+  for at, before in strips {
+    after = strips[(at + 1) % strips.size]
+    if before.width != after.width and turn(before, after) > 0 {
+      corners.push((at, min(before.width, after.width)))
+    }
+  }
+
+  corners.sorted_by(((_, narrower)) => -narrower).map(((at, _)) => at)
+}
+
+// Ends the wider allowance on the narrower one's line, at the outside corner after strip `at`. An
+// ear that's too long to cut off is left as a step.
+fn cut_off_ears(edit joints: [Joint], strips: [Strip], at: Int) {
+  (before, after) = (strips[at], strips[(at + 1) % strips.size])
+  (narrow, way) = if before.width < after.width { (before, 1) } else { (after, -1) }
+  fence = Fence {
+    corner: before.line.to,
+    heading: narrow.heading * F64(way),
+    outward: right_of(narrow.heading),
+    width: narrow.width,
+    limit: miter_limit * max(before.width, after.width),
+  }
+
+  // The path follows the rim away from the corner. `owners` has the joint of each of its points.
+  near = joints_near(fence, strips, at, way)
+  var path = List<Point>(), owners = List<Int>()
+  for owner in near {
+    if way < 0 { joints[owner].rim.reverse() }
+    path.append(replace(edit joints[owner].rim, []))
+    owners.grow_to(path.size, owner)
+  }
+
+  (start, end) = fence.ears_in(path)
+  for step, point in path {
+    edit joint = joints[owners[step]]
+    if start < step < end and fence.is_beyond(point) {
+      joint.rim.extend(fence.crossings_beside(path, step))
+      joint.wedge = fence.clip(joint.wedge)
+    } else {
+      joint.rim.push(point)
+    }
+  }
+
+  if way < 0 {
+    for owner in near { joints[owner].rim.reverse() }
+  }
+}
+
+// Returns the joints whose rim may be part of the corner's ears, going away from it.
+fn joints_near(fence: Fence, strips: [Strip], at: Int, way: Int) -> List<Int> {
+  var near: List<Int> = [at]
+  for distance in 1..strips.size {
+    next = (at + way * distance).floor_mod(strips.size)
+    (before, after) = (strips[next], strips[(next + 1) % strips.size])
+
+    // Only allowance is ever cut off, and never the panel itself.
+    if fence.is_beyond(before.line.to) { break }
+
+    // An edge that's too short for the mitre still steps if it's nearly in line.
+    (from, to) = if way > 0 {
+      (before.before_start(0.0), before.beyond_end(0.0))
+    } else {
+      (after.beyond_end(0.0), after.before_start(0.0))
+    }
+
+    if before.edge != after.edge and fence.is_beyond(to) and not fence.is_approached_by(from, to) {
+      break
+    }
+
+    near.push(next)
+
+    // From here on, even a whole allowance falls short of the fence.
+    if -fence.excess(before.line.to) >= max(before.width, after.width) { break }
+  }
+
+  near
 }

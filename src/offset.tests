@@ -21,6 +21,34 @@ test "the cut steps where the allowance changes along a straight side" {
     == points([(0, -10), (50, -10), (50, -20), (100, -20), (100, 100), (0, 100)])
 }
 
+// Its second edge leaves the first at (100, 0), and is this many times (4, 3) long.
+fn slanted(times: Int) -> Panel {
+  (x, y) = (100 + 4 * times, 3 * times)
+  panel_of("p", [(0, 0, 0), (100, 0, 0), (x, y, 0), (x, 400, 0), (0, 400, 0)])
+}
+
+test "a wider allowance ends on the narrower one's line" {
+  (narrow, crossing) = each((0, 150), (15, 130))
+  expect cut(slanted(50), [narrow, 30, 0, 0, 0]).first_items(2)
+    == points([(0, -narrow), (crossing, -narrow)])
+}
+
+test "a mitre runs on for up to twice the wider allowance, and any longer is a step" {
+  panel = panel_of("p", [(0, 0, 0), (100, 0, 0), (340, 70, 0), (340, 400, 0), (0, 400, 0)])
+  expect cut(panel, [11, 24, 24, 0, 0])[1] == at_mm(148, -11)
+  expect cutting_line(Outline(panel), [10_999, 24_000, 24_000, 0, 0])[1..3]
+    == [Point { x: 100_000, y: -10_999 }, Point { x: 106_720, y: -23_040 }]
+}
+
+test "past an edge that's too short for its mitre, the narrower line runs on to the next" {
+  expect cut(slanted(2), [10, 30, 15, 0, 0]) == points([(0, -10), (123, -10), (123, 400), (0, 400)])
+}
+
+test "a short edge that's nearly in line keeps its whole allowance" {
+  tab = panel_of("p", [(0, 0, 0), (100, 0, 0), (130, 1, 0), (300, 10, 0), (300, 99, 0), (0, 99, 0)])
+  expect encloses(cut(tab, [10, 40, 10, 0, 0, 0]), 115_000.0, -39_000.0)
+}
+
 test "allowances share the cloth at an inside corner, and fill a narrow slot" {
   ell = panel_of("p", [(0, 0, 0), (90, 0, 0), (90, 30, 0), (30, 30, 0), (30, 90, 0), (0, 90, 0)])
   expect cut(ell, [0, 0, 10, 5, 0, 0])
@@ -83,7 +111,25 @@ fn distance(point: Vector, line: Line) -> F64 {
   (offset - step * (offset.dot(step) / step.dot(step)).clamp(0.0, 1.0)).length()
 }
 
-test "any panel gets all of each allowance, and no cloth that's far from its sewing line" (
+// Whether a point is beyond the narrower cutting line of an outside corner between unequal
+// allowances, and no further from the corner than that line may run on.
+fn is_in_ear(point: Vector, outline: Outline, allowances: [Allowance]) -> Bool {
+  for at, before in outline.sides {
+    after = outline.sides[(at + 1) % outline.sides.size]
+    (one, other) = (allowances[before.edge], allowances[after.edge])
+    if one == other or before.line.step().cross(after.line.step()) <= 0 { continue }
+    narrow = if one < other { before.line } else { after.line }
+    (offset, heading) = (point - before.line.to.vector(), direction(narrow.from, narrow.to))
+    if offset.dot(right_of(heading)) > F64(min(one, other))
+        and offset.dot(heading).abs() <= F64(2 * max(one, other)) {
+      return true
+    }
+  }
+
+  false
+}
+
+test "any panel gets all of each allowance but its ears, and no cloth that's far from its sewing line" (
   starts: List<(Cell, Cell, Bow)>,
   widths: [Width; 15],
 ) {
@@ -92,10 +138,14 @@ test "any panel gets all of each allowance, and no cloth that's far from its sew
   corners = cutting_line(outline, allowances)
   cuts = ring_through(corners)
   for side in outline.sides {
+    sewn = side.line.from.vector()
+    expect encloses(corners, sewn.x, sewn.y) or cuts.any(line => distance(sewn, line) <= 2.0)
+
     outward = right_of(direction(side.line.from, side.line.to))
     for (along, across) in [(0.02, 1.0), (0.5, 1.0), (0.98, 1.0), (0.3, 0.4)] {
       depth = F64(allowances[side.edge]) * across
       probe = side.line.from.vector() + side.line.step().vector() * along + outward * depth
+      if is_in_ear(probe, outline, allowances) { continue }
       expect encloses(corners, probe.x, probe.y) or cuts.any(line => distance(probe, line) <= 2.0)
     }
   }
@@ -199,6 +249,24 @@ test "at any outside corner, the wider allowance ends on the narrower one's line
     expect corners.has(Point { x: 0, y: -narrow })
     expect corners.any(corner => (corner.vector() - edge.at(0.0, F64(wide))).length() < slack)
   }
+}
+
+type Wobble = Int where -100 <= it <= 100
+
+// Each short segment's strip points its own way, so any of them may be the one that stands out.
+test "an edge that was traced by hand leaves no ear" (
+  wobbles: [Wobble; 40],
+  narrow_mm: Millimetres,
+  is_square: Bool,
+  is_mirrored: Bool,
+) {
+  edge = TrueEdge { angle: if is_square { 1.57 } else { 0.9 }, bend: 0.0 }
+  starts = List.filled_by(40, step => edge.at(1500.0 * F64(step + 1), F64(wobbles[step])))
+  end = edge.at(200_000.0, 0.0)
+  panel = traced_panel([[vec2(-500_000.0, 0.0)], [vec2(0.0, 0.0)] + starts, [end]])
+  outline = Outline(if is_mirrored { mirrored(panel) } else { panel })
+  corners = cutting_line(outline, [narrow_mm * mm, 40 * mm, 0])
+  expect corners.map(corner => corner.y).min() == -narrow_mm * mm
 }
 
 type Chamfer = Int where 1 <= it <= 12
