@@ -1,5 +1,5 @@
 // What the knife and the pen do for each piece, in no particular file format.
-import ./lines { ring_through }
+import ./lines { Line, LineIndex, ring_through }
 import ./piece { Piece, Tick }
 import ./point { Point, nearest }
 
@@ -18,6 +18,7 @@ pub data Shape { layer: Layer, figure: Figure }
 
 // In micrometres.
 const tick_reach = 10_000  // How far a mark goes on inside the sewing line.
+const tick_overrun = 100   // How far a mark may go past the cut, which only roughly follows an arc.
 const tick_label_inset = 28_000
 const tick_label_height = 12_000
 const max_name_height = 50_000
@@ -37,7 +38,8 @@ pub fn of_piece(piece: Piece, start: Int) -> List<Shape> {
 
   shift = Point { x: start, y: 0 }
   var shapes: List<Shape> = [Shape { layer: :sewing, figure: ring(piece.sewing, shift) }]
-  for tick in piece.ticks { shapes.extend(tick_shapes(tick, shift)) }
+  cut = LineIndex(ring_through(piece.cut))
+  for tick in piece.ticks { shapes.extend(tick_shapes(tick, cut, shift)) }
   shapes.extend(grain_and_name(piece, shift))
   shapes.push(Shape { layer: :cut, figure: ring(piece.cut, shift) })
   shapes
@@ -48,9 +50,9 @@ fn ring(corners: [Point], shift: Point) -> Figure {
 }
 
 // A mark crosses the allowance and the sewing line, so it shows however the seam is lapped.
-fn tick_shapes(tick: Tick, shift: Point) -> [Shape; 2] {
+fn tick_shapes(tick: Tick, cut: LineIndex, shift: Point) -> [Shape; 2] {
   point = tick.point.plus(shift)
-  outer = point.moved(tick.outward * F64(tick.allowance))
+  outer = point.moved(tick.outward * cloth_outside(tick, cut))
   inner = point.moved(tick.outward * F64(-tick_reach))
   center = point.moved(tick.outward * F64(-tick_label_inset))
   [
@@ -60,6 +62,23 @@ fn tick_shapes(tick: Tick, shift: Point) -> [Shape; 2] {
       figure: :words(Words { text: tick.label, center, height: tick_label_height }),
     },
   ]
+}
+
+// Returns how far it is from a mark to the cut, which beside a mitre is less than the allowance.
+fn cloth_outside(tick: Tick, cut: LineIndex) -> F64 {
+  var room = F64(tick.allowance)
+  if tick.allowance <= tick_overrun { return room }
+
+  end = tick.point.moved(tick.outward * F64(tick.allowance - tick_overrun))
+  for at in cut.touching(Line { from: tick.point, to: end }) {
+    line = cut.lines[at]
+    leaving = tick.outward.cross(line.step().vector())
+    if leaving > 0.0 {
+      room = min(room, F64(line.from.minus(tick.point).cross(line.step())) / leaving)
+    }
+  }
+
+  room
 }
 
 fn grain_and_name(piece: Piece, shift: Point) -> [Shape; 2] {

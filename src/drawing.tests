@@ -20,6 +20,13 @@ test "a mark runs from the cut to just inside the sewing line" {
     == Figure.words(Words { text: "1-2", center: at_mm(1800, 472), height: 12 * mm })
 }
 
+test "a mark beside a mitre stops at the cut, and so stays on the roll" {
+  panel = panel_of("p", [(0, 0, 0), (100, 0, 0), (300, 150, 0), (0, 150, 0)])
+  mark = Mark { seam: 0, pair: 0, edge: edge_id(0, 1), distance: 10 * mm }
+  shapes = of_piece(Piece(panel, Outline(panel), [10 * mm, 40 * mm, 0, 0], [mark]), 0)
+  expect on_layer(shapes, :mark) == [Figure.stroke(at_mm(120, 0), at_mm(102, 24))]
+}
+
 test "the grain line stays on the cloth of a hollow panel" {
   hollow =
     panel_of("p", [(0, 0, 0), (900, 0, 0), (900, 400, 0), (500, 400, 0), (500, 50, 0), (0, 400, 0)])

@@ -19,7 +19,7 @@ pub type Piece {
   claim every corner in @cut { 0 <= corner.x <= @length and 0 <= corner.y <= @width }
   claim @cut.any(corner => corner.y == 0) and @cut.any(corner => corner.y == @width)
 
-// A mark on the sewing line, with the way out of the panel and how much cloth lies that way.
+// A mark on the sewing line, with the way out of the panel and its edge's allowance.
 pub data Tick { label: Text, point: Point, outward: Vector, allowance: Allowance }
 
 pub fn Piece.new(panel: Panel, outline: Outline, allowances: [Allowance], marks: [Mark]) -> Piece {
