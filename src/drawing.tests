@@ -1,7 +1,10 @@
 import ./design { Panel }
 import ./marks { Mark }
 import ./outline { Outline }
-import ./samples { at_mm, edge_id, mm, panel_of, rectangle }
+import ./plan
+import ./sail { Sail }
+import ./source
+import ./samples { at_mm, edge_id, encloses, mm, panel_of, rectangle }
 
 fn on_layer(shapes: [Shape], layer: Layer) -> List<Figure> {
   shapes.filter(shape => shape.layer == layer).map(shape => shape.figure)
@@ -40,4 +43,44 @@ test "a sliver with no width left on its grain can still be drawn" {
   sliver.grain = 15
   expect plain_piece(sliver).width == 0
   expect of_piece(plain_piece(sliver), 0).size == 4
+}
+
+// Returns the labels of a piece's marks, which come before its name.
+fn labels_of(piece: Piece) -> List<Words> {
+  labels = on_layer(of_piece(piece, 0), :label).filter_map(figure => {
+    if figure is :words(words) { words } else { none }
+  })
+
+  expect labels.map(label => label.text) == piece.ticks.map(tick => tick.label) + [piece.name]
+  labels[..piece.ticks.size]
+}
+
+// Takes each character to be as wide as it's high. A label may touch the cut.
+fn is_on_cloth(label: Words, piece: Piece) -> Bool {
+  (x, y) = (label.text.size * label.height / 2 - 1, label.height / 2 - 1)
+  box = [(-x, -y), (x, -y), (x, y), (-x, y)].map(((right, up)) => label.center.plus(Point {
+    x: right,
+    y: up,
+  }))
+
+  cuts = ring_through(piece.cut)
+  encloses(piece.cut, F64(label.center.x), F64(label.center.y))
+    and not ring_through(box).any(side => cuts.any(cut => cut.touches(side)))
+    and not piece.cut.any(corner => encloses(box, F64(corner.x), F64(corner.y)))
+}
+
+fn is_by_its_mark(label: Words, piece: Piece) -> Bool {
+  gaps = piece.ticks.map(tick => tick.point.minus(label.center).vector().length())
+  own = piece.ticks.find_where(tick => tick.label == label.text) else panic("it has a mark")
+  gaps.count(gap => gap <= gaps[own]) == 1
+}
+
+const gores_json: [u8] = embed "../test/designs/gores.json"
+
+test "each number on a narrow gore is on the cloth, by its own mark" {
+  for entry in plan.make(Sail(source.parse(gores_json))) {
+    labels = labels_of(entry.piece)
+    expect labels.filter(label => not is_on_cloth(label, entry.piece)) == []
+    expect labels.filter(label => not is_by_its_mark(label, entry.piece)) == []
+  }
 }

@@ -90,6 +90,17 @@ test "a panel that fills the cloth is held back from a roll that's any narrower"
   })
 }
 
+test "cut numbers every mark of panels that come to a point" with scenarios {
+  with_design("gores", () => {
+    expect run_command("cut design.sail -o a.dxf")
+      == CommandResult { stdout: design_file("gores.out") }
+    file = read_file("a.dxf") else panic("it was written")
+    for seam in 1..=2 {
+      for mark in 1..=11 { expect file.count("\n1\n{seam}-{mark}\n") == 2 }
+    }
+  })
+}
+
 test "check refuses a file that isn't a usable design" with scenarios {
   with_jib(() => {
     expect run_command("check jib.json") == refused("jib.json: it isn't a sail design file")
