@@ -1,4 +1,4 @@
-import ./design { Panel }
+import ./design { Allowance, Angle, Panel }
 import ./marks { Mark }
 import ./outline { Outline }
 import ./plan
@@ -55,9 +55,10 @@ fn labels_of(piece: Piece) -> List<Words> {
   labels[..piece.ticks.size]
 }
 
-// Takes each character to be as wide as it's high. A label may touch the cut.
-fn is_on_cloth(label: Words, piece: Piece) -> Bool {
-  (x, y) = (label.text.size * label.height / 2 - 1, label.height / 2 - 1)
+// Takes each character to be as wide as it's high. A label that touches the cut doesn't count,
+// unless there's a micrometre of slack.
+fn is_on_cloth(label: Words, piece: Piece, slack: Int = 1) -> Bool {
+  (x, y) = (label.text.size * label.height / 2 - slack, label.height / 2 - slack)
   box = [(-x, -y), (x, -y), (x, y), (-x, y)].map(((right, up)) => label.center.plus(Point {
     x: right,
     y: up,
@@ -82,5 +83,60 @@ test "each number on a narrow gore is on the cloth, by its own mark" {
     labels = labels_of(entry.piece)
     expect labels.filter(label => not is_on_cloth(label, entry.piece)) == []
     expect labels.filter(label => not is_by_its_mark(label, entry.piece)) == []
+  }
+}
+
+// Returns a piece with this many marks on each edge, at the middles of equal parts.
+fn marked_piece(panel: Panel, allowances: [Allowance], counts: [Int]) -> Piece {
+  outline = Outline(panel)
+  var marks = List<Mark>()
+  for edge, count in counts {
+    for pair in 0..count {
+      distance = outline.length(edge) * (2 * pair + 1) / (2 * count)
+
+      // So the labels are from three to six characters long.
+      marks.push(Mark { seam: 33 * edge, pair, edge: edge_id(0, u32(edge)), distance })
+    }
+  }
+
+  Piece(panel, outline, allowances, marks)
+}
+
+type Count = Int where 0 <= it <= 12
+type Width = Int where 0 <= it <= 2
+type Hundreds = Int where 1 <= it <= 30
+type Tens = Int where 1 <= it <= 30
+
+// These run from long, thin strips and gores to small, crowded patches.
+test "on any panel, each number is on the cloth by its mark, and moves only if it has to" (
+  length: Hundreds,
+  ends: (Tens, Width),
+  is_bowed: Bool,
+  grain: Angle,
+  widths: [Width; 4],
+  counts: [Count; 4],
+) {
+  (far, broad, narrow) = (100 * length, 10 * ends.0, 1 + 20 * ends.1)
+  drawn = panel_of("p", [
+    (0, 0, if is_bowed { -10 } else { 0 }),
+    (far, 0, 0),
+    (far, broad, 0),
+    (0, narrow, 0),
+  ])
+  piece = marked_piece(Panel { ..drawn, grain }, widths.map(width => 6 * mm * width), [
+    counts[0],
+    min(counts[1], broad / 5),
+    counts[2],
+    min(counts[3], narrow / 5),
+  ])
+  for at, label in labels_of(piece) {
+    expect is_on_cloth(label, piece) and is_by_its_mark(label, piece)
+    expect 500 <= label.height <= 12 * mm
+
+    tick = piece.ticks[at]
+    usual = Words { ..label, center: tick.point.moved(tick.outward * -28_000.0), height: 12 * mm }
+    if is_on_cloth(usual, piece, slack: 0) and is_by_its_mark(usual, piece) {
+      expect label == usual
+    }
   }
 }

@@ -7,6 +7,7 @@ import random
 import struct
 import subprocess
 import zlib
+from xml.etree import ElementTree
 
 
 def name(text):
@@ -42,7 +43,8 @@ def cut(panels, seams, roll, spacing=300):
     return read_pieces("test.dxf")
 
 
-# Returns each piece's rings by layer, and its marks' strokes by label. A CUT ring ends a piece.
+# Returns each piece's rings by layer, and its marks' strokes and labels by their text. A label is
+# its centre and its height. A CUT ring ends a piece.
 def read_pieces(path):
     with open(path) as file:
         lines = file.read().splitlines()
@@ -57,16 +59,36 @@ def read_pieces(path):
     def point(entity, code):
         return complex(float(entity[code]), float(entity[code + 10]))
 
-    pieces, piece = [], {"SEW": [], "CUT": [], "marks": {}}
+    pieces, piece = [], {"SEW": [], "CUT": [], "marks": {}, "labels": {}}
     for before, entity in zip(entities, entities[1:]):
         if entity[0] == "VERTEX":
             piece[entity[8]].append(point(entity, 10))
         elif before.get(8) == "MARK":
             assert entity[1] not in piece["marks"]
             piece["marks"][entity[1]] = (point(before, 10), point(before, 11))
+            piece["labels"][entity[1]] = (point(entity, 11), float(entity[40]))
         elif entity[0] == "SEQEND" and entity[8] == "CUT":
             pieces.append(piece)
-            piece = {"SEW": [], "CUT": [], "marks": {}}
+            piece = {"SEW": [], "CUT": [], "marks": {}, "labels": {}}
+    return pieces
+
+
+# Returns the same from the picture, where y points down and a font is 1.4 times its digits' height.
+def read_picture(path):
+    def points(element):
+        return [complex(*map(float, pair.split(","))) for pair in element.get("points").split()]
+
+    pieces, elements = [], list(ElementTree.parse(path).getroot())
+    for before, element in zip(elements, elements[1:]):
+        if element.get("stroke") == "#8090a0":
+            pieces.append({"marks": {}, "labels": {}})
+        elif element.tag.endswith("polygon"):
+            pieces[-1]["CUT"] = points(element)
+        elif before.get("stroke") == "#0060d0":
+            height = float(element.get("font-size")) / 1.4
+            center = complex(float(element.get("x")), float(element.get("y")) - height / 2)
+            pieces[-1]["marks"][element.text] = points(before)
+            pieces[-1]["labels"][element.text] = (center, height)
     return pieces
 
 
@@ -134,7 +156,35 @@ def check_largest_panel():
     assert len(piece["marks"]) == 40_000
 
 
+# In a convex piece, each label has to be inside every side of the cut, and nearest to its own mark.
+def check_labels(piece):
+    sides = list(zip(piece["CUT"], piece["CUT"][1:] + piece["CUT"][:1]))
+    middle = sum(piece["CUT"]) / len(sides)
+    sewn = {
+        text: inner + (outer - inner) / abs(outer - inner) * 10
+        for text, (outer, inner) in piece["marks"].items()
+    }
+    for text, (center, height) in piece["labels"].items():
+        corners = [center + complex(x * len(text), y) * height / 2 for x in (-1, 1) for y in (-1, 1)]
+        for start, end in sides:
+            is_left = {((point - start) / (end - start)).imag > 0 for point in corners + [middle]}
+            assert len(is_left) == 1, text
+        assert min(sewn, key=lambda other: abs(sewn[other] - center)) == text
+
+
+# Radial panels, each with its own grain, are sewn side to side into a ring.
+def check_gores(count):
+    gore = [(0, [(point, 0)]) for point in (0, 3000 - 150j, 3000 + 150j)]
+    panels = [(random.uniform(-180, 180), gore) for _ in range(count)]
+    seams = [(at, 2, (at + 1) % count, 0) for at in range(count)]
+    pieces = cut(panels, seams, roll=4000) + read_picture("test.svg")
+    assert [len(piece["labels"]) for piece in pieces] == [22] * 2 * count
+    for piece in pieces:
+        check_labels(piece)
+
+
 random.seed(1)
 check_sheet(1000)
 check_traced_outline(100_000)
 check_largest_panel()
+check_gores(200)
