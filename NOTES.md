@@ -1,7 +1,7 @@
 # Notes
 
 ## Open questions
-None.
+- **Should a panel's name also be kept inside the cut?** Taken as no, since only the marks' numbers were asked for. A long name on a tapering panel can cross the cut.
 
 ## Rules that must always hold
 1. Both sides of a seam get the same number of marks, in matching order, even when the edges run opposite ways.
@@ -11,6 +11,7 @@ None.
 5. A seam whose sides differ by more than the tolerance is always flagged.
 6. A damaged design is refused, and a design is never overwritten by its own output.
 7. A panel is never held back for cloth beyond its mitred allowances.
+8. Once a panel is cut out, each mark's number is on it, by that mark, wherever there's room for the smallest size.
 
 ## Other rules
 - The file layout is this project's own, as FORMAT.md gives it.
@@ -22,6 +23,7 @@ None.
 - Lengths follow the true arcs. The cutting file has short lines in their place, which stray by at most about 0.01 mm, and a panel's width is measured on those.
 - A sharp tip is cut off where it would run on for more than twice the wider allowance.
 - Past a corner, an arc's cutting line runs straight on.
+- A number that's right in its usual place stays there, even if it overlaps another.
 - At an inside corner, a dart or a narrow slot, the allowances share the cloth, and no slit is cut between them.
 - Panels go end to end in the design's order, 20 mm apart, against the roll's lower edge. They aren't nested or turned end for end.
 - A design is refused if it has no panels, two panels with one name, an outline that crosses or touches itself, a segment with no length, or an arc of more than a half circle.

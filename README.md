@@ -16,6 +16,11 @@ Outside corners are mitred: the two cutting lines meet where they cross, and a w
 
 **If the wider edge is too short for its mitre,** the narrower line runs on until it meets the next cutting line, and the short edge keeps only what's inside it. The same limit applies, and past it the cut steps.
 
+## Marks' numbers
+A mark's number is 12 mm high, and 28 mm in from the sewing line. If it wouldn't then be wholly inside the cut and nearer to its own mark than to any other, it moves to a place that's both, up to 100 mm from its mark along the seam or across it. It's made smaller, in steps, only as far as it takes to fit and to keep clear of other numbers, marks and the panel's name. Below 4 mm it shrinks only to fit, and may cross them.
+
+**The smallest size is 0.5 mm.** If no place is found even for that, as on a sliver with no allowance, the number is drawn 0.5 mm high and centred on its mark, and may cross the cut.
+
 ## What's proved
 - **Marks.** For any two lengths, marks come in pairs, at least two of them, each at the same share of both sides. They're in matching order, whether the edges run the same way or opposite ways. Finding which way the edges run, and drawing the marks on their panels, is only tested.
 - **Allowances.** Each edge is assigned exactly one: its side of its seam's kind, or else its hem. Links are refused exactly when they name something that doesn't exist, sew an edge twice or sew a hemmed edge. Moving the outline out by that much is only tested.
@@ -25,6 +30,7 @@ Outside corners are mitred: the two cutting lines meet where they cross, and a w
 
 ## What's only tested, or checked at run time
 - The geometry is tested on hand-worked and generated panels: arcs, crossings, allowances, mitres and grain.
+- Where the marks' numbers go is tested on generated panels, and measured in the DXF and the SVG.
 - The report, the DXF and the SVG are tested. test/cutting.py writes its own designs and measures the DXF, with 1,000 panels, with 100,000 segments in one panel, and at the format's largest coordinates. No real cutter or CAD program has read the DXF.
 - A design reads back as it was written, and an output is whole or absent after a crash. Both are tested.
 - Every save first checks that the output isn't the input. Arithmetic outside the decoder is checked for overflow as it runs.

@@ -1,4 +1,5 @@
 // What the knife and the pen do for each piece, in no particular file format.
+import ./labels
 import ./lines { Line, LineIndex, ring_through }
 import ./piece { Piece, Tick }
 import ./point { Point, nearest }
@@ -19,8 +20,6 @@ pub data Shape { layer: Layer, figure: Figure }
 // In micrometres.
 const tick_reach = 10_000  // How far a mark goes on inside the sewing line.
 const tick_overrun = 100   // How far a mark may go past the cut, which only roughly follows an arc.
-const tick_label_inset = 28_000
-const tick_label_height = 12_000
 const max_name_height = 50_000
 
 // Returns the shapes of a piece that begins this far along the roll. The cut comes last, since
@@ -38,9 +37,7 @@ pub fn of_piece(piece: Piece, start: Int) -> List<Shape> {
 
   shift = Point { x: start, y: 0 }
   var shapes: List<Shape> = [Shape { layer: :sewing, figure: ring(piece.sewing, shift) }]
-  cut = LineIndex(ring_through(piece.cut))
-  for tick in piece.ticks { shapes.extend(tick_shapes(tick, cut, shift)) }
-  shapes.extend(grain_and_name(piece, shift))
+  shapes.extend(pen_shapes(piece, shift))
   shapes.push(Shape { layer: :cut, figure: ring(piece.cut, shift) })
   shapes
 }
@@ -49,19 +46,38 @@ fn ring(corners: [Point], shift: Point) -> Figure {
   :ring(corners.map(corner => corner.plus(shift)))
 }
 
+// Returns each mark and its label, and then the grain line and the name.
+fn pen_shapes(piece: Piece, shift: Point) -> List<Shape> {
+  claim every shape in result { shape.layer != :cut }
+
+  cut = LineIndex(ring_through(piece.cut))
+  strokes = piece.ticks.map(tick => tick_stroke(tick, cut))
+  (grain, name) = grain_and_name(piece)
+  var shapes = List<Shape>()
+  for at, label in labels.place(piece, cut, strokes, name) {
+    shapes.push(Shape { layer: :mark, figure: stroke(strokes[at].from, strokes[at].to, shift) })
+    shapes.push(Shape { layer: :label, figure: words(label, shift) })
+  }
+
+  shapes.push(Shape { layer: :grain, figure: stroke(grain.0, grain.1, shift) })
+  shapes.push(Shape { layer: :label, figure: words(name, shift) })
+  shapes
+}
+
+fn stroke(from: Point, to: Point, shift: Point) -> Figure {
+  :stroke(from.plus(shift), to.plus(shift))
+}
+
+fn words(label: Words, shift: Point) -> Figure {
+  :words(Words { ..label, center: label.center.plus(shift) })
+}
+
 // A mark crosses the allowance and the sewing line, so it shows however the seam is lapped.
-fn tick_shapes(tick: Tick, cut: LineIndex, shift: Point) -> [Shape; 2] {
-  point = tick.point.plus(shift)
-  outer = point.moved(tick.outward * cloth_outside(tick, cut))
-  inner = point.moved(tick.outward * F64(-tick_reach))
-  center = point.moved(tick.outward * F64(-tick_label_inset))
-  [
-    Shape { layer: :mark, figure: :stroke(outer, inner) },
-    Shape {
-      layer: :label,
-      figure: :words(Words { text: tick.label, center, height: tick_label_height }),
-    },
-  ]
+fn tick_stroke(tick: Tick, cut: LineIndex) -> Line {
+  Line {
+    from: tick.point.moved(tick.outward * cloth_outside(tick, cut)),
+    to: tick.point.moved(tick.outward * F64(-tick_reach)),
+  }
 }
 
 // Returns how far it is from a mark to the cut, which beside a mitre is less than the allowance.
@@ -81,7 +97,8 @@ fn cloth_outside(tick: Tick, cut: LineIndex) -> F64 {
   room
 }
 
-fn grain_and_name(piece: Piece, shift: Point) -> [Shape; 2] {
+// Returns the ends of the grain line, and the panel's name.
+fn grain_and_name(piece: Piece) -> ((Point, Point), Words) {
   heights = piece.sewing.map(corner => corner.y)
   (bottom, top) =
     (heights.min() else panic("it has corners"), heights.max() else panic("it has corners"))
@@ -89,14 +106,11 @@ fn grain_and_name(piece: Piece, shift: Point) -> [Shape; 2] {
 
   // Only a sliver that's under a micrometre wide has no span.
   (left, right) = widest_span(piece.sewing, y) else (0, piece.length)
-  (middle, span) = (Point { x: (left + right) / 2, y }.plus(shift), right - left)
+  (middle, span) = (Point { x: (left + right) / 2, y }, right - left)
   reach = Point { x: span / 4, y: 0 }
   height = min(max_name_height, min(span / (piece.name.char_count() + 2), (top - bottom) / 6))
   name = Words { text: piece.name, center: middle.plus(Point { x: 0, y: height }), height }
-  [
-    Shape { layer: :grain, figure: :stroke(middle.minus(reach), middle.plus(reach)) },
-    Shape { layer: :label, figure: :words(name) },
-  ]
+  ((middle.minus(reach), middle.plus(reach)), name)
 }
 
 // Returns the ends of the longest stretch of this height that's inside the outline.

@@ -102,6 +102,33 @@ fn marked_piece(panel: Panel, allowances: [Allowance], counts: [Int]) -> Piece {
   Piece(panel, outline, allowances, marks)
 }
 
+// Tries a label that's a little over the smallest size, all around a mark.
+fn has_room(tick: Tick, piece: Piece) -> Bool {
+  for x in -10 * mm..=10 * mm by 200 {
+    for y in -10 * mm..=10 * mm by 200 {
+      label = Words { text: tick.label, center: tick.point.plus(Point { x, y }), height: 600 }
+      if is_on_cloth(label, piece) and is_by_its_mark(label, piece) { return true }
+    }
+  }
+
+  false
+}
+
+fn check_labels(piece: Piece) {
+  for at, label in labels_of(piece) {
+    tick = piece.ticks[at]
+    expect is_by_its_mark(label, piece) and 500 <= label.height <= 12 * mm
+    if not is_on_cloth(label, piece) {
+      expect (label.center, label.height) == (tick.point, 500) and not has_room(tick, piece)
+    }
+
+    usual = Words { ..label, center: tick.point.moved(tick.outward * -28_000.0), height: 12 * mm }
+    if is_on_cloth(usual, piece, slack: 0) and is_by_its_mark(usual, piece) {
+      expect label == usual
+    }
+  }
+}
+
 type Count = Int where 0 <= it <= 12
 type Width = Int where 0 <= it <= 2
 type Hundreds = Int where 1 <= it <= 30
@@ -129,14 +156,62 @@ test "on any panel, each number is on the cloth by its mark, and moves only if i
     counts[2],
     min(counts[3], narrow / 5),
   ])
-  for at, label in labels_of(piece) {
-    expect is_on_cloth(label, piece) and is_by_its_mark(label, piece)
-    expect 500 <= label.height <= 12 * mm
+  check_labels(piece)
+}
 
-    tick = piece.ticks[at]
-    usual = Words { ..label, center: tick.point.moved(tick.outward * -28_000.0), height: 12 * mm }
-    if is_on_cloth(usual, piece, slack: 0) and is_by_its_mark(usual, piece) {
-      expect label == usual
-    }
+// The generated test found these. One has very little room, and the other has none.
+test "at a point with no allowance, a number crosses the cut only if there's no room" {
+  (length, grain, count) = each((200, 32_324, 4), (100, -29_082, 11))
+  drawn = panel_of("p", [(0, 0, 0), (length, 0, 0), (length, 10, 0), (0, 1, 0)])
+  check_labels(marked_piece(Panel { ..drawn, grain }, [0; 4], [0, 0, count, 0]))
+}
+
+fn overlap(one: Words, other: Words) -> Bool {
+  gap = one.center.minus(other.center)
+  2 * gap.x.abs() < one.text.size * one.height + other.text.size * other.height
+    and 2 * gap.y.abs() < one.height + other.height
+}
+
+test "on a narrow gore, the numbers keep their size and stay clear of each other" {
+  for entry in plan.make(Sail(source.parse(gores_json))) {
+    labels = labels_of(entry.piece)
+    expect labels.all(label => label.height == 12 * mm)
+    expect labels.all(label => labels.count(other => overlap(label, other)) == 1)
   }
+}
+
+test "on a thin strip, the numbers are as large as its width allows" {
+  (width, height) = each((30, 12), (14, 12), (9, 8), (3, 2))
+  labels = labels_of(marked_piece(rectangle("p", 900, width), [0; 4], [3, 0, 3, 0]))
+  expect labels.map(label => label.height) == [height * mm; 6]
+  expect labels.all(label => labels.count(other => overlap(label, other)) == 1)
+}
+
+test "a number stays out of a slot that's behind its mark" {
+  slotted = panel_of("p", [
+    (0, 0, 0),
+    (400, 0, 0),
+    (400, 15, 0),
+    (50, 15, 0),
+    (50, 45, 0),
+    (400, 45, 0),
+    (400, 200, 0),
+    (0, 200, 0),
+  ])
+  piece = marked_piece(slotted, [0; 8], [2])
+  expect labels_of(piece).all(label => is_on_cloth(label, piece) and label.center.y < 15 * mm)
+}
+
+test "with no room at all, a number is drawn at the smallest size, on its mark" {
+  var sliver = rectangle("p", 900, 1)
+  for edge in [2, 3] { sliver.edges[edge].segments[0].y = 400 }
+  piece = marked_piece(sliver, [0; 4], [2, 0, 2, 0])
+  expect labels_of(piece)
+    == piece.ticks.map(tick => Words { text: tick.label, center: tick.point, height: 500 })
+}
+
+test "marks that fall on one point both keep their numbers" {
+  var panel = panel_of("p", [(0, 0, 0), (0, 0, 0), (900, 0, 0), (0, 500, 0)])
+  panel.edges[1].segments[0].x = 1
+  expect labels_of(marked_piece(panel, [0; 4], [2])).map(label => label.height) == [500, 500]
 }

@@ -1,14 +1,20 @@
-// The line that a wider allowance ends on at an outside corner, which is the narrower allowance's
-// cutting line, run straight on. An ear is a stretch of a path that goes beyond it and comes back.
+// A straight line to cut things back to, such as the narrower cutting line at a mitre. An ear is a
+// stretch of a path that goes beyond it and comes back.
 import ./point { Point, Vector }
 
 // The fence is `width` out from `corner`, and may run on past it along `heading` for `limit`.
-pub data Fence { corner: Point, heading: Vector, outward: Vector, width: F64, limit: F64 }
+pub data Fence {
+  corner: Point,
+  heading: Vector,
+  outward: Vector,
+  width: F64,
+  limit: F64 = F64.infinity(),
+}
 
 // A point that's rounded to the grid moves by less than this.
 const rounding = 0.75
 
-// Returns how far a point is beyond the fence, which is negative on the panel's side.
+// Returns how far a point is beyond the fence, which is negative on its near side.
 pub fn Fence.excess(self, point: Point) -> F64 {
   point.minus(@corner).vector().dot(@outward) - @width
 }
@@ -56,7 +62,7 @@ pub fn Fence.crossings_beside(self, path: [Point], at: Int) -> List<Point> {
   })
 }
 
-// Returns the part of a ring that's on the panel's side.
+// Returns the part of a ring that isn't beyond the fence.
 pub fn Fence.clip(self, ring: [Point]) -> List<Point> {
   var kept = List<Point>()
   for at, point in ring {

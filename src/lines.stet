@@ -26,11 +26,16 @@ pub fn ring_through(points: [Point]) -> List<Line> {
   ring
 }
 
-type Bounds { low: Point, high: Point }
+pub data Bounds { low: Point, high: Point }
 
-fn Line.bounds(self) -> Bounds {
-  Bounds { low: @from, high: @from }.with(Bounds { low: @to, high: @to })
+pub fn Bounds.at(point: Point) -> Bounds { Bounds { low: point, high: point } }
+
+// Returns the box with this much added on every side.
+pub fn Bounds.grown(self, margin: Point) -> Bounds {
+  Bounds { low: @low.minus(margin), high: @high.plus(margin) }
 }
+
+fn Line.bounds(self) -> Bounds { Bounds.at(@from).with(Bounds.at(@to)) }
 
 fn Bounds.with(self, other: Bounds) -> Bounds {
   Bounds {
@@ -39,7 +44,7 @@ fn Bounds.with(self, other: Bounds) -> Bounds {
   }
 }
 
-fn Bounds.overlaps(self, other: Bounds) -> Bool {
+pub fn Bounds.overlaps(self, other: Bounds) -> Bool {
   @low.x <= other.high.x
     and other.low.x <= @high.x
     and @low.y <= other.high.y
@@ -62,7 +67,7 @@ pub fn LineIndex.new(take lines: List<Line>) -> LineIndex {
   LineIndex { lines, levels }
 }
 
-fn covering(boxes: [Bounds]) -> Bounds {
+pub fn covering(boxes: [Bounds]) -> Bounds {
   var total = boxes[0]
   for box in boxes { total = total.with(box) }
   total
@@ -71,17 +76,40 @@ fn covering(boxes: [Bounds]) -> Bounds {
 // Returns the positions of the lines that share a point with this one, in order.
 pub fn LineIndex.touching(self, line: Line) -> List<Int> {
   var found = List<Int>()
-  @search(line, @levels.size - 1, 0, edit found)
+  @search(line.bounds(), other => other.touches(line), @levels.size - 1, 0, edit found)
   found
 }
 
-fn LineIndex.search(self, line: Line, level: Int, first: Int, edit found: List<Int>) {
-  wanted = line.bounds()
+// Returns the positions of the lines whose bounding boxes overlap this one, in order.
+pub fn LineIndex.near(self, wanted: Bounds) -> List<Int> {
+  var found = List<Int>()
+  @search(wanted, _ => true, @levels.size - 1, 0, edit found)
+  found
+}
+
+// Whether the lines, which have to make a ring, go around a point that's on none of them.
+pub fn LineIndex.encloses(self, point: Point) -> Bool {
+  top = covering(@levels[@levels.size - 1]).high.y
+  if point.y >= top { return false }
+
+  crossings = @touching(Line { from: point, to: Point { x: point.x, y: top } })
+    .count(at => (@lines[at].from.x > point.x) != (@lines[at].to.x > point.x))
+  crossings % 2 == 1
+}
+
+fn LineIndex.search(
+  self,
+  wanted: Bounds,
+  is_kept: fn(Line) -> Bool,
+  level: Int,
+  first: Int,
+  edit found: List<Int>,
+) {
   for at in first..min(first + fan_out, @levels[level].size) {
     if not @levels[level][at].overlaps(wanted) { continue }
     if level > 0 {
-      @search(line, level - 1, at * fan_out, edit found)
-    } else if @lines[at].touches(line) {
+      @search(wanted, is_kept, level - 1, at * fan_out, edit found)
+    } else if is_kept(@lines[at]) {
       found.push(at)
     }
   }

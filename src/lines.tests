@@ -1,3 +1,5 @@
+import ./samples
+
 type Cell = Int where 0 <= it <= 4
 
 fn line(x0: Int, y0: Int, x1: Int, y1: Int) -> Line {
@@ -19,4 +21,16 @@ test "the index finds what a plain search does" (cells: List<(Cell, Cell)>) {
     expect index.touching(wanted)
       == List.filled_by(ring.size, at => at).filter(at => { ring[at].touches(wanted) })
   }
+}
+
+// The ring's corners are on even points, so a ray from the probe often goes right through one.
+test "the index agrees with a plain count on what a ring encloses" (
+  cells: List<(Cell, Cell)>,
+  x: Cell,
+  y: Cell,
+) {
+  corners = cells.map(((column, row)) => Point { x: 2 * column, y: 2 * row })
+  (ring, probe) = (ring_through(corners), Point { x: 2 * x, y: 2 * y + 1 })
+  if ring.is_empty() or ring.any(side => side.side_of(probe) == 0) { return }
+  expect LineIndex(ring).encloses(probe) == samples.encloses(corners, F64(probe.x), F64(probe.y))
 }

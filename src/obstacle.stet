@@ -1,0 +1,56 @@
+// Convex regions to keep a point out of, and the gaps that they leave along a straight line.
+import arrays
+import vectors { vec2 }
+import ./point { Vector, right_of }
+
+// The points whose dot product with `axis` is between `low` and `high`.
+type Band { axis: Vector, low: F64, high: F64 }
+
+// The points that are in all three bands.
+pub type Obstacle { bands: [Band; 3] }
+
+// Returns where the center of a box mustn't be, if the box is to miss the line between two points.
+// `half` is half of the box's size.
+pub fn near_line(from: Vector, to: Vector, half: Vector) -> Obstacle {
+  bands = arrays.map([vec2(1.0, 0.0), vec2(0.0, 1.0), right_of(to - from)], axis => {
+    (one, other, margin) = (axis.dot(from), axis.dot(to), axis.abs().dot(half))
+    Band { axis, low: min(one, other) - margin, high: max(one, other) + margin }
+  })
+
+  Obstacle { bands }
+}
+
+// Returns the distances from `origin` at which a line enters and leaves the obstacle.
+fn Obstacle.span(self, origin: Vector, heading: Vector) -> (F64, F64)? {
+  var enters = -F64.infinity(), leaves = F64.infinity()
+  for band in @bands {
+    (start, rate) = (band.axis.dot(origin), band.axis.dot(heading))
+    if rate != 0.0 {
+      (one, other) = ((band.low - start) / rate, (band.high - start) / rate)
+      enters = max(enters, min(one, other))
+      leaves = min(leaves, max(one, other))
+    } else if not (band.low <= start <= band.high) {
+      return none
+    }
+  }
+
+  if enters < leaves { (enters, leaves) } else { none }
+}
+
+// Returns the point that's nearest to `origin` in each clear stretch of a line, between two
+// obstacles.
+pub fn gaps(obstacles: [Obstacle], origin: Vector, heading: Vector) -> List<Vector> {
+  var spans = obstacles.filter_map(obstacle => obstacle.span(origin, heading))
+  spans.sort_by(span => span.0)
+
+  var found = List<Vector>(), clear_from = (spans.first() else return []).1
+  for (enters, leaves) in spans {
+    if clear_from < enters {
+      found.push(origin + heading * max(clear_from, min(enters, 0.0)))
+    }
+
+    clear_from = max(clear_from, leaves)
+  }
+
+  found
+}
