@@ -1,5 +1,4 @@
 // Convex regions to keep a point out of, and the gaps that they leave along a straight line.
-import arrays
 import vectors { vec2 }
 import ./point { Vector, right_of }
 
@@ -12,12 +11,18 @@ pub type Obstacle { bands: [Band; 3] }
 // Returns where the center of a box mustn't be, if the box is to miss the line between two points.
 // `half` is half of the box's size.
 pub fn near_line(from: Vector, to: Vector, half: Vector) -> Obstacle {
-  bands = arrays.map([vec2(1.0, 0.0), vec2(0.0, 1.0), right_of(to - from)], axis => {
-    (one, other, margin) = (axis.dot(from), axis.dot(to), axis.abs().dot(half))
-    Band { axis, low: min(one, other) - margin, high: max(one, other) + margin }
-  })
+  Obstacle {
+    bands: [
+      band_around(from, to, half, vec2(1.0, 0.0)),
+      band_around(from, to, half, vec2(0.0, 1.0)),
+      band_around(from, to, half, right_of(to - from)),
+    ],
+  }
+}
 
-  Obstacle { bands }
+fn band_around(from: Vector, to: Vector, half: Vector, axis: Vector) -> Band {
+  (one, other, margin) = (axis.dot(from), axis.dot(to), axis.abs().dot(half))
+  Band { axis, low: min(one, other) - margin, high: max(one, other) + margin }
 }
 
 // Returns the distances from `origin` at which a line enters and leaves the obstacle.
