@@ -12,9 +12,9 @@ Build it with `stet release -o out/sailcheck`, and then try the example:
 Lengths are in millimetres, and `--roll` replaces the design's roll width. The exit code is 0 if every panel can be cut, 1 if any is flagged, and 2 if the command couldn't do its job. [FORMAT.md](FORMAT.md) describes the design file and the DXF, and [NOTES.md](NOTES.md) has the open questions and the smaller rules.
 
 ## Corners
-Outside corners are mitred: the two cutting lines meet where they cross, and a wider allowance ends there, on the narrower one's line. If the edges are so nearly in line that the narrower line would run on past the corner for more than twice the wider allowance, the cut steps from one to the other.
+Outside corners are mitred: the two cutting lines meet where they cross, and a wider allowance ends there, on the narrower one's line. If the edges are so nearly in line that the narrower line would run on past the corner for more than twice the wider allowance, the cut steps from one to the other. That holds however short the wider edge is, and whatever is at its other end.
 
-**If the wider edge is too short for its mitre,** the narrower line runs on until it meets the next cutting line, and the short edge keeps only what's inside it. The same limit applies, and past it the cut steps.
+**At any other corner, if the wider edge is too short for its mitre,** the narrower line runs on until it meets the next cutting line, and the short edge keeps only what's inside it. The same limit applies, and past it the cut steps.
 
 ## Marks' numbers
 A mark's number is 12 mm high, and 28 mm in from the sewing line. If it wouldn't then be wholly inside the cut and nearer to its own mark than to any other, it moves to a place that's both, up to 100 mm from its mark along the seam or across it. It's made smaller, in steps, only as far as it takes to fit and to keep clear of other numbers, marks and the panel's name. Below 4 mm it shrinks only to fit, and may cross them.

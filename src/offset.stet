@@ -143,7 +143,8 @@ fn cut_off_ears(edit joints: [Joint], strips: [Strip], at: Int) {
 
 // Returns the joints whose rim may be part of the corner's ears, going away from it.
 fn joints_near(fence: Fence, strips: [Strip], at: Int, way: Int) -> List<Int> {
-  var near: List<Int> = [at]
+  wider_edge = strips[if way > 0 { (at + 1) % strips.size } else { at }].edge
+  var near: List<Int> = [at], was_beyond = false
   for distance in 1..strips.size {
     next = (at + way * distance).floor_mod(strips.size)
     (before, after) = (strips[next], strips[(next + 1) % strips.size])
@@ -151,17 +152,20 @@ fn joints_near(fence: Fence, strips: [Strip], at: Int, way: Int) -> List<Int> {
     // Only allowance is ever cut off, and never the panel itself.
     if fence.is_beyond(before.line.to) { break }
 
-    // An edge that's too short for the mitre still steps if it's nearly in line.
-    (from, to) = if way > 0 {
-      (before.before_start(0.0), before.beyond_end(0.0))
+    (edge, from, to) = if way > 0 {
+      (before.edge, before.before_start(0.0), before.beyond_end(0.0))
     } else {
-      (after.beyond_end(0.0), after.before_start(0.0))
+      (after.edge, after.beyond_end(0.0), after.before_start(0.0))
     }
 
-    if before.edge != after.edge and fence.is_beyond(to) and not fence.is_approached_by(from, to) {
-      break
-    }
+    // An edge that's nearly in line steps, even if it's too short for the mitre. That's judged on
+    // its strips and not on the rim, which the mitre at its other end may have cut already.
+    ends_beyond = before.edge != after.edge and fence.is_beyond(to)
+    comes_back =
+      edge == wider_edge and (was_beyond or fence.is_beyond(from)) and not fence.is_beyond(to)
+    if (ends_beyond or comes_back) and not fence.is_approached_by(from, to) { break }
 
+    was_beyond = fence.is_beyond(to)
     near.push(next)
 
     // From here on, even a whole allowance falls short of the fence.

@@ -49,6 +49,16 @@ test "a short edge that's nearly in line keeps its whole allowance" {
   expect encloses(cut(tab, [10, 40, 10, 0, 0, 0]), 115_000.0, -39_000.0)
 }
 
+// The first two edges' cutting lines cross 163.5 mm past their corner, and the limit is 160 mm.
+test "a corner that's nearly in line steps, whatever the mitre at the wider edge's other end" {
+  (first, third) = (each(0..5), each(0, 11, 12, 13, 25))
+  starts = [(0, 0, 0), (1000, 0, 0), (1150, 70, 0), (1250, 370, 0), (0, 370, 0)]
+  allowances = [12, 80, third, 12, 12]
+  corners =
+    cut(panel_of("p", starts[first..] + starts[..first]), allowances[first..] + allowances[..first])
+  expect corners[1..3] == [at_mm(1000, -12), Point { x: 1_033_831, y: -72_495 }]
+}
+
 test "allowances share the cloth at an inside corner, and fill a narrow slot" {
   ell = panel_of("p", [(0, 0, 0), (90, 0, 0), (90, 30, 0), (30, 30, 0), (30, 90, 0), (0, 90, 0)])
   expect cut(ell, [0, 0, 10, 5, 0, 0])
@@ -300,4 +310,28 @@ test "a convex panel is cut along its edges' cutting lines, and never beyond one
       expect beyond.all(gap => gap <= 2.0) and beyond.any(gap => gap >= -2.0)
     }
   }
+}
+
+type Bend = Int where -10 <= it <= 10
+type Beyond = Int where 1 <= it <= 60
+
+// The wider edge's cutting line crosses the narrower one's 165 to 172 mm past the origin, which is
+// over the limit. The edge ends near there, so its other mitre takes off that crossing.
+test "a curved edge that's nearly in line steps too" (
+  bend: Bend,
+  beyond: Beyond,
+  is_mirrored: Bool,
+) {
+  edge = TrueEdge { angle: 0.425 - F64(bend) * 0.0066, bend: F64(bend) / 1e7 }
+  length = 150_000.0 + F64(beyond * mm)
+  end = edge.at(length, 0.0)
+  panel = traced_panel([
+    [vec2(-500_000.0, 0.0)],
+    List.filled_by(30, step => edge.at(length * F64(step) / 30.0, 0.0)),
+    [end],
+    [vec2(end.x + 100_000.0, 500_000.0)],
+  ])
+  outline = Outline(if is_mirrored { mirrored(panel) } else { panel })
+  corners = cutting_line(outline, [12 * mm, 80 * mm, 13 * mm, 0])
+  expect corners.has(at_mm(0, -12)) and corners.any(corner => corner.y < -65 * mm)
 }
