@@ -116,18 +116,18 @@ fn cut_off_ears(edit joints: [Joint], strips: [Strip], at: Int) {
     limit: miter_limit * max(before.width, after.width),
   }
 
-  // The path follows the rim away from the corner. `owners` has the joint of each of its points.
-  near = joints_near(fence, strips, at, way)
+  // The path follows the rim away from the corner. `owners` has each point's position in `near`.
+  near = joints_near(fence, joints, strips, at, way)
   var path = List<Point>(), owners = List<Int>()
-  for owner in near {
-    if way < 0 { joints[owner].rim.reverse() }
-    path.append(replace(edit joints[owner].rim, []))
+  for owner, joint in near {
+    if way < 0 { joints[joint].rim.reverse() }
+    path.append(replace(edit joints[joint].rim, []))
     owners.grow_to(path.size, owner)
   }
 
   (start, end) = fence.ears_in(path)
   for step, point in path {
-    edit joint = joints[owners[step]]
+    edit joint = joints[near[owners[step]]]
     if start < step < end and fence.is_beyond(point) {
       joint.rim.extend(fence.crossings_beside(path, step))
       joint.wedge = fence.clip(joint.wedge)
@@ -136,13 +136,21 @@ fn cut_off_ears(edit joints: [Joint], strips: [Strip], at: Int) {
     }
   }
 
+  // A joint whose rim another mitre took may still have a wedge in this one's ears.
+  if start < end {
+    for owner in owners[start] + 1..owners[end] {
+      edit joint = joints[near[owner]]
+      joint.wedge = fence.clip(joint.wedge)
+    }
+  }
+
   if way < 0 {
-    for owner in near { joints[owner].rim.reverse() }
+    for joint in near { joints[joint].rim.reverse() }
   }
 }
 
 // Returns the joints whose rim may be part of the corner's ears, going away from it.
-fn joints_near(fence: Fence, strips: [Strip], at: Int, way: Int) -> List<Int> {
+fn joints_near(fence: Fence, joints: [Joint], strips: [Strip], at: Int, way: Int) -> List<Int> {
   wider_edge = strips[if way > 0 { (at + 1) % strips.size } else { at }].edge
   var near: List<Int> = [at], was_beyond = false
   for distance in 1..strips.size {
@@ -168,8 +176,12 @@ fn joints_near(fence: Fence, strips: [Strip], at: Int, way: Int) -> List<Int> {
     was_beyond = fence.is_beyond(to)
     near.push(next)
 
-    // From here on, even a whole allowance falls short of the fence.
-    if -fence.excess(before.line.to) >= max(before.width, after.width) { break }
+    // From here on, even a whole allowance falls short of the fence. But if another mitre took this
+    // joint's rim, the ear's way back leads to a later one.
+    if -fence.excess(before.line.to) >= max(before.width, after.width)
+        and joints[next].rim.any(point => not fence.is_beyond(point)) {
+      break
+    }
   }
 
   near

@@ -335,3 +335,23 @@ test "a curved edge that's nearly in line steps too" (
   corners = cutting_line(outline, [12 * mm, 80 * mm, 13 * mm, 0])
   expect corners.has(at_mm(0, -12)) and corners.any(corner => corner.y < -65 * mm)
 }
+
+type Hem = Int where 1 <= it <= 6
+
+// Both ends of a chamfer are mitred, so the second mitre finds a rim that the first has cut.
+test "a hem on a curved chamfer never stands out past the sides' cutting lines" (
+  size: Hem,
+  bow: Bow,
+  hem: Hem,
+  sides: (Width, Width),
+  is_mirrored: Bool,
+) {
+  (run, rise) = (4 * size * size, 3 * size * size)
+  var panel = panel_of("p", [(-500, 0, 0), (-run, 0, 0), (0, rise, 0), (0, 500, 0), (-500, 500, 0)])
+  panel.edges[1].segments[0].bow = bow * 80 * size * size
+  outline = Outline(if is_mirrored { mirrored(panel) } else { panel })
+  (below, beside) = (sides.0 * 6 * mm, sides.1 * 6 * mm)
+  corners = cutting_line(outline, [below, hem * 20 * mm, beside, 0, 0])
+  expect corners.map(corner => corner.y).min() == -below
+  expect corners.map(corner => if is_mirrored { -corner.x } else { corner.x }).max() == beside
+}
