@@ -12,6 +12,7 @@
 6. A damaged design is refused, and a design is never overwritten by its own output.
 7. A panel is never held back for cloth beyond its mitred allowances.
 8. Once a panel is cut out, each mark's number is on it, by that mark, wherever there's room for the smallest size.
+9. A panel is cut the same whichever edge is listed first, and whichever way round it's drawn.
 
 ## Other rules
 - The file layout is this project's own, as FORMAT.md gives it.

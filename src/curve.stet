@@ -44,6 +44,12 @@ pub fn Curve.heading_at(self, fraction: F64) -> Vector {
 
 // Returns the corners of a path of short lines that follows the curve, without its end.
 pub fn Curve.flattened(self) -> List<Point> {
+  // An arc is always worked from the same end, so that it's rounded alike however it was drawn.
+  if @bow != 0 and (@to.x, @to.y) < (@from.x, @from.y) {
+    backward = Curve { from: @to, to: @from, bow: -@bow }.flattened()
+    return [@from] + backward[1..].reversed()
+  }
+
   // Each of n equal pieces has a bow of at most 1.25 * bow / n^2, even in a half circle. An even
   // number of them puts a corner at the arc's middle, so a panel's drawn depth is kept exactly.
   halves = nearest((1.25 * F64(@bow.abs()) / flatness).sqrt().ceil()).ceil_div(2)

@@ -6,7 +6,7 @@ import ./boundary
 import ./design { Allowance }
 import ./fence { Fence }
 import ./lines { Line, ring_through }
-import ./outline { Outline }
+import ./outline { Outline, Side }
 import ./point { Point, Vector, direction, right_of }
 
 // A corner's patch runs on past each strip by at most this many times the wider allowance.
@@ -21,7 +21,7 @@ type Joint { rim: List<Point>, wedge: List<Point> = [] }
 // Returns the corners of the cutting line, counterclockwise. `allowances` has one for each edge.
 // Only a design's sewing line can be an Outline, so what this returns can't be given to it again.
 pub fn cutting_line(outline: Outline, allowances: [Allowance]) -> List<Point> {
-  strips = outline.sides.map(side => Strip {
+  strips = from_leftmost(outline.sides).map(side => Strip {
     line: side.line,
     edge: side.edge,
     heading: direction(side.line.from, side.line.to),
@@ -34,6 +34,14 @@ pub fn cutting_line(outline: Outline, allowances: [Allowance]) -> List<Point> {
 
   rim = ring_through(joints.flat_map(joint => joint.rim))
   boundary.around(rim + joints.flat_map(joint => ring_through(joint.wedge)))
+}
+
+// Where mitres meet, their order can change the cut. So the work starts at a corner that the shape
+// decides, and not at whichever edge was listed first.
+fn from_leftmost(sides: [Side]) -> List<Side> {
+  first = sides.find_min_by(side => (side.line.from.x, side.line.from.y))
+    else panic("an outline has sides")
+  sides[first..] + sides[..first]
 }
 
 // This is positive at an outside corner, and negative at an inside one.

@@ -1,5 +1,6 @@
 import vectors { vec2 }
-import ./samples { at_mm, edge_id, mm, panel_of, rectangle }
+import ./design { Edge, Segment }
+import ./samples { at_mm, edge_id, mm, panel_of, rectangle, relisted, reversed }
 
 fn piece_of(panel: Panel, grain: Angle, allowances: [Allowance], marks: [Mark]) -> Piece {
   Piece(Panel { ..panel, grain }, Outline(panel), allowances, marks)
@@ -39,4 +40,71 @@ test "an edge that's drawn along the grain lies along the roll, and isn't mirror
     expect piece.sewing[at].minus(expected).vector().length() <= 2.0
     expect piece.cut.has(piece.sewing[at])
   }
+}
+
+fn hemmed_piece(panel: Panel) -> Piece {
+  piece_of(panel, panel.grain, panel.edges.map(edge => edge.hem), [])
+}
+
+// Tries each edge first, both ways round. The sewing line may start at any of its corners.
+fn check_every_listing(panel: Panel) {
+  expected = hemmed_piece(panel)
+  for first in 0..panel.edges.size {
+    for listing in [relisted(panel, first), reversed(relisted(panel, first))] {
+      piece = hemmed_piece(listing)
+      expect (piece.cut, piece.length, piece.width)
+        == (expected.cut, expected.length, expected.width)
+      start = piece.sewing.find(expected.sewing[0]) else panic("it has the same corners")
+      expect piece.sewing[start..] + piece.sewing[..start] == expected.sewing
+    }
+  }
+}
+
+test "a short hem between a step and a mitre is cut the same however it's listed" {
+  var panel = panel_of("p", [(0, 0, 0), (1000, 0, 0), (1150, 70, 0), (1250, 370, 0), (0, 370, 0)])
+  for edge, hem in [12, 80, 12, 12, 12] { panel.edges[edge].hem = hem * mm }
+  expect hemmed_piece(panel).width == 454_495
+  check_every_listing(panel)
+}
+
+test "an arc whose middle is between two micrometres is cut the same both ways round" {
+  var panel = panel_of("p", [(0, 0, -60), (900, 0, 0), (900, 500, 0), (0, 500, 0)])
+  panel.edges[1].segments[0].x += 1
+  check_every_listing(panel)
+}
+
+type Turn = Int where -30 <= it <= 100
+type Length = Int where 1 <= it <= 14
+type Bow = Int where -1 <= it <= 1
+type Hem = Int where 0 <= it <= 4
+
+// A step with no hem of its own is one more segment of the last edge.
+type Step { degrees: Turn, length: Length, bow: Bow, hem: Hem? }
+
+// Walks an outline whose edges are often too short for their mitres, and often have equal hems.
+fn walked_panel(steps: [Step], grain: Angle) -> Panel? {
+  var edges = List<Edge>(), corner = at_mm(0, 0), heading = vec2(1.0, 0.0)
+  for step in steps {
+    segment = Segment { x: corner.x, y: corner.y, bow: 300 * step.bow }
+    if step.hem is none and not edges.is_empty() {
+      edges[edges.size - 1].segments.push(segment)
+    } else {
+      hem = [0, 12, 12, 40, 80][step.hem else 0] * mm
+      edges.push(Edge { name: "e", hem, segments: [segment] })
+    }
+
+    heading = rotated(heading, F64(step.degrees).to_radians())
+    corner = corner.moved(heading * F64((4 + step.length * step.length) * 1001))
+  }
+
+  panel = Panel { name: "p", grain, edges }
+  _ = Outline(panel) catch _ { return none }
+  panel
+}
+
+test "any panel is cut exactly the same, whichever edge is first and whichever way round it runs" (
+  steps: [Step; 6],
+  grain: Angle,
+) {
+  if walked_panel(steps, grain) is some(panel) { check_every_listing(panel) }
 }

@@ -53,3 +53,20 @@ pub fn encloses(corners: [Point], x: F64, y: F64) -> Bool {
 
   is_inside
 }
+
+// Returns the same panel, with another of its edges listed first.
+pub fn relisted(panel: Panel, first: Int) -> Panel {
+  Panel { ..panel, edges: panel.edges[first..] + panel.edges[..first] }
+}
+
+// Returns the same panel, drawn the other way round. Its last edge comes first.
+pub fn reversed(panel: Panel) -> Panel {
+  edges = List.filled_by(panel.edges.size, at => {
+    segments = panel.edges[at].segments
+    ends = segments[1..] + [panel.edges[(at + 1) % panel.edges.size].segments[0]]
+    backward = List.filled_by(ends.size, step => Segment { ..ends[step], bow: -segments[step].bow })
+    Edge { ..panel.edges[at], segments: backward.reversed() }
+  })
+
+  Panel { ..panel, edges: edges.reversed() }
+}
