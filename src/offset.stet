@@ -98,17 +98,18 @@ fn patch(before: Strip, after: Strip) -> List<Point> {
 }
 
 // Returns the strips that end at an outside corner between unequal allowances. The widest come
-// first, since a narrower one's mitre may run past a short edge and through theirs.
+// first, since a narrower one's mitre may run past a short edge and through theirs. Among equals
+// the sharpest comes first, so that a panel's mirror image takes them in the same order.
 fn unequal_corners(strips: [Strip]) -> List<Int> {
-  var corners = List<(Int, F64)>()
+  var corners = List<(Int, F64, F64)>()
   for at, before in strips {
     after = strips[(at + 1) % strips.size]
     if before.width != after.width and turn(before, after) > 0 {
-      corners.push((at, min(before.width, after.width)))
+      corners.push((at, min(before.width, after.width), before.heading.dot(after.heading)))
     }
   }
 
-  corners.sorted_by(((_, narrower)) => -narrower).map(((at, _)) => at)
+  corners.sorted_by(((_, narrower, cosine)) => (-narrower, cosine)).map(corner => corner.0)
 }
 
 // Ends the wider allowance on the narrower one's line, at the outside corner after strip `at`. An

@@ -355,3 +355,27 @@ test "a hem on a curved chamfer never stands out past the sides' cutting lines" 
   expect corners.map(corner => corner.y).min() == -below
   expect corners.map(corner => if is_mirrored { -corner.x } else { corner.x }).max() == beside
 }
+
+// A random search found these. Each has two short hems in a row, between equal allowances.
+test "a panel's mirror image is cut to the mirror image" {
+  cases: List<(List<(Int, Int)>, List<Int>)> = [
+    ([(0, 0), (134, -9), (167, -35), (233, -42), (249, -56)], [12, 80, 40, 12, 12]),
+    (
+      [(0, 0), (-73, -36), (-93, -73), (-103, -80), (-202, -1025), (-87, -1079), (482, -401)],
+      [12, 40, 80, 12, 12, 12, 12],
+    ),
+    (
+      [(0, 0), (259, 430), (309, 539), (302, 597), (296, 616), (271, 637)],
+      [40, 12, 80, 40, 12, 80],
+    ),
+  ]
+  for (starts, allowances) in cases {
+    panel = panel_of("p", starts.map(((x, y)) => (x, y, 0)))
+    corners = cut(panel, allowances)
+    image = cut(mirrored(panel), allowances).map(corner => Point { ..corner, x: -corner.x })
+    for (one, other) in [(corners, image), (image, corners)] {
+      lines = ring_through(other)
+      expect one.all(corner => lines.any(line => distance(corner.vector(), line) <= 2.0))
+    }
+  }
+}
