@@ -7,23 +7,7 @@ pub type Fault = no_such_kind | no_such_edge(EdgeId) | sewn_twice(EdgeId) | hemm
 // Returns the allowance of each edge of each panel.
 pub fn of_edges(design: Design) -> List<List<Allowance>> fails BadLink {
   claim succeeds == are_sound(design, design.seams)
-
-  // A sewn edge gets what its side of its kind of seam needs, and no more.
-  claim if succeeds {
-    every seam in design.seams {
-      result[seam.first.panel][seam.first.edge] == design.kinds[seam.kind].first
-        and result[seam.second.panel][seam.second.edge] == design.kinds[seam.kind].second
-    }
-  }
-
-  // Any other edge gets just its hem.
-  claim if succeeds {
-    every id: EdgeId {
-      if has_edge(design, id) and not is_sewn(design.seams, id) {
-        result[id.panel][id.edge] == design.panels[id.panel].edges[id.edge].hem
-      }
-    }
-  }
+  claim if succeeds { are_assigned(design, result) }
 
   sewn = of_sewn_edges(design)
   List.filled_by(design.panels.size, panel => {
@@ -57,6 +41,24 @@ fn fault_of(design: Design, sewn: Map<EdgeId, Allowance>, id: EdgeId) -> Fault? 
   panel = design.panels.get(id.panel) else return :no_such_edge(id)
   edge = panel.edges.get(id.edge) else return :no_such_edge(id)
   if sewn.has(id) { :sewn_twice(id) } else if edge.hem > 0 { :hemmed_too(id) } else { none }
+}
+
+// The table has a row for each panel, and in it the one allowance of each edge.
+pub spec fn are_assigned(design: Design, rows: [List<Allowance>]) -> Bool {
+  are_sound(design, design.seams)
+    and rows.size == design.panels.size
+    and (every panel, row in rows { row.size == design.panels[panel].edges.size })
+    // A sewn edge gets what its side of its kind of seam needs, and no more.
+    and (every seam in design.seams {
+      rows[seam.first.panel][seam.first.edge] == design.kinds[seam.kind].first
+        and rows[seam.second.panel][seam.second.edge] == design.kinds[seam.kind].second
+    })
+    // Any other edge gets just its hem.
+    and every id: EdgeId {
+      if has_edge(design, id) and not is_sewn(design.seams, id) {
+        rows[id.panel][id.edge] == design.panels[id.panel].edges[id.edge].hem
+      }
+    }
 }
 
 // Every link names things that exist, and no edge has two reasons to get an allowance.

@@ -3,16 +3,24 @@ import ./allowances { BadLink }
 import ./design { Allowance, Design, EdgeId, Panel, Seam }
 import ./outline { BadOutline, Outline }
 
-// `outlines` and `allowances` have an item for each of the design's panels.
 pub type Sail {
   pub readonly design: Design,
   pub readonly outlines: List<Outline>,
   pub readonly allowances: List<List<Allowance>>,
 }
+  // Each edge has exactly one allowance: its side of its seam's kind, or else its hem.
+  claim allowances.are_assigned(@design, @allowances)
+  // Each outline is its own panel's sewing line.
+  claim @outlines.size == @design.panels.size
+  claim every at, panel in @design.panels {
+    Outline(panel) returns outline and identical(outline, @outlines[at])
+  }
 
 pub data Invalid { message: Text }
 
 pub fn Sail.new(take design: Design) -> Sail fails Invalid {
+  claim if succeeds { result.design == old design }
+
   if design.panels.is_empty() { fail Invalid { message: "it has no panels" } }
 
   // Once a panel is cut, its name is all that tells it from the others.
