@@ -75,6 +75,14 @@ pub fn runs_opposite(sail: Sail, seam: Seam) -> Bool {
 }
 
 pub fn of_seam(sail: Sail, seam: Seam) -> List<Pair> {
+  // Each side's marks are measured along that side, at the design's spacing.
+  claim result == pairs(
+    sail.length(seam.first),
+    sail.length(seam.second),
+    sail.design.mark_spacing,
+    runs_opposite(sail, seam),
+  )
+
   (first, second) = (sail.length(seam.first), sail.length(seam.second))
   pairs(first, second, sail.design.mark_spacing, runs_opposite(sail, seam))
 }
@@ -87,9 +95,26 @@ pub fn Mark.label(self) -> Text { "{@seam + 1}-{@pair + 1}" }
 
 // Returns the marks that go on each panel.
 pub fn of_panels(sail: Sail) -> List<List<Mark>> {
+  // Each panel gets its own side of each pair exactly once, and no other marks.
+  claim result.size == sail.design.panels.size
+  claim every panel, own in result {
+    every mark: Mark {
+      own.count_of(mark) == if mark.edge.panel == panel and is_due(sail, mark) { 1 } else { 0 }
+    }
+  }
+
+  // Whoever sews a seam finds as many marks on one side as on the other.
+  claim are_sides_even(result, sail.design.seams)
+
   var marks = List.filled(sail.design.panels.size, List<Mark>())
   for at, seam in sail.design.seams {
+    invariant marks.size == sail.design.panels.size and has_marks_before(marks, sail, at, 0)
+    invariant are_sides_even(marks, sail.design.seams)
+
     for pair, distances in of_seam(sail, seam) {
+      invariant marks.size == sail.design.panels.size and has_marks_before(marks, sail, at, pair)
+      invariant are_sides_even(marks, sail.design.seams)
+
       marks[seam.first.panel].push(Mark {
         seam: at,
         pair,
@@ -107,4 +132,34 @@ pub fn of_panels(sail: Sail) -> List<List<Mark>> {
   }
 
   marks
+}
+
+// Whether a mark is one side of one of a seam's pairs.
+spec fn is_due(sail: Sail, mark: Mark) -> Bool {
+  seam = sail.design.seams.get(mark.seam) else return false
+  pair = of_seam(sail, seam).get(mark.pair) else return false
+  (mark.edge == seam.first and mark.distance == pair.first)
+    or (mark.edge == seam.second and mark.distance == pair.second)
+}
+
+// Whether the panels have just the marks that are due before this pair of this seam.
+spec fn has_marks_before(marks: [List<Mark>], sail: Sail, seam: Int, pair: Int) -> Bool {
+  every panel, own in marks {
+    every mark: Mark {
+      is_earlier = mark.seam < seam or (mark.seam == seam and mark.pair < pair)
+      is_expected = is_earlier and mark.edge.panel == panel and is_due(sail, mark)
+      own.count_of(mark) == if is_expected { 1 } else { 0 }
+    }
+  }
+}
+
+spec fn are_sides_even(marks: [List<Mark>], seams: [Seam]) -> Bool {
+  every at, seam in seams {
+    count_on(marks, at, seam.first) == count_on(marks, at, seam.second)
+  }
+}
+
+spec fn count_on(marks: [List<Mark>], seam: Int, edge: EdgeId) -> Int {
+  own = marks.get(edge.panel) else return 0
+  own.count(mark => mark.seam == seam and mark.edge == edge)
 }
