@@ -1,10 +1,11 @@
 // A panel as it's cut: with its allowances and marks, and turned so that its grain runs along the x
 // axis, which is the length of the roll. Nothing here knows how wide the roll is.
+import vectors { vec2 }
 import ./design { Allowance, Angle, Name, Panel }
 import ./marks { Mark }
 import ./offset
 import ./outline { Outline }
-import ./point { Point, Vector, rotated }
+import ./point { Point, Vector, nearest, rotated }
 
 // Only this module can make or change one, so nothing that comes later can turn it.
 pub type Piece {
@@ -14,6 +15,7 @@ pub type Piece {
   pub readonly ticks: List<Tick>,
   pub readonly length: Size,
   pub readonly width: Size,
+  origin: ProofOnly<Point>,  // The point of the turned panel that was slid to (0, 0).
 }
   // The whole cut is within the length and the width, and the width is no more than it needs.
   claim every corner in @cut { 0 <= corner.x <= @length and 0 <= corner.y <= @width }
@@ -23,6 +25,8 @@ pub type Piece {
 pub data Tick { label: Text, point: Point, outward: Vector, allowance: Allowance }
 
 pub fn Piece.new(panel: Panel, outline: Outline, allowances: [Allowance], marks: [Mark]) -> Piece {
+  claim is_made_from(result, panel, outline, allowances, marks)
+
   cut = offset.cutting_line(outline, allowances).map(corner => onto_grain(corner, panel.grain))
   (low, high) = extremes(cut)
   ticks = marks.map(mark => {
@@ -42,7 +46,48 @@ pub fn Piece.new(panel: Panel, outline: Outline, allowances: [Allowance], marks:
     ticks,
     length: high.x - low.x,
     width: high.y - low.y,
+    origin: proof_only(low),
   }
+}
+
+// The cut, the sewing line and the marks are all turned by the panel's grain and slid together, and
+// nothing else is done to them. The allowances are added once, and there's one tick for each mark.
+pub spec fn is_made_from(
+  piece: Piece,
+  panel: Panel,
+  outline: Outline,
+  allowances: [Allowance],
+  marks: [Mark],
+) -> Bool {
+  opaque
+
+  cut = offset.cutting_line(outline, allowances)
+  piece.name == panel.name
+    and piece.cut.size == cut.size
+    and piece.sewing.size == outline.sides.size
+    and piece.ticks.size == marks.size
+    and (every at, corner in cut { is_laid(piece.cut[at], corner, panel.grain, piece.origin) })
+    and (every at, side in outline.sides {
+      is_laid(piece.sewing[at], side.line.from, panel.grain, piece.origin)
+    })
+    and every at, mark in marks {
+      (tick, spot) = (piece.ticks[at], outline.spot(mark.edge.edge, mark.distance))
+      tick.label == mark.label()
+        and is_laid(tick.point, spot.point, panel.grain, piece.origin)
+        and identical(tick.outward, turned_back(spot.outward, panel.grain))
+        and tick.allowance == allowances[mark.edge.edge]
+    }
+}
+
+spec fn is_laid(laid: Point, drawn: Point, grain: Angle, origin: Point) -> Bool {
+  turned = turned_back(drawn.vector(), grain)
+  laid.x + origin.x == nearest(turned.x) and laid.y + origin.y == nearest(turned.y)
+}
+
+// Turns a vector clockwise by the grain angle, which brings the grain onto the x axis.
+spec fn turned_back(drawn: Vector, grain: Angle) -> Vector {
+  angle = -(F64(grain) / 1000.0).to_radians()
+  drawn * angle.cos() - vec2(drawn.y, -drawn.x) * angle.sin()
 }
 
 fn radians(angle: Angle) -> F64 { (F64(angle) / 1000.0).to_radians() }

@@ -15,6 +15,10 @@ pub data Entry { piece: Piece, is_too_wide: Bool, has_mismatched_seam: Bool, sta
 pub fn make(sail: Sail) -> List<Entry> {
   claim result.size == sail.design.panels.size
 
+  // Each panel is cut from its own outline, allowances and marks, on its own grain. The roll's
+  // width has no say in that.
+  claim every panel, entry in result { is_piece_of(entry.piece, sail, panel) }
+
   // A panel is flagged exactly when it should be, and is cut exactly when it isn't flagged.
   claim every panel, entry in result {
     entry.is_too_wide == (entry.piece.width > sail.design.roll_width)
@@ -36,10 +40,13 @@ pub fn make(sail: Sail) -> List<Entry> {
   is_mismatched = panels_with_mismatched_seams(sail)
   var entries = List<Entry>(), next_start: Size = 0
   for panel, piece in take pieces_of(sail) {
+    invariant entries.size == panel
+    invariant every at, entry in entries { is_piece_of(entry.piece, sail, at) }
     invariant every entry in entries {
       if entry.start is some(start) { start + entry.piece.length < next_start }
     }
 
+    prove is_piece_of(piece, sail, panel)
     is_too_wide = piece.width > sail.design.roll_width
     has_mismatched_seam = is_mismatched[panel]
     start: Size? = if is_too_wide or has_mismatched_seam { none } else { next_start }
@@ -48,6 +55,19 @@ pub fn make(sail: Sail) -> List<Entry> {
   }
 
   entries
+}
+
+spec fn is_piece_of(made: Piece, sail: Sail, panel: Int) -> Bool {
+  opaque
+
+  0 <= panel < sail.design.panels.size
+    and piece.is_made_from(
+      made,
+      sail.design.panels[panel],
+      sail.outlines[panel],
+      sail.allowances[panel],
+      marks.of_panels(sail)[panel],
+    )
 }
 
 spec fn is_in_mismatch(sail: Sail, seams: [Seam], panel: Int) -> Bool {
@@ -66,6 +86,7 @@ spec fn is_clear_before(earlier: Entry, later: Entry) -> Bool {
 
 fn pieces_of(sail: Sail) -> List<Piece> {
   claim result.size == sail.design.panels.size
+  claim every panel, made in result { is_piece_of(made, sail, panel) }
 
   panel_marks = marks.of_panels(sail)
   List.filled_by(sail.design.panels.size, at => {

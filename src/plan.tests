@@ -1,4 +1,4 @@
-import ./design { Panel }
+import ./design { Angle, Design, Panel }
 import ./samples { design_of, mm, rectangle, seam_of }
 
 test "pieces go end to end, and one that's held back takes no cloth" {
@@ -16,6 +16,18 @@ test "a panel that would fit only off its grain is flagged, and stays as it is" 
   expect entry.is_too_wide and entry.start is none
   expect (entry.piece.length, entry.piece.width) == (200 * mm, 3000 * mm)
   expect cloth_length([entry]) == 0
+}
+
+test "the roll's width decides whether a piece is cut, and nothing else about it" (grain: Angle) {
+  panels = [Panel { ..rectangle("a", 900, 200), grain }, rectangle("b", 900, 200)]
+  design = design_of(panels, [seam_of((0, 2), (1, 0))])
+  piece = make(Sail(design))[0].piece
+  for roll_width in [1, piece.width - 1, piece.width, piece.length, 1_000_000_000] {
+    entry = make(Sail(Design { ..design, roll_width }))[0]
+    expect (entry.piece.cut, entry.piece.sewing, entry.piece.ticks)
+      == (piece.cut, piece.sewing, piece.ticks)
+    expect (entry.start is none) == (roll_width < piece.width)
+  }
 }
 
 test "it's the width with allowances that has to fit" {
