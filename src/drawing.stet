@@ -35,11 +35,36 @@ pub fn of_piece(piece: Piece, start: Int) -> List<Shape> {
       corner.x == piece.cut[at].x + start and corner.y == piece.cut[at].y
     }
 
+  // Each mark is drawn once, in its place, and is followed by its own number.
+  claim result.count(shape => shape.layer == :mark) == piece.ticks.size
+  claim result.count(shape => shape.layer == :label) == piece.ticks.size + 1
+  claim has_marks(result[1..], piece.ticks, Point { x: start, y: 0 })
+
   shift = Point { x: start, y: 0 }
   var shapes: List<Shape> = [Shape { layer: :sewing, figure: ring(piece.sewing, shift) }]
   shapes.extend(pen_shapes(piece, shift))
   shapes.push(Shape { layer: :cut, figure: ring(piece.cut, shift) })
   shapes
+}
+
+// Whether the shapes begin with a stroke and a number for each tick.
+spec fn has_marks(shapes: [Shape], ticks: [Tick], shift: Point) -> Bool {
+  shapes.size >= 2 * ticks.size and every at, tick in ticks {
+    is_stroke_of(shapes[2 * at], tick, shift) and is_number_of(shapes[2 * at + 1], tick)
+  }
+}
+
+// This places the stroke's inner end. Its outer end depends on where the cut is.
+spec fn is_stroke_of(shape: Shape, tick: Tick, shift: Point) -> Bool {
+  inner = tick.point.moved(tick.outward * F64(-tick_reach))
+  shape.layer == :mark
+    and shape.figure is :stroke(_, to)
+    and to.x == inner.x + shift.x
+    and to.y == inner.y + shift.y
+}
+
+spec fn is_number_of(shape: Shape, tick: Tick) -> Bool {
+  shape.layer == :label and shape.figure is :words(label) and label.text == tick.label
 }
 
 fn ring(corners: [Point], shift: Point) -> Figure {
@@ -49,12 +74,19 @@ fn ring(corners: [Point], shift: Point) -> Figure {
 // Returns each mark and its label, and then the grain line and the name.
 fn pen_shapes(piece: Piece, shift: Point) -> List<Shape> {
   claim every shape in result { shape.layer != :cut }
+  claim result.count(shape => shape.layer == :mark) == piece.ticks.size
+  claim result.count(shape => shape.layer == :label) == piece.ticks.size + 1
+  claim has_marks(result, piece.ticks, shift)
 
   cut = LineIndex(ring_through(piece.cut))
   strokes = piece.ticks.map(tick => tick_stroke(tick, cut))
   (grain, name) = grain_and_name(piece)
   var shapes = List<Shape>()
   for at, label in labels.place(piece, cut, strokes, name) {
+    invariant shapes.size == 2 * at and has_marks(shapes, piece.ticks[..at], shift)
+    invariant shapes.count(shape => shape.layer == :mark) == at
+    invariant shapes.count(shape => shape.layer == :label) == at
+
     shapes.push(Shape { layer: :mark, figure: stroke(strokes[at].from, strokes[at].to, shift) })
     shapes.push(Shape { layer: :label, figure: words(label, shift) })
   }

@@ -36,6 +36,9 @@ type Room { mark: Int, cell: List<Line>, best: Vector }
 
 // Returns a label for each of a piece's marks, given its cut, their strokes and its name.
 pub fn place(piece: Piece, cut: LineIndex, strokes: [Line], name: Words) -> List<Words> {
+  // However a label is moved or shrunk, none is dropped or given to another mark.
+  claim are_of_ticks(result, piece.ticks)
+
   var sheet = Sheet {
     piece,
     cut,
@@ -47,6 +50,8 @@ pub fn place(piece: Piece, cut: LineIndex, strokes: [Line], name: Words) -> List
   // A label that has to move starts out on its mark, and stays there if there's no room at all.
   var growing = List<Room>()
   for mark, tick in piece.ticks {
+    invariant are_of_ticks(sheet.labels, piece.ticks) and identical(sheet.piece, piece)
+
     if sheet.is_right(mark, sheet.labels[mark]) { continue }
     sheet.labels[mark] = Words { text: tick.label, center: tick.point, height: heights[0] }
     if sheet.room_for(mark) is some(room) { growing.push(room) }
@@ -54,13 +59,21 @@ pub fn place(piece: Piece, cut: LineIndex, strokes: [Line], name: Words) -> List
 
   // They grow a step at a time, so that none takes all the room from its neighbors.
   for height in heights {
+    invariant are_of_ticks(sheet.labels, piece.ticks) and identical(sheet.piece, piece)
+
     growing.retain(room => {
+      invariant are_of_ticks(sheet.labels, piece.ticks) and identical(sheet.piece, piece)
+
       sheet.labels[room.mark] = sheet.fit(room, height) else return false
       true
     })
   }
 
   sheet.labels
+}
+
+spec fn are_of_ticks(labels: [Words], ticks: [Tick]) -> Bool {
+  labels.size == ticks.size and every at, label in labels { label.text == ticks[at].label }
 }
 
 fn usual_label(tick: Tick) -> Words {
@@ -140,6 +153,8 @@ fn Sheet.room_for(self, mark: Int) -> Room? {
 
 // Returns a label of this height for a mark, if a place can be found for one.
 fn Sheet.fit(self, room: Room, height: Int) -> Words? {
+  claim if result is some(label) { label.text == @piece.ticks[room.mark].label }
+
   half = half_size(@piece.ticks[room.mark].label, height)
 
   // The margins keep a label off the knife's path, and apart from what's next to it.
@@ -174,6 +189,8 @@ fn beside_words(words: Words, half: Point) -> Obstacle {
 // Looks along lines that run with the seam and across it, for the clear place that's nearest the
 // best.
 fn Sheet.search(self, room: Room, height: Int, obstacles: [Obstacle]) -> Words? {
+  claim if result is some(label) { label.text == @piece.ticks[room.mark].label }
+
   tick = @piece.ticks[room.mark]
   (across, along) = (tick.outward, right_of(tick.outward))
   var found: Words? = none, lowest_cost = F64.infinity()
