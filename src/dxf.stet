@@ -6,6 +6,16 @@ import ./report { millimetres }
 import ./sail { Sail }
 
 pub fn cutting_file(sail: Sail, entries: [Entry]) -> Text {
+  // The pieces that are drawn are those that the plan cuts, each once, in order and at its start.
+  claim drawing.of_piece.calls.size == entries.count(entry => entry.start is not none)
+  claim before drawing.of_piece(piece, start) {
+    any at, entry in entries {
+      identical(entry.piece, piece)
+        and entry.start == start
+        and drawing.of_piece.calls.size == entries[..at].count(earlier => earlier.start is not none)
+    }
+  }
+
   var out = "999\n{escaped(sail.design.name)}\n"
   for entry in entries {
     if entry.start is none {
@@ -16,7 +26,10 @@ pub fn cutting_file(sail: Sail, entries: [Entry]) -> Text {
 
   out.add("0\nSECTION\n2\nHEADER\n9\n$ACADVER\n1\nAC1009\n9\n$INSUNITS\n70\n4\n0\nENDSEC\n")
   out.add("0\nSECTION\n2\nENTITIES\n")
-  for entry in entries {
+  for at, entry in entries {
+    invariant drawing.of_piece.calls.size
+      == entries[..at].count(earlier => earlier.start is not none)
+
     start = entry.start else continue
     for shape in drawing.of_piece(entry.piece, start) { add_shape(edit out, shape) }
   }

@@ -2,6 +2,7 @@
 import cli
 import io
 import system
+import ./design { Design }
 import ./design_reader
 import ./design_writer
 import ./dxf
@@ -85,11 +86,25 @@ fn write_plan(
 
 // Returns the exit code.
 fn print_report(sail: Sail, entries: [Entry]) -> u8 {
+  // A script can't take a cutting file for complete if a panel was left out of it.
+  claim if succeeds {
+    result == if entries.any(entry => entry.start is none) { 1 } else { 0 }
+  }
+
   io.write_stdout(report.describe(sail, entries))
   if plan.is_all_cut(entries) { 0 } else { exit_flagged }
 }
 
 fn load(file: cli.File, roll: source.RollWidth?) -> Sail {
+  // The sail is the design that was read, and --roll changes only the roll's width.
+  claim if succeeds {
+    any design_reader.decode(_) returned design {
+      result.design == Design { ..design, roll_width: result.design.roll_width }
+        and result.design.roll_width
+          == if roll is some(width) { width.units } else { design.roll_width }
+    }
+  }
+
   contents = io.read(file.path())
   var design = design_reader.decode(contents) catch damage { fail refusal(file, damage.message()) }
   if roll is some(width) { design.roll_width = width.units }
