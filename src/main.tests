@@ -2,6 +2,8 @@
 import server/scenarios {
   CommandResult, check_all_or_nothing, read_file, read_file_bytes, run_command, write_file,
 }
+import ./design { Panel, Seam, SeamKind }
+import ./samples { design_of, mm, rectangle, seam_of }
 
 const jib_json: [u8] = embed "../examples/jib.json"
 
@@ -56,6 +58,105 @@ test "check flags the panels that a narrower roll can't take" with scenarios {
       "0 seams mismatched, 1 panel too wide.\n4 of 5 panels can be cut"
     )
     expect run_command("check jib.sail --roll {each("0", "wide", "1.0001")}").exit_code == 2
+  })
+}
+
+type Excess = Int where -2 <= it <= 2
+
+// A strip is 900 mm long and 500 mm wide, plus its excesses. `is_first` is its side of the seam to
+// the next strip.
+type Strip { length: Excess, width: Excess, is_first: Bool }
+
+// Packs strips that are sewn side to side, for a roll of 521 mm and a tolerance of 1 mm. Each gets
+// 10 mm on both long edges.
+fn pack_strips(strips: [Strip]) {
+  var panels = List<Panel>(), seams = List<Seam>()
+  for at, strip in strips {
+    var panel = rectangle("p{at}", 900 + strip.length, 500 + strip.width)
+    if at == 0 { panel.edges[0].hem = 10 * mm }
+    if at + 1 == strips.size {
+      panel.edges[2].hem = 10 * mm
+    } else {
+      own = (u32(at), u32(2))
+      next = (u32(at + 1), u32(0))
+      seams.push(if strip.is_first { seam_of(own, next) } else { seam_of(next, own) })
+    }
+
+    panels.push(panel)
+  }
+
+  write_file("strips.sail", design_writer.encode(Design {
+    ..design_of(panels, seams),
+    roll_width: 521 * mm,
+    tolerance: 1 * mm,
+    kinds: [SeamKind { name: "lap", first: 10 * mm, second: 10 * mm }],
+  }))
+}
+
+fn is_mismatched(strips: [Strip], seam: Int) -> Bool {
+  0 <= seam < strips.size - 1 and (strips[seam].length - strips[seam + 1].length).abs() > 1
+}
+
+// This is empty for a strip that's cut.
+fn why_held(strips: [Strip], at: Int) -> Text {
+  var reasons = List<Text>()
+  if strips[at].width == 2 { reasons.push("too wide by 1 mm") }
+  if is_mismatched(strips, at - 1) or is_mismatched(strips, at) { reasons.push("mismatched seam") }
+  reasons.join(", ")
+}
+
+fn check_report(strips: [Strip], outcome: CommandResult) {
+  lines = outcome.stdout.lines()
+  var mismatched = 0, ready = 0, cloth = -20
+  for seam in 0..strips.size - 1 {
+    if is_mismatched(strips, seam) { mismatched += 1 }
+    expect lines[3 + seam].words().last()
+      == if is_mismatched(strips, seam) { "MISMATCHED" } else { "ok" }
+  }
+
+  for at, strip in strips {
+    reason = why_held(strips, at)
+    verdict = if reason == "" { "ok" } else { "HELD BACK: {reason}" }
+    expect lines[4 + strips.size + at].words().list().join(" ")
+      == "p{at} 0 {900 + strip.length}.000 {520 + strip.width}.000 {verdict}"
+    if reason == "" {
+      ready += 1
+      cloth += 920 + strip.length
+    }
+  }
+
+  too_wide = strips.count(strip => strip.width == 2)
+  expect lines.last_items(2).join("\n") == """
+    {mismatched.with_noun("seam", "seams")} mismatched, {too_wide.with_noun("panel", "panels")} too wide.
+    {ready} of {strips.size} panels can be cut, from {max(cloth, 0)} mm of cloth.
+    """
+  expect outcome.exit_code == if ready == strips.size { 0 } else { 1 }
+}
+
+test "every output flags just the seams and panels that it should" (strips: [Strip; 4])
+    with scenarios {
+  scenarios.run(main, autostart: false, () => {
+    pack_strips(strips)
+    for command in ["check strips.sail", "cut strips.sail -o a.dxf", "draw strips.sail -o a.svg"] {
+      check_report(strips, run_command(command))
+    }
+
+    file = read_file("a.dxf") else panic("it was written")
+    picture = read_file("a.svg") else panic("it was written")
+    var held = 0
+    for at in 0..strips.size {
+      reason = why_held(strips, at)
+      expect file.count("\n1\np{at}\n") == if reason == "" { 1 } else { 0 }
+      expect picture.count(">p{at}</text>") == 1
+      if reason != "" {
+        held += 1
+        expect file.contains("\n999\nHELD BACK, {reason}: p{at}\n")
+        expect picture.contains(">p{at} is held back: {reason}</text>")
+      }
+    }
+
+    expect (file.count("HELD BACK"), picture.count("#d02020")) == (held, held)
+    expect file.count("POLYLINE\n8\nCUT\n") == strips.size - held
   })
 }
 
