@@ -1,4 +1,8 @@
-import ./samples { design_of, mm, panel_of, rectangle, seam_of }
+import ./curve { Curve }
+import ./design { Edge, Panel, Segment }
+import ./lines { ring_through }
+import ./point { Point }
+import ./samples { design_of, edge_id, mm, panel_of, rectangle, relisted, reversed, seam_of }
 
 fn distances(found: [Pair]) -> List<(Int, Int)> {
   found.map(pair => (pair.first / mm, pair.second / mm))
@@ -48,4 +52,98 @@ test "a panel that's sewn to itself gets both sides' marks" {
   })
 
   expect points == ["1-1 at 100, 0", "1-1 at 100, 100", "1-2 at 300, 0", "1-2 at 300, 100"]
+}
+
+type Run = Int where 1 <= it <= 6
+type Slant = Int where -2 <= it <= 2
+type Bend { run: Run, slant: Slant, bow: Slant }
+type Position = Int where 0 <= it <= 2
+type Listing { first: Position, is_reversed: Bool }
+
+// Returns the starts of lines and arcs that go from left to right, and then their end.
+fn seam_line(bends: [Bend]) -> List<Segment> {
+  var segments = List<Segment>(), x = 0, y = 0
+  for bend in bends {
+    segments.push(Segment { x, y, bow: bend.bow * bend.run * 4 * mm })
+    x += bend.run * 100 * mm
+    y += bend.slant * 30 * mm
+  }
+
+  segments + [Segment { x, y }]
+}
+
+// Returns a panel between the line and a point at height `y`, and the position of the line's edge.
+fn panel_along(name: Str, line: [Segment], y: Int, listing: Listing) -> (Panel, u32) {
+  end = line.size - 1
+  var panel = relisted(
+    Panel {
+      name,
+      grain: 0,
+      edges: [
+        Edge { name: "seam", hem: 0, segments: line[..end] },
+        Edge { name: "right", hem: 0, segments: [line[end]] },
+        Edge { name: "left", hem: 0, segments: [Segment { x: line[end].x / 2, y }] },
+      ],
+    },
+    listing.first,
+  )
+  if listing.is_reversed { panel = reversed(panel) }
+  (panel, u32(panel.edges.find_where(edge => edge.name == "seam") else panic("it's still there")))
+}
+
+// Measures the line from its left end as far as `x`, in short, straight steps.
+fn length_to(line: [Segment], x: Int) -> F64 {
+  var total = 0.0
+  for at, segment in line[..line.size - 1] {
+    to = Point { x: line[at + 1].x, y: line[at + 1].y }
+    corners = Curve(Point { x: segment.x, y: segment.y }, to, segment.bow).flattened() + [to]
+    for step in ring_through(corners)[..corners.size - 1] {
+      total += step.step().vector().length()
+        * (F64(x - step.from.x) / F64(step.step().x)).clamp(0.0, 1.0)
+    }
+  }
+
+  total
+}
+
+test "along any seam of lines and arcs, paired marks are evenly spaced and land together" (
+  bends: [Bend; 4],
+  listings: (Listing, Listing),
+  order: Position,
+  is_lower_first: Bool,
+) {
+  line = seam_line(bends)
+  (lower, lower_edge) = panel_along("lower", line, -9000 * mm, listings.0)
+  (upper, upper_edge) = panel_along("upper", line, 9000 * mm, listings.1)
+  panels: List<Panel> = [lower, upper, rectangle("other", 9, 9)]
+  below = edge_id(u32((3 - order) % 3), lower_edge)
+  above = edge_id(u32((4 - order) % 3), upper_edge)
+  seam = if is_lower_first {
+    Seam { kind: 0, first: below, second: above }
+  } else {
+    Seam { kind: 0, first: above, second: below }
+  }
+
+  sail = Sail(design_of(panels[order..] + panels[..order], [seam]))
+
+  length = length_to(line, line[bends.size].x)
+  expect F64(sail.length(below)).is_near(length, 20.0) and sail.difference(seam) == 0
+
+  marks = of_panels(sail)
+  count = marks[below.panel].size
+  expect count == max(2, sail.length(below).ceil_div(300 * mm))
+  for at in 0..count {
+    (one, other) = (marks[below.panel][at], marks[above.panel][at])
+    expect one.label() == "1-{at + 1}" and other.label() == "1-{at + 1}"
+
+    spot = sail.outlines[below.panel].spot(below.edge, one.distance)
+    facing = sail.outlines[above.panel].spot(above.edge, other.distance)
+    expect spot.point.minus(facing.point).vector().length() <= 3.0
+    expect spot.outward.y > 0.0 and facing.outward.y < 0.0
+
+    // They're numbered from the start of the seam's first edge.
+    is_from_right = if is_lower_first { listings.0.is_reversed } else { listings.1.is_reversed }
+    part = if is_from_right { count - 1 - at } else { at }
+    expect length_to(line, spot.point.x).is_near(length * (F64(part) + 0.5) / F64(count), 30.0)
+  }
 }
