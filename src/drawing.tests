@@ -122,6 +122,10 @@ fn check_labels(piece: Piece) {
       expect (label.center, label.height) == (tick.point, 500) and not has_room(tick, piece)
     }
 
+    // The next piece's marks may be just 20 mm past either end of this one.
+    to_next_piece = min(label.center.x, piece.length - label.center.x) + 20 * mm
+    expect label.center.minus(tick.point).vector().length() < F64(to_next_piece)
+
     usual = Words { ..label, center: tick.point.moved(tick.outward * -28_000.0), height: 12 * mm }
     if is_on_cloth(usual, piece, slack: 0) and is_by_its_mark(usual, piece) {
       expect label == usual

@@ -379,3 +379,16 @@ test "a panel's mirror image is cut to the mirror image" {
     }
   }
 }
+
+// A hollow edge's cutting line runs straight on at each end, and so passes through its own panel.
+test "a mitre never cuts into the panel" (x: Cell, y: Cell, bow: Bow, widths: [Width; 3]) {
+  var panel = panel_of("p", [(0, 0, 0), (30, 0, 0), (x * 10 - 15, y * 10 + 10, 0)])
+  panel.edges[0].segments[0].bow = bow * 500
+  outline = Outline(panel)
+  corners = cutting_line(outline, widths.map(width => width * width * 9 * mm))
+  cuts = ring_through(corners)
+  for side in outline.sides {
+    sewn = side.line.from.vector()
+    expect encloses(corners, sewn.x, sewn.y) or cuts.any(line => distance(sewn, line) <= 2.0)
+  }
+}

@@ -182,6 +182,13 @@ def check_gores(count):
     for piece in pieces:
         check_labels(piece)
 
+    # The picture shows each cut where the cutting file has it, measured from the roll's lower edge.
+    edge = max(point.imag for point in pieces[count]["CUT"]) * 1j
+    for piece, pictured in zip(pieces[:count], pieces[count:]):
+        assert len(piece["CUT"]) == len(pictured["CUT"])
+        for point, shown in zip(piece["CUT"], pictured["CUT"]):
+            assert abs(point - (shown - edge).conjugate()) < 0.0005
+
 
 random.seed(1)
 check_sheet(1000)
