@@ -274,7 +274,7 @@ test "an output never replaces the input" with scenarios {
     expect read_file_bytes("jib.json") == jib_json
 
     design = read_file_bytes("jib.sail")
-    expect run_command("cut jib.sail -o jib.sail")
+    expect run_command("{each("cut", "draw")} jib.sail -o jib.sail")
       == refused("the output would overwrite the input")
     expect read_file_bytes("jib.sail") == design
   })
