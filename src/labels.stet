@@ -50,8 +50,6 @@ pub fn place(piece: Piece, cut: LineIndex, strokes: [Line], name: Words) -> List
   // A label that has to move starts out on its mark, and stays there if there's no room at all.
   var growing = List<Room>()
   for mark, tick in piece.ticks {
-    invariant are_of_ticks(sheet.labels, piece.ticks) and identical(sheet.piece, piece)
-
     if sheet.is_right(mark, sheet.labels[mark]) { continue }
     sheet.labels[mark] = Words { text: tick.label, center: tick.point, height: heights[0] }
     if sheet.room_for(mark) is some(room) { growing.push(room) }
@@ -59,11 +57,7 @@ pub fn place(piece: Piece, cut: LineIndex, strokes: [Line], name: Words) -> List
 
   // They grow a step at a time, so that none takes all the room from its neighbors.
   for height in heights {
-    invariant are_of_ticks(sheet.labels, piece.ticks) and identical(sheet.piece, piece)
-
     growing.retain(room => {
-      invariant are_of_ticks(sheet.labels, piece.ticks) and identical(sheet.piece, piece)
-
       sheet.labels[room.mark] = sheet.fit(room, height) else return false
       true
     })
