@@ -1,6 +1,7 @@
 # Notes
 
 ## Open questions
+- **Should a corner that's nearly in line still step, when the wider edge is so short that the cutting lines on both sides of it meet within the limit?** Taken as yes, so that the edge keeps its allowance. A short 80 mm hem between 12 mm edges can then make a panel about 60 mm wider than a mitre would.
 - **Should a panel's name also be kept inside the cut?** Taken as no, since only the marks' numbers were asked for. A long name on a tapering panel can cross the cut.
 
 ## Rules that must always hold

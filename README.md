@@ -22,15 +22,20 @@ A mark's number is 12 mm high, and 28 mm in from the sewing line. If it wouldn't
 **The smallest size is 0.5 mm.** If no place is found even for that, as on a sliver with no allowance, the number is drawn 0.5 mm high and centred on its mark, and may cross the cut.
 
 ## What's proved
-- **Marks.** For any two lengths, marks come in pairs, at least two of them, each at the same share of both sides. They're in matching order, whether the edges run the same way or opposite ways. Finding which way the edges run, and drawing the marks on their panels, is only tested.
-- **Allowances.** Each edge is assigned exactly one: its side of its seam's kind, or else its hem. Links are refused exactly when they name something that doesn't exist, sew an edge twice or sew a hemmed edge. Moving the outline out by that much is only tested.
-- **Flags.** A panel is held back exactly when its cutting outline is wider than the roll, or the measured sides of one of its seams differ by more than the tolerance. Measuring lines and arcs is only tested.
-- **The roll.** In the layout, no outline that's cut leaves the side of the roll or overlaps another. The knife's path is the panel's outline, slid along the roll and not turned. Turning the panel onto its grain beforehand is only tested.
+Except for the decoder's, these proofs are about runs that don't panic.
+
+- **Marks.** For any two lengths, marks come in pairs, at least two of them, each at the same share of both sides. They're in matching order, whether the edges run the same way or opposite ways. Each panel gets its own side of each pair exactly once, and no other marks. A panel's drawing has one stroke for each, followed by that mark's number. Finding which way the edges run, finding the point that's so far along an edge, a stroke's outer end, and a number's digits and place are only tested.
+- **Allowances.** Each edge is assigned exactly one: its side of its seam's kind, or else its hem. Links are refused exactly when they name something that doesn't exist, sew an edge twice or sew a hemmed edge. The checked sail keeps that table, and each panel's cut is made once, from its own sewing line and its own row. Moving the outline out by that much, and shaping its corners, is only tested.
+- **Grain.** A panel's cut, sewing line and marks are turned by its own grain angle and slid together, and nothing else is done to them, whatever the roll's width. `--roll` changes nothing in the design but that width. The proof gives the turn as a formula in floats, and its accuracy is only tested.
+- **Flags.** A panel is held back exactly when its cutting outline is wider than the roll, or the measured sides of one of its seams differ by more than the tolerance. Once the report is printed, its exit code is 1 if any panel is held back, and 0 if none is. Measuring lines and arcs, and the words that flag a seam or a panel, are only tested.
+- **The roll.** In the layout, no outline that's cut leaves the side of the roll or overlaps another. The knife's path is the panel's outline, slid along the roll and not turned. The cutting file's writer draws each panel that isn't held back once, at its place in the layout, and draws no others. Writing those shapes as DXF is only tested.
 - **Files.** No bytes can make the design file's decoder panic, and it accepts nothing with a wrong checksum.
 
 ## What's only tested, or checked at run time
 - The geometry is tested on hand-worked and generated panels: arcs, crossings, allowances, mitres and grain.
+- That a panel is cut the same, to the micrometre, whichever edge is listed first and whichever way round it's drawn, is tested on generated panels. A few mirror images are tested too.
+- That paired marks land together is tested on generated seams of lines and arcs.
 - Where the marks' numbers go is tested on generated panels, and measured in the DXF and the SVG.
-- The report, the DXF and the SVG are tested. test/cutting.py writes its own designs and measures the DXF, with 1,000 panels, with 100,000 segments in one panel, and at the format's largest coordinates. No real cutter or CAD program has read the DXF.
+- The report, the DXF and the SVG are tested, and so is every flag in them, on generated designs. test/cutting.py writes its own designs and measures the DXF, with 1,000 panels, with 100,000 segments in one panel, and at the format's largest coordinates. No real cutter or CAD program has read the DXF.
 - A design reads back as it was written, and an output is whole or absent after a crash. Both are tested.
 - Every save first checks that the output isn't the input. Arithmetic outside the decoder is checked for overflow as it runs.
