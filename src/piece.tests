@@ -108,3 +108,27 @@ test "any panel is cut exactly the same, whichever edge is first and whichever w
 ) {
   if walked_panel(steps, grain) is some(panel) { check_every_listing(panel) }
 }
+
+// Returns where a corner is, in a drawing whose grain is at this angle. Lengths are in millimetres.
+fn drawn_at(grain: Angle, along: Int, across: Int) -> Segment {
+  corner = at_mm(0, 0).moved(rotated(at_mm(along, across).vector(), radians(grain)))
+  Segment { x: corner.x, y: corner.y }
+}
+
+test "a hem that starts partway along a straight side is kept when that side is drawn aslant" {
+  grain = each(0, 10_000, 20_000, 30_000)
+  edges: List<Edge> = [
+    Edge { name: "foot", hem: 12 * mm, segments: [drawn_at(grain, 0, 0)] },
+    Edge {
+      name: "leech",
+      hem: 80 * mm,
+      segments: [drawn_at(grain, 940, 0), drawn_at(grain, 1000, 0)],
+    },
+    Edge {
+      name: "rest",
+      hem: 12 * mm,
+      segments: [drawn_at(grain, 1000, 400), drawn_at(grain, 0, 400)],
+    },
+  ]
+  expect (hemmed_piece(Panel { name: "p", grain, edges }).width - 492 * mm).abs() <= 2
+}
