@@ -1,6 +1,8 @@
 import vectors { vec2 }
 import ./design { Edge, Segment }
-import ./samples { at_mm, edge_id, mm, panel_of, rectangle, relisted, reversed }
+import ./lines { ring_through }
+import ./point { direction, right_of }
+import ./samples { at_mm, edge_id, encloses, mm, panel_of, rectangle, relisted, reversed }
 
 fn piece_of(panel: Panel, grain: Angle, allowances: [Allowance], marks: [Mark]) -> Piece {
   Piece(Panel { ..panel, grain }, Outline(panel), allowances, marks)
@@ -131,4 +133,46 @@ test "a hem that starts partway along a straight side is kept when that side is 
     },
   ]
   expect (hemmed_piece(Panel { name: "p", grain, edges }).width - 492 * mm).abs() <= 2
+}
+
+type Inset = Int where 5 <= it <= 120
+
+// Each side of a rectangle has three segments, and a new edge may start at any of them.
+test "at whatever angle a rectangle is drawn, each stretch of its sides gets just its own hem" (
+  grain: Angle,
+  insets: [(Inset, Inset); 4],
+  hems: [Hem?; 12],
+) {
+  var starts = List<(Int, Int)>()
+  for side, (x, y, along, across) in [
+    (0, 0, 1, 0),
+    (400, 0, 0, 1),
+    (400, 400, -1, 0),
+    (0, 400, 0, -1),
+  ] {
+    for run in [0, insets[side].0, 400 - insets[side].1] {
+      starts.push((x + along * run, y + across * run))
+    }
+  }
+
+  var edges = List<Edge>(), widths = List<Int>()
+  for at, (x, y) in starts {
+    if hems[at] is none and at > 0 {
+      edges[edges.size - 1].segments.push(drawn_at(grain, x, y))
+    } else {
+      hem = [0, 12, 25, 40, 80][hems[at] else 0] * mm
+      edges.push(Edge { name: "e", hem, segments: [drawn_at(grain, x, y)] })
+    }
+
+    widths.push(edges[edges.size - 1].hem)
+  }
+
+  piece = hemmed_piece(Panel { name: "p", grain, edges })
+  for at, side in ring_through(piece.sewing) {
+    middle = side.from.plus(side.to).vector() / 2.0
+    outward = right_of(direction(side.from, side.to))
+    (within, beyond) =
+      (middle + outward * F64(widths[at] - 100), middle + outward * F64(widths[at] + 100))
+    expect encloses(piece.cut, within.x, within.y) and not encloses(piece.cut, beyond.x, beyond.y)
+  }
 }
