@@ -1,6 +1,6 @@
 // A straight line to cut things back to, such as the narrower cutting line at a mitre. An ear is a
 // stretch of a path that goes beyond it and comes back.
-import ./point { Point, Vector }
+import ./point { Point, Vector, rounding }
 
 // The fence is `width` out from `corner`, and may run on past it along `heading` for `limit`.
 pub data Fence {
@@ -10,9 +10,6 @@ pub data Fence {
   width: F64,
   limit: F64 = F64.infinity(),
 }
-
-// A point that's rounded to the grid moves by less than this.
-const rounding = 0.75
 
 // Returns how far a point is beyond the fence, which is negative on its near side.
 pub fn Fence.excess(self, point: Point) -> F64 {

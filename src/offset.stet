@@ -7,7 +7,7 @@ import ./design { Allowance }
 import ./fence { Fence }
 import ./lines { Line, ring_through }
 import ./outline { Outline, Side }
-import ./point { Point, Vector, direction, right_of }
+import ./point { Point, Vector, direction, right_of, rounding }
 
 // A corner's patch runs on past each strip by at most this many times the wider allowance.
 const miter_limit = 2.0
@@ -46,6 +46,14 @@ fn from_leftmost(sides: [Side]) -> List<Side> {
 
 // This is positive at an outside corner, and negative at an inside one.
 fn turn(before: Strip, after: Strip) -> Int { before.line.step().cross(after.line.step()) }
+
+// Whether two strips are parts of one straight side. If that side is drawn aslant, rounding leaves
+// the point between them a little inside or outside it.
+fn is_in_line(before: Strip, after: Strip) -> Bool {
+  span = after.line.to.minus(before.line.from).vector().length()
+  before.heading.dot(after.heading) > 0.9
+    and F64(turn(before, after).abs()) <= 2.0 * rounding * span
+}
 
 fn joint_between(before: Strip, after: Strip) -> Joint {
   if is_gentle(before, after) {
@@ -104,7 +112,7 @@ fn unequal_corners(strips: [Strip]) -> List<Int> {
   var corners = List<(Int, F64, F64)>()
   for at, before in strips {
     after = strips[(at + 1) % strips.size]
-    if before.width != after.width and turn(before, after) > 0 {
+    if before.width != after.width and turn(before, after) > 0 and not is_in_line(before, after) {
       corners.push((at, min(before.width, after.width), before.heading.dot(after.heading)))
     }
   }

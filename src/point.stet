@@ -14,6 +14,9 @@ pub fn Point.cross(self, other: Point) -> Int { @x * other.y - @y * other.x }
 
 pub fn Point.vector(self) -> Vector { vec2(F64(@x), F64(@y)) }
 
+// A point that's rounded to the grid moves by less than this.
+pub const rounding = 0.75
+
 // Returns the grid point that's nearest to self + `step`.
 pub fn Point.moved(self, step: Vector) -> Point {
   @plus(Point { x: nearest(step.x), y: nearest(step.y) })
