@@ -219,3 +219,13 @@ test "marks that fall on one point both keep their numbers" {
   panel.edges[1].segments[0].x = 1
   expect labels_of(marked_piece(panel, [0; 4], [2])).map(label => label.height) == [500, 500]
 }
+
+fn name_of(piece: Piece) -> Words {
+  :words(name) = on_layer(of_piece(piece, 0), :label).last() else panic("the name comes last")
+  name
+}
+
+test "the name of a strip that lies aslant on the roll is on the strip" {
+  piece = plain_piece(Panel { ..rectangle("jib 12", 3000, 80), grain: 10_000 })
+  expect name_of(piece).text == "jib 12" and is_on_cloth(name_of(piece), piece)
+}
