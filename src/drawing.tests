@@ -229,3 +229,33 @@ test "the name of a strip that lies aslant on the roll is on the strip" {
   piece = plain_piece(Panel { ..rectangle("jib 12", 3000, 80), grain: 10_000 })
   expect name_of(piece).text == "jib 12" and is_on_cloth(name_of(piece), piece)
 }
+
+type Letters = Int where 1 <= it <= 30
+
+test "on any panel, the name is on the cloth unless it's at the smallest size" (
+  letters: Letters,
+  length: Hundreds,
+  ends: (Tens, Width),
+  bow: Count,
+  grain: Angle,
+  widths: [Width; 4],
+) {
+  (far, broad, narrow, rise) = (100 * length, 10 * ends.0, 1 + 20 * ends.1, bow * length)
+  drawn =
+    panel_of("p".repeat(letters), [(0, 0, rise), (far, 0, 0), (far, broad, -rise), (0, narrow, 0)])
+  panel = Panel { ..drawn, grain }
+  outline = Outline(panel) catch _ { return }
+  piece = Piece(panel, outline, widths.map(width => 6 * mm * width), [])
+  expect name_of(piece).text == panel.name
+  expect is_on_cloth(name_of(piece), piece) or name_of(piece).height <= 500
+}
+
+// At this height, the name would fit across the strip with a few letters to spare.
+test "however a strip lies, its name is as easy to read as its breadth allows" (
+  letters: Letters,
+  breadth: Tens,
+  grain: Angle,
+) {
+  piece = plain_piece(Panel { ..rectangle("p".repeat(letters), 3000, 10 * breadth), grain })
+  expect name_of(piece).height >= 9 * mm * breadth / (letters + 6)
+}
