@@ -2,7 +2,6 @@
 
 ## Open questions
 - **Should a corner that's nearly in line still step, when the wider edge is so short that the cutting lines on both sides of it meet within the limit?** Taken as yes, so that the edge keeps its allowance. A short 80 mm hem between 12 mm edges can then make a panel about 60 mm wider than a mitre would.
-- **Should a panel's name also be kept inside the cut?** Taken as no, since only the marks' numbers were asked for. A long name on a tapering panel can cross the cut.
 
 ## Rules that must always hold
 1. Both sides of a seam get the same number of marks, in matching order, even when the edges run opposite ways.
@@ -12,7 +11,7 @@
 5. A seam whose sides differ by more than the tolerance is always flagged.
 6. A damaged design is refused, and a design is never overwritten by its own output.
 7. A panel is never held back for cloth beyond its mitred allowances.
-8. Once a panel is cut out, each mark's number is on it, by that mark, wherever there's room for the smallest size.
+8. Once a panel is cut out, its name is on it, and so is each mark's number, by that mark, wherever there's room for the smallest size.
 9. A panel is cut the same whichever edge is listed first, and whichever way round it's drawn.
 
 ## Other rules

@@ -16,10 +16,12 @@ Outside corners are mitred: the two cutting lines meet where they cross, and a w
 
 **At any other corner, if the wider edge is too short for its mitre,** the narrower line runs on until it meets the next cutting line, and the short edge keeps only what's inside it. The same limit applies, and past it the cut steps.
 
-## Marks' numbers
+## Numbers and names
 A mark's number is 12 mm high, and 28 mm in from the sewing line. If it wouldn't then be wholly inside the cut and nearer to its own mark than to any other, it moves to a place that's both, up to 100 mm from its mark along the seam or across it. It's made smaller, in steps, only as far as it takes to fit and to keep clear of other numbers, marks and the panel's name. Below 4 mm it shrinks only to fit, and may cross them.
 
 **The smallest size is 0.5 mm.** If no place is found even for that, as on a sliver with no allowance, the number is drawn 0.5 mm high and centred on its mark, and may cross the cut.
+
+A panel's name stands above its grain line, halfway across the panel. It's up to 50 mm high, and is made smaller until it's inside the cut, down to that same smallest size.
 
 ## What's proved
 Except for the decoder's, these proofs are about runs that don't panic.
@@ -35,7 +37,7 @@ Except for the decoder's, these proofs are about runs that don't panic.
 - The geometry is tested on hand-worked and generated panels: arcs, crossings, allowances, mitres and grain.
 - That a panel is cut the same, to the micrometre, whichever edge is listed first and whichever way round it's drawn, is tested on generated panels. A few mirror images are tested too.
 - That paired marks land together is tested on generated seams of lines and arcs.
-- Where the marks' numbers go is tested on generated panels, and measured in the DXF and the SVG.
+- Where the marks' numbers go is tested on generated panels, and measured in the DXF and the SVG. That a name is inside the cut is tested on generated panels.
 - The report, the DXF and the SVG are tested, and so is every flag in them, on generated designs. test/cutting.py writes its own designs and measures the DXF, with 1,000 panels, with 100,000 segments in one panel, and at the format's largest coordinates. No real cutter or CAD program has read the DXF.
 - A design reads back as it was written, and an output is whole or absent after a crash. Both are tested.
 - Every save first checks that the output isn't the input. Arithmetic outside the decoder is checked for overflow as it runs.

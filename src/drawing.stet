@@ -80,7 +80,7 @@ fn pen_shapes(piece: Piece, shift: Point) -> List<Shape> {
 
   cut = LineIndex(ring_through(piece.cut))
   strokes = piece.ticks.map(tick => tick_stroke(tick, cut))
-  (grain, name) = grain_and_name(piece)
+  (grain, name) = grain_and_name(piece, cut)
   var shapes = List<Shape>()
   for at, label in labels.place(piece, cut, strokes, name) {
     invariant shapes.size == 2 * at and has_marks(shapes, piece.ticks[..at], shift)
@@ -130,7 +130,7 @@ fn cloth_outside(tick: Tick, cut: LineIndex) -> F64 {
 }
 
 // Returns the ends of the grain line, and the panel's name.
-fn grain_and_name(piece: Piece) -> ((Point, Point), Words) {
+fn grain_and_name(piece: Piece, cut: LineIndex) -> ((Point, Point), Words) {
   heights = piece.sewing.map(corner => corner.y)
   (bottom, top) =
     (heights.min() else panic("it has corners"), heights.max() else panic("it has corners"))
@@ -141,8 +141,7 @@ fn grain_and_name(piece: Piece) -> ((Point, Point), Words) {
   (middle, span) = (Point { x: (left + right) / 2, y }, right - left)
   reach = Point { x: span / 4, y: 0 }
   height = min(max_name_height, min(span / (piece.name.char_count() + 2), (top - bottom) / 6))
-  name = Words { text: piece.name, center: middle.plus(Point { x: 0, y: height }), height }
-  ((middle.minus(reach), middle.plus(reach)), name)
+  ((middle.minus(reach), middle.plus(reach)), labels.above(middle, piece.name, height, cut))
 }
 
 // Returns the ends of the longest stretch of this height that's inside the outline.

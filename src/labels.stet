@@ -1,4 +1,5 @@
-// Finds a place for each mark's label. A search proposes places, and `is_right` has the last word.
+// Keeps a piece's words on its cloth. For each mark's label, a search proposes places, and
+// `is_right` has the last word.
 import ./drawing { Words }
 import ./fence { Fence }
 import ./lines { Bounds, Line, LineIndex, covering, ring_through }
@@ -70,6 +71,16 @@ spec fn are_of_ticks(labels: [Words], ticks: [Tick]) -> Bool {
   labels.size == ticks.size and every at, label in labels { label.text == ticks[at].label }
 }
 
+// Returns words that stand just above `base`, made smaller in steps until they're inside the cut.
+pub fn above(base: Point, text: Str, largest: Int, cut: LineIndex) -> Words {
+  var height = largest
+  loop {
+    words = Words { text, center: base.plus(Point { x: 0, y: height }), height }
+    if height <= heights[0] or is_on_cloth(words, cut) { return words }
+    height = max(heights[0], height * 9 / 10)
+  }
+}
+
 fn usual_label(tick: Tick) -> Words {
   center = tick.point.moved(tick.outward * F64(-usual_inset))
   Words { text: tick.label, center, height: usual_height }
@@ -84,18 +95,18 @@ fn square(half: Int) -> Point { Point { x: half, y: half } }
 fn distance_between(one: Point, other: Point) -> F64 { one.minus(other).vector().length() }
 
 fn Sheet.is_right(self, mark: Int, label: Words) -> Bool {
-  @is_on_cloth(label) and @is_nearest(mark, label.center)
+  is_on_cloth(label, @cut) and @is_nearest(mark, label.center)
 }
 
 // The label's box may touch the cut, but no part of the cut may pass through it.
-fn Sheet.is_on_cloth(self, label: Words) -> Bool {
+fn is_on_cloth(label: Words, cut: LineIndex) -> Bool {
   half = half_size(label.text, label.height)
-  is_crossed = @cut.near(Bounds.at(label.center).grown(half.minus(square(1)))).any(at => {
-    (step, offset) = (@cut.lines[at].step(), label.center.minus(@cut.lines[at].from))
+  is_crossed = cut.near(Bounds.at(label.center).grown(half.minus(square(1)))).any(at => {
+    (step, offset) = (cut.lines[at].step(), label.center.minus(cut.lines[at].from))
     step.cross(offset).abs() < step.y.abs() * half.x + step.x.abs() * half.y
   })
 
-  not is_crossed and @cut.encloses(label.center)
+  not is_crossed and cut.encloses(label.center)
 }
 
 fn Sheet.is_nearest(self, mark: Int, center: Point) -> Bool {
