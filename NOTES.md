@@ -1,7 +1,13 @@
 # Notes
 
 ## Open questions
+- **Should two numbers that overlap be moved apart?** Taken as no, since you asked that a number that's on the cloth and by its mark stay where it is. But on an ordinary gore, wherever it's about 56 to 68 mm wide, the two seams' numbers are drawn over each other and can't be read. In test/designs/gores.json with a mark spacing of 400, `1-7` and `2-7` are 0.3 mm apart.
 - **Should a corner that's nearly in line still step, when the wider edge is so short that the cutting lines on both sides of it meet within the limit?** Taken as yes, so that the edge keeps its allowance. A short 80 mm hem between 12 mm edges can then make a panel about 60 mm wider than a mitre would.
+- **Should a corner be judged by more than the two segments that meet there?** Taken as no, however short they are. So a 40 mm hem that starts 0.5 mm before a corner, in line with a 12 mm edge, steps, and makes the panel 28 mm wider. And an 80 mm hem that starts 60 mm before a corner loses that stretch to a mitre if the outline turns there by even 0.1°.
+- **Should a mitre also trim a later edge's allowance?** Taken as yes, within the mitre's limit, since that cloth stands out past the narrower cutting line. It takes a short edge between the two. It can nick the end of a wider hem, or take cloth from the tip beyond a notch, and how much can depend on how the edges are divided into segments.
+- **Should a mark be shorter where the panel is under 10 mm wide?** Taken as no. Near a gore's point, it then crosses the other seam's sewing line too, where it could be taken for one of that seam's. If that edge has little allowance, the pen can leave the cut, or the roll's edge.
+- **Should a name be refused or shortened if DXF R12 can't hold it?** Taken as no. A letter outside ASCII takes seven characters there, so 37 of them make a line of over 255, which an old reader may refuse. An emoji becomes `?`, so names that differ only in those look alike on the cloth.
+- **Should a refused design remove its older output?** Taken as no. Someone who misses the message and the exit code could cut from the old file.
 
 ## Rules that must always hold
 1. Both sides of a seam get the same number of marks, in matching order, even when the edges run opposite ways.
@@ -21,7 +27,7 @@
 - A panel that's too wide, and both panels of a seam that doesn't match, are left out of the cutting file. The others are written.
 - A seam is divided into the fewest equal parts, at least two, that are no longer than the mark spacing on its longer side. Each part is marked at its middle, and marks are numbered from the start of the seam's first edge.
 - A seam that differs by exactly the tolerance matches, and a panel that's exactly as wide as the roll fits.
-- Lengths follow the true arcs. The cutting file has short lines in their place, which stray by at most about 0.01 mm, and a panel's width is measured on those.
+- Lengths follow the true arcs. The cutting file has short lines in their place, and a panel's width is measured on those. The sewing line strays by at most about 0.01 mm. The cut can stray by some tenths of a millimetre, at an arc's mitre or around a tight arc with a wide allowance.
 - A sharp tip is cut off where it would run on for more than twice the wider allowance.
 - Past a corner, an arc's cutting line runs straight on.
 - A number that's right in its usual place stays there, even if it overlaps another.

@@ -14,7 +14,9 @@ Lengths are in millimetres, and `--roll` replaces the design's roll width. The e
 ## Corners
 Outside corners are mitred: the two cutting lines meet where they cross, and a wider allowance ends there, on the narrower one's line. If the edges are so nearly in line that the narrower line would run on past the corner for more than twice the wider allowance, the cut steps from one to the other. That holds however short the wider edge is, and whatever is at its other end.
 
-**At any other corner, if the wider edge is too short for its mitre,** the narrower line runs on until it meets the next cutting line, and the short edge keeps only what's inside it. The same limit applies, and past it the cut steps.
+**At any other corner, if the wider edge is too short for its mitre,** the narrower line runs on until it meets the next cutting line, and the short edge keeps only what's inside it. The same limit applies, and past it the cut steps. Within that limit, a mitre may also trim the end of a later edge's allowance that stands out past the narrower line.
+
+Where the allowance changes along a straight side, the cut steps, at whatever angle that side is drawn.
 
 ## Numbers and names
 A mark's number is 12 mm high, and 28 mm in from the sewing line. If it wouldn't then be wholly inside the cut and nearer to its own mark than to any other, it moves to a place that's both, up to 100 mm from its mark along the seam or across it. It's made smaller, in steps, only as far as it takes to fit and to keep clear of other numbers, marks and the panel's name. Below 4 mm it shrinks only to fit, and may cross them.
@@ -24,7 +26,7 @@ A mark's number is 12 mm high, and 28 mm in from the sewing line. If it wouldn't
 A panel's name stands above its grain line, halfway across the panel. It's up to 50 mm high, and is made smaller until it's inside the cut, down to that same smallest size.
 
 ## What's proved
-Except for the decoder's, these proofs are about runs that don't panic.
+Except for the decoder's, these proofs are about runs that don't panic. Each covers one step of the work. That a command hands each step's answer to the next, and exits with the report's code, is only tested.
 
 - **Marks.** For any two lengths, marks come in pairs, at least two of them, each at the same share of both sides. They're in matching order, whether the edges run the same way or opposite ways. Each panel gets its own side of each pair exactly once, and no other marks. A panel's drawing has one stroke for each, followed by that mark's number. Finding which way the edges run, finding the point that's so far along an edge, a stroke's outer end, and a number's digits and place are only tested.
 - **Allowances.** Each edge is assigned exactly one: its side of its seam's kind, or else its hem. Links are refused exactly when they name something that doesn't exist, sew an edge twice or sew a hemmed edge. The checked sail keeps that table, and each panel's cut is made once, from its own sewing line and its own row. Moving the outline out by that much, and shaping its corners, is only tested.
