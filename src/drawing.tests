@@ -30,6 +30,51 @@ test "a mark beside a mitre stops at the cut, and so stays on the roll" {
   expect on_layer(shapes, :mark) == [Figure.stroke(at_mm(120, 0), at_mm(102, 24))]
 }
 
+const lapped_json: [u8] = embed "../test/designs/lapped.json"
+const dart_json: [u8] = embed "../test/designs/dart.json"
+
+fn pieces_of(design: [u8]) -> List<Piece> {
+  plan.make(Sail(source.parse(design))).map(entry => entry.piece)
+}
+
+// Returns how far each mark's stroke goes out from the mark, and how far in.
+fn reaches_of(piece: Piece) -> List<(F64, F64)> {
+  strokes = on_layer(of_piece(piece, 0), :mark)
+  List.filled_by(strokes.size, at => {
+    :stroke(outer, inner) = strokes[at] else panic("a mark is a stroke")
+    tick = piece.ticks[at]
+    (out, back) = (outer.minus(tick.point).vector(), tick.point.minus(inner).vector())
+    expect out.cross(tick.outward).abs() < 1.0 and back.cross(tick.outward).abs() < 1.0
+    (out.dot(tick.outward), back.dot(tick.outward))
+  })
+}
+
+// Returns the same for the marks with this label, in millimetres.
+fn describe_reaches(piece: Piece, label: Str) -> List<Text> {
+  var found = List<Text>()
+  for at, (out, back) in reaches_of(piece) {
+    if piece.ticks[at].label == label {
+      found.push("{(out.abs() / 1000.0).to_fixed(2)} out, {(back.abs() / 1000.0).to_fixed(2)} in")
+    }
+  }
+
+  found
+}
+
+test "near a gore's point, a mark stops halfway to the other seam" {
+  gore = pieces_of(lapped_json)[1]
+  expect describe_reaches(gore, "1-11") == ["12.00 out, 10.00 in"]
+  expect describe_reaches(gore, "1-12") == ["12.00 out, 8.66 in"]
+  expect describe_reaches(gore, "1-13") == ["12.00 out, 2.89 in"]
+  expect describe_reaches(gore, "2-13") == ["0.00 out, 2.89 in"]
+}
+
+test "in a dart, a mark that would reach the other side stops halfway there" {
+  foot = pieces_of(dart_json)[0]
+  expect describe_reaches(foot, "1-1") == ["12.00 out, 10.00 in", "12.00 out, 10.00 in"]
+  expect describe_reaches(foot, "1-2") == ["2.50 out, 10.00 in", "2.50 out, 10.00 in"]
+}
+
 test "the grain line stays on the cloth of a hollow panel" {
   hollow =
     panel_of("p", [(0, 0, 0), (900, 0, 0), (900, 400, 0), (500, 400, 0), (500, 50, 0), (0, 400, 0)])

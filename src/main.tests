@@ -202,6 +202,14 @@ test "cut numbers every mark of panels that come to a point" with scenarios {
   })
 }
 
+test "cut and draw report on panels whose marks are crowded" with scenarios {
+  (name, command) = (each("lapped", "dart"), each("cut", "draw"))
+  with_design(name, () => {
+    expect run_command("{command} design.sail -o out")
+      == CommandResult { stdout: design_file("{name}.out") }
+  })
+}
+
 test "check refuses a file that isn't a usable design" with scenarios {
   with_jib(() => {
     expect run_command("check jib.json") == refused("jib.json: it isn't a sail design file")
