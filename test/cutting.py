@@ -81,7 +81,7 @@ def read_picture(path):
     pieces, elements = [], list(ElementTree.parse(path).getroot())
     for before, element in zip(elements, elements[1:]):
         if element.get("stroke") == "#8090a0":
-            pieces.append({"marks": {}, "labels": {}})
+            pieces.append({"SEW": points(element), "marks": {}, "labels": {}})
         elif element.tag.endswith("polygon"):
             pieces[-1]["CUT"] = points(element)
         elif before.get("stroke") == "#0060d0":
@@ -156,14 +156,29 @@ def check_largest_panel():
     assert len(piece["marks"]) == 40_000
 
 
+def sides_of(ring):
+    return list(zip(ring, ring[1:] + ring[:1]))
+
+
+# In a convex piece, each stroke has to go 10 mm in or halfway across. Returns where each mark is.
+def check_strokes(piece):
+    sewn = {}
+    for text, (outer, inner) in piece["marks"].items():
+        inward = (inner - outer) / abs(inner - outer)
+        own, far = sorted(
+            (start.real * end.imag - end.real * start.imag) / (end.imag - start.imag)
+            for start, end in sides_of([(point - outer) / inward for point in piece["SEW"]])
+            if (start.imag > 0) != (end.imag > 0)
+        )
+        assert abs(abs(inner - outer) - own - min(10, (far - own) / 2)) < 0.005, text
+        sewn[text] = outer + inward * own
+    return sewn
+
+
 # In a convex piece, each label has to be inside every side of the cut, and nearest to its own mark.
-def check_labels(piece):
-    sides = list(zip(piece["CUT"], piece["CUT"][1:] + piece["CUT"][:1]))
+def check_labels(piece, sewn):
+    sides = sides_of(piece["CUT"])
     middle = sum(piece["CUT"]) / len(sides)
-    sewn = {
-        text: inner + (outer - inner) / abs(outer - inner) * 10
-        for text, (outer, inner) in piece["marks"].items()
-    }
     for text, (center, height) in piece["labels"].items():
         corners = [center + complex(x * len(text), y) * height / 2 for x in (-1, 1) for y in (-1, 1)]
         for start, end in sides:
@@ -180,7 +195,7 @@ def check_gores(count):
     pieces = cut(panels, seams, roll=4000) + read_picture("test.svg")
     assert [len(piece["labels"]) for piece in pieces] == [22] * 2 * count
     for piece in pieces:
-        check_labels(piece)
+        check_labels(piece, check_strokes(piece))
 
     # The picture shows each cut where the cutting file has it, measured from the roll's lower edge.
     edge = max(point.imag for point in pieces[count]["CUT"]) * 1j
