@@ -37,6 +37,6 @@ It's ASCII DXF R12, in millimetres. The x axis runs along the roll, and y runs a
 |-|-|-|
 | CUT | knife | a closed polyline for each panel, with its allowances |
 | SEW | pen | the sewing line |
-| MARK | pen | a stroke for each alignment mark, across the allowance as far as the cut |
+| MARK | pen | a stroke for each alignment mark, across the sewing line and the allowance, as README.md describes |
 | GRAIN | pen | a line along the grain |
 | LABEL | pen | the panel's name, and each mark's label: `3-2` is seam 3, mark 2 |

@@ -5,7 +5,7 @@
 - **Should a corner that's nearly in line still step, when the wider edge is so short that the cutting lines on both sides of it meet within the limit?** Taken as yes, so that the edge keeps its allowance. A short 80 mm hem between 12 mm edges can then make a panel about 60 mm wider than a mitre would.
 - **Should a corner be judged by more than the two segments that meet there?** Taken as no, however short they are. So a 40 mm hem that starts 0.5 mm before a corner, in line with a 12 mm edge, steps, and makes the panel 28 mm wider. And an 80 mm hem that starts 60 mm before a corner loses that stretch to a mitre if the outline turns there by even 0.1°.
 - **Should a mitre also trim a later edge's allowance?** Taken as yes, within the mitre's limit, since that cloth stands out past the narrower cutting line. It takes a short edge between the two. It can nick the end of a wider hem, or take cloth from the tip beyond a notch, and how much can depend on how the edges are divided into segments.
-- **Should a mark be shorter where the panel is under 10 mm wide?** Taken as no. Near a gore's point, it then crosses the other seam's sewing line too, where it could be taken for one of that seam's. If that edge has little allowance, the pen can leave the cut, or the roll's edge.
+- **Should a mark that falls on a corner inside its own edge be aimed another way?** Taken as no: it's square to the segment that ends there. At a corner of 90° or sharper, it then has no room on one side, and goes only the other way. If that's an outside corner with no allowance, the mark is just a dot, with its number.
 - **Should a name be refused or shortened if DXF R12 can't hold it?** Taken as no. A letter outside ASCII takes seven characters there, so 37 of them make a line of over 255, which an old reader may refuse. An emoji becomes `?`, so names that differ only in those look alike on the cloth.
 - **Should a refused design remove its older output?** Taken as no. Someone who misses the message and the exit code could cut from the old file.
 
@@ -19,6 +19,7 @@
 7. A panel is never held back for cloth beyond its mitred allowances.
 8. Once a panel is cut out, its name is on it, and so is each mark's number, by that mark, wherever there's room for the smallest size.
 9. A panel is cut the same whichever edge is listed first, and whichever way round it's drawn.
+10. A mark's stroke stays on its own panel, and meets the sewing line only at its own mark.
 
 ## Other rules
 - The file layout is this project's own, as FORMAT.md gives it.

@@ -18,6 +18,9 @@ Outside corners are mitred: the two cutting lines meet where they cross, and a w
 
 Where the allowance changes along a straight side, the cut steps, at whatever angle that side is drawn.
 
+## Marks
+A mark is a stroke that's square to its seam. Going in, it runs 10 mm, or halfway to where it would next meet the panel's sewing line, whichever is less. Going out, it runs across the allowance as far as the cut. But if it would meet the sewing line again on the way, as in a dart, it stops halfway there.
+
 ## Numbers and names
 A mark's number is 12 mm high, and 28 mm in from the sewing line. If it wouldn't then be wholly inside the cut and nearer to its own mark than to any other, it moves to a place that's both, up to 100 mm from its mark along the seam or across it. It's made smaller, in steps, only as far as it takes to fit and to keep clear of other numbers, marks and the panel's name. Below 4 mm it shrinks only to fit, and may cross them.
 
@@ -28,7 +31,7 @@ A panel's name stands above its grain line, halfway across the panel. It's up to
 ## What's proved
 Except for the decoder's, these proofs are about runs that don't panic. Each covers one step of the work. That a command hands each step's answer to the next, and exits with the report's code, is only tested.
 
-- **Marks.** For any two lengths, marks come in pairs, at least two of them, each at the same share of both sides. They're in matching order, whether the edges run the same way or opposite ways. Each panel gets its own side of each pair exactly once, and no other marks. A panel's drawing has one stroke for each, followed by that mark's number. Finding which way the edges run, finding the point that's so far along an edge, a stroke's outer end, and a number's digits and place are only tested.
+- **Marks.** For any two lengths, marks come in pairs, at least two of them, each at the same share of both sides. They're in matching order, whether the edges run the same way or opposite ways. Each panel gets its own side of each pair exactly once, and no other marks. A panel's drawing has one stroke for each, followed by that mark's number. The stroke goes 10 mm in, or half of the measured way across the panel if that's less. Finding which way the edges run, finding the point that's so far along an edge, measuring across the panel, a stroke's outer end, and a number's digits and place are only tested.
 - **Allowances.** Each edge is assigned exactly one: its side of its seam's kind, or else its hem. Links are refused exactly when they name something that doesn't exist, sew an edge twice or sew a hemmed edge. The checked sail keeps that table, and each panel's cut is made once, from its own sewing line and its own row. Moving the outline out by that much, and shaping its corners, is only tested.
 - **Grain.** A panel's cut, sewing line and marks are turned by its own grain angle and slid together, and nothing else is done to them, whatever the roll's width. `--roll` changes nothing in the design but that width. The proof gives the turn as a formula in floats, and its accuracy is only tested.
 - **Flags.** A panel is held back exactly when its cutting outline is wider than the roll, or the measured sides of one of its seams differ by more than the tolerance. Once the report is printed, its exit code is 1 if any panel is held back, and 0 if none is. Measuring lines and arcs, and the words that flag a seam or a panel, are only tested.
@@ -39,6 +42,7 @@ Except for the decoder's, these proofs are about runs that don't panic. Each cov
 - The geometry is tested on hand-worked and generated panels: arcs, crossings, allowances, mitres and grain.
 - That a panel is cut the same, to the micrometre, whichever edge is listed first and whichever way round it's drawn, is tested on generated panels. A few mirror images are tested too.
 - That paired marks land together is tested on generated seams of lines and arcs.
+- That a stroke stays on its panel and stops short of any other sewing line is tested on generated panels with darts and slots. It's measured on gores in the DXF and the SVG.
 - Where the marks' numbers go is tested on generated panels, and measured in the DXF and the SVG. That a name is inside the cut is tested on generated panels.
 - The report, the DXF and the SVG are tested, and so is every flag in them, on generated designs. test/cutting.py writes its own designs and measures the DXF, with 1,000 panels, with 100,000 segments in one panel, and at the format's largest coordinates. No real cutter or CAD program has read the DXF.
 - A design reads back as it was written, and an output is whole or absent after a crash. Both are tested.

@@ -1,4 +1,5 @@
 // What the knife and the pen do for each piece, in no particular file format.
+import ./clearance
 import ./labels
 import ./lines { Line, LineIndex, ring_through }
 import ./piece { Piece, Tick }
@@ -18,7 +19,7 @@ pub data Words { text: Text, center: Point, height: Int }
 pub data Shape { layer: Layer, figure: Figure }
 
 // In micrometres.
-const tick_reach = 10_000  // How far a mark goes on inside the sewing line.
+const tick_reach = 10_000  // How far a mark goes on inside the sewing line, if there's room.
 const tick_overrun = 100   // How far a mark may go past the cut, which only roughly follows an arc.
 const max_name_height = 50_000
 
@@ -38,7 +39,7 @@ pub fn of_piece(piece: Piece, start: Int) -> List<Shape> {
   // Each mark is drawn once, in its place, and is followed by its own number.
   claim result.count(shape => shape.layer == :mark) == piece.ticks.size
   claim result.count(shape => shape.layer == :label) == piece.ticks.size + 1
-  claim has_marks(result[1..], piece.ticks, Point { x: start, y: 0 })
+  claim has_marks(result[1..], piece.ticks, piece.sewing, Point { x: start, y: 0 })
 
   shift = Point { x: start, y: 0 }
   var shapes: List<Shape> = [Shape { layer: :sewing, figure: ring(piece.sewing, shift) }]
@@ -48,15 +49,18 @@ pub fn of_piece(piece: Piece, start: Int) -> List<Shape> {
 }
 
 // Whether the shapes begin with a stroke and a number for each tick.
-spec fn has_marks(shapes: [Shape], ticks: [Tick], shift: Point) -> Bool {
+spec fn has_marks(shapes: [Shape], ticks: [Tick], sewing: [Point], shift: Point) -> Bool {
   shapes.size >= 2 * ticks.size and every at, tick in ticks {
-    is_stroke_of(shapes[2 * at], tick, shift) and is_number_of(shapes[2 * at + 1], tick)
+    is_stroke_of(shapes[2 * at], tick, sewing, shift) and is_number_of(shapes[2 * at + 1], tick)
   }
 }
 
-// This places the stroke's inner end. Its outer end depends on where the cut is.
-spec fn is_stroke_of(shape: Shape, tick: Tick, shift: Point) -> Bool {
-  inner = tick.point.moved(tick.outward * F64(-tick_reach))
+// This places the stroke's inner end, 10 mm in or halfway across the panel. Its outer end depends
+// on where the cut is.
+spec fn is_stroke_of(shape: Shape, tick: Tick, sewing: [Point], shift: Point) -> Bool {
+  across = clearance.of_tick(tick, LineIndex(ring_through(sewing)), 20_000).inside else 20_000
+  depth = if across >= 20_000 { 10_000 } else if across < 2 { 1 } else { across / 2 }
+  inner = tick.point.moved(tick.outward * F64(-depth))
   shape.layer == :mark
     and shape.figure is :stroke(_, to)
     and to.x == inner.x + shift.x
@@ -76,14 +80,14 @@ fn pen_shapes(piece: Piece, shift: Point) -> List<Shape> {
   claim every shape in result { shape.layer != :cut }
   claim result.count(shape => shape.layer == :mark) == piece.ticks.size
   claim result.count(shape => shape.layer == :label) == piece.ticks.size + 1
-  claim has_marks(result, piece.ticks, shift)
+  claim has_marks(result, piece.ticks, piece.sewing, shift)
 
-  cut = LineIndex(ring_through(piece.cut))
-  strokes = piece.ticks.map(tick => tick_stroke(tick, cut))
+  (sewing, cut) = (LineIndex(ring_through(piece.sewing)), LineIndex(ring_through(piece.cut)))
+  strokes = piece.ticks.map(tick => tick_stroke(tick, sewing, cut))
   (grain, name) = grain_and_name(piece, cut)
   var shapes = List<Shape>()
   for at, label in labels.place(piece, cut, strokes, name) {
-    invariant shapes.size == 2 * at and has_marks(shapes, piece.ticks[..at], shift)
+    invariant shapes.size == 2 * at and has_marks(shapes, piece.ticks[..at], piece.sewing, shift)
     invariant shapes.count(shape => shape.layer == :mark) == at
     invariant shapes.count(shape => shape.layer == :label) == at
 
@@ -104,11 +108,21 @@ fn words(label: Words, shift: Point) -> Figure {
   :words(Words { ..label, center: label.center.plus(shift) })
 }
 
-// A mark crosses the allowance and the sewing line, so it shows however the seam is lapped.
-fn tick_stroke(tick: Tick, cut: LineIndex) -> Line {
+// A mark crosses the allowance and the sewing line, so it shows however the seam is lapped. It
+// stops halfway to any other part of the sewing line, where it could be taken for another seam's.
+fn tick_stroke(tick: Tick, sewing: LineIndex, cut: LineIndex) -> Line {
+  clear = clearance.of_tick(tick, sewing, 2 * tick_reach)
+
+  // With no room either way, the mark is still drawn, as a dot.
+  depth = if clear.inside is some(gap) { (gap / 2).clamp(1, tick_reach) } else { tick_reach }
+  var height = cloth_outside(tick, cut)
+  if clear.outside is some(gap) and F64(gap) <= height + clearance.slack {
+    height = min(height, F64(gap) / 2.0)
+  }
+
   Line {
-    from: tick.point.moved(tick.outward * cloth_outside(tick, cut)),
-    to: tick.point.moved(tick.outward * F64(-tick_reach)),
+    from: tick.point.moved(tick.outward * height),
+    to: tick.point.moved(tick.outward * F64(-depth)),
   }
 }
 
