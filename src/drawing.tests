@@ -30,6 +30,7 @@ test "a mark beside a mitre stops at the cut, and so stays on the roll" {
   expect on_layer(shapes, :mark) == [Figure.stroke(at_mm(120, 0), at_mm(102, 24))]
 }
 
+const radial_json: [u8] = embed "../test/designs/radial.json"
 const lapped_json: [u8] = embed "../test/designs/lapped.json"
 const dart_json: [u8] = embed "../test/designs/dart.json"
 
@@ -365,6 +366,13 @@ test "on a narrow gore, the numbers keep their size and stay clear of each other
     labels = labels_of(entry.piece)
     expect labels.all(label => label.height == 12 * mm)
     expect labels.all(label => labels.count(other => overlap(label, other)) == 1)
+  }
+}
+
+test "on ordinary gores, no number is drawn over another, or over the name" {
+  for piece in pieces_of(each(radial_json, lapped_json, dart_json)) {
+    words = labels_of(piece) + [name_of(piece)]
+    expect words.filter(one => words.count(other => overlap(one, other)) > 1) == []
   }
 }
 

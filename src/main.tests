@@ -203,7 +203,7 @@ test "cut numbers every mark of panels that come to a point" with scenarios {
 }
 
 test "cut and draw report on panels whose marks are crowded" with scenarios {
-  (name, command) = (each("lapped", "dart"), each("cut", "draw"))
+  (name, command) = (each("radial", "lapped", "dart"), each("cut", "draw"))
   with_design(name, () => {
     expect run_command("{command} design.sail -o out")
       == CommandResult { stdout: design_file("{name}.out") }
