@@ -116,10 +116,9 @@ fn is_on_cloth(label: Words, piece: Piece, slack: Int = 1) -> Bool {
     and not piece.cut.any(corner => encloses(box, F64(corner.x), F64(corner.y)))
 }
 
-fn is_by_its_mark(label: Words, piece: Piece) -> Bool {
-  gaps = piece.ticks.map(tick => tick.point.minus(label.center).vector().length())
-  own = piece.ticks.find_where(tick => tick.label == label.text) else panic("it has a mark")
-  gaps.count(gap => gap <= gaps[own]) == 1
+fn is_by_its_mark(label: Words, own: Tick, piece: Piece) -> Bool {
+  gap = own.point.minus(label.center).vector().length()
+  piece.ticks.count(tick => tick.point.minus(label.center).vector().length() <= gap) == 1
 }
 
 const gores_json: [u8] = embed "../test/designs/gores.json"
@@ -128,7 +127,9 @@ test "each number on a narrow gore is on the cloth, by its own mark" {
   for entry in plan.make(Sail(source.parse(gores_json))) {
     labels = labels_of(entry.piece)
     expect labels.filter(label => not is_on_cloth(label, entry.piece)) == []
-    expect labels.filter(label => not is_by_its_mark(label, entry.piece)) == []
+    for at, label in labels {
+      expect is_by_its_mark(label, entry.piece.ticks[at], entry.piece)
+    }
   }
 }
 
@@ -153,27 +154,113 @@ fn has_room(tick: Tick, piece: Piece) -> Bool {
   for x in -10 * mm..=10 * mm by 200 {
     for y in -10 * mm..=10 * mm by 200 {
       label = Words { text: tick.label, center: tick.point.plus(Point { x, y }), height: 600 }
-      if is_on_cloth(label, piece) and is_by_its_mark(label, piece) { return true }
+      if is_on_cloth(label, piece) and is_by_its_mark(label, tick, piece) { return true }
     }
   }
 
   false
 }
 
+// Whether a stroke passes through a label's box, and doesn't just touch it.
+fn runs_through(stroke: Figure, label: Words) -> Bool {
+  :stroke(from, to) = stroke else panic("a mark is a stroke")
+  (x, y) = (label.text.size * label.height / 2, label.height / 2)
+  (start, end) = (from.minus(label.center), to.minus(label.center))
+  if min(start.x, end.x) >= x or max(start.x, end.x) <= -x { return false }
+  if min(start.y, end.y) >= y or max(start.y, end.y) <= -y { return false }
+
+  sides = [(-x, -y), (x, -y), (x, y), (-x, y)].map(((right, up)) => {
+    Line { from: start, to: end }.side_of(Point { x: right, y: up })
+  })
+
+  sides.has(1) and sides.has(-1)
+}
+
+// What the pen draws on a piece, with a stroke and a label for each mark.
+type Ink { strokes: List<Figure>, labels: List<Words>, name: Words }
+
+fn Ink.is_clear(self, mark: Int, label: Words) -> Bool {
+  for other in 0..@labels.size {
+    if other != mark and (overlap(label, @labels[other]) or runs_through(@strokes[other], label)) {
+      return false
+    }
+  }
+
+  not overlap(label, @name)
+}
+
+// Tries a label that's a little larger than this one, on a grid around its mark.
+fn Ink.has_clear_place(self, mark: Int, piece: Piece) -> Bool {
+  (tick, label) = (piece.ticks[mark], @labels[mark])
+  for x in -30 * mm..=30 * mm by mm {
+    for y in -30 * mm..=30 * mm by mm {
+      moved = Words {
+        ..label,
+        center: tick.point.plus(Point { x, y }),
+        height: label.height * 11 / 10,
+      }
+
+      if @is_clear(mark, moved)
+          and is_by_its_mark(moved, tick, piece)
+          and is_before_next_piece(moved, tick, piece)
+          and is_on_cloth(moved, piece) {
+        return true
+      }
+    }
+  }
+
+  false
+}
+
+// The next piece's marks may be just 20 mm past either end of this one.
+fn is_before_next_piece(label: Words, tick: Tick, piece: Piece) -> Bool {
+  to_next_piece = min(label.center.x, piece.length - label.center.x) + 20 * mm
+  label.center.minus(tick.point).vector().length() < F64(to_next_piece)
+}
+
 fn check_labels(piece: Piece) {
-  for at, label in labels_of(piece) {
+  drawn = Ink {
+    strokes: on_layer(of_piece(piece, 0), :mark),
+    labels: labels_of(piece),
+    name: name_of(piece),
+  }
+
+  unmoved = Ink {
+    ..drawn,
+    labels: piece.ticks.map(tick => Words {
+      text: tick.label,
+      center: along(tick, -28_000.0),
+      height: 12 * mm,
+    }),
+  }
+
+  for at, label in drawn.labels {
     tick = piece.ticks[at]
-    expect is_by_its_mark(label, piece) and 500 <= label.height <= 12 * mm
+    expect is_by_its_mark(label, tick, piece) and 500 <= label.height <= 12 * mm
     if not is_on_cloth(label, piece) {
       expect (label.center, label.height) == (tick.point, 500) and not has_room(tick, piece)
     }
 
-    // The next piece's marks may be just 20 mm past either end of this one.
-    to_next_piece = min(label.center.x, piece.length - label.center.x) + 20 * mm
-    expect label.center.minus(tick.point).vector().length() < F64(to_next_piece)
+    expect is_before_next_piece(label, tick, piece)
+    move = label.center.minus(tick.point).vector()
+    expect max(move.dot(tick.outward).abs(), move.cross(tick.outward).abs()) <= 100_000.0
 
-    usual = Words { ..label, center: tick.point.moved(tick.outward * -28_000.0), height: 12 * mm }
-    if is_on_cloth(usual, piece, slack: 0) and is_by_its_mark(usual, piece) {
+    // Only a small number is drawn over other ink, and only for want of a place.
+    for other, words in drawn.labels {
+      expect other == at or not overlap(label, words) or min(label.height, words.height) <= 4 * mm
+    }
+
+    if label.height > 4 * mm {
+      expect not overlap(label, drawn.name)
+      for other, stroke in drawn.strokes { expect other == at or not runs_through(stroke, label) }
+    } else {
+      expect drawn.is_clear(at, label) or not drawn.has_clear_place(at, piece)
+    }
+
+    usual = unmoved.labels[at]
+    if not unmoved.is_clear(at, usual) {
+      expect label != usual
+    } else if is_on_cloth(usual, piece, slack: 0) and is_by_its_mark(usual, tick, piece) {
       expect label == usual
     }
   }
@@ -185,7 +272,8 @@ type Hundreds = Int where 1 <= it <= 30
 type Tens = Int where 1 <= it <= 30
 
 // These run from long, thin strips and gores to small, crowded patches.
-test "on any panel, each number is on the cloth by its mark, and moves only if it has to" (
+test "on any panel, each number is by its mark, on clear cloth, and moves only if it has to" (
+  letters: Letters,
   length: Hundreds,
   ends: (Tens, Width),
   is_bowed: Bool,
@@ -194,7 +282,7 @@ test "on any panel, each number is on the cloth by its mark, and moves only if i
   counts: [Count; 4],
 ) {
   (far, broad, narrow) = (100 * length, 10 * ends.0, 1 + 20 * ends.1)
-  drawn = panel_of("p", [
+  drawn = panel_of("p".repeat(letters), [
     (0, 0, if is_bowed { -10 } else { 0 }),
     (far, 0, 0),
     (far, broad, 0),
@@ -373,7 +461,39 @@ test "on ordinary gores, no number is drawn over another, or over the name" {
   for piece in pieces_of(each(radial_json, lapped_json, dart_json)) {
     words = labels_of(piece) + [name_of(piece)]
     expect words.filter(one => words.count(other => overlap(one, other)) > 1) == []
+    check_labels(piece)
   }
+}
+
+test "numbers whose usual places only touch stay there, and ones that overlap both move" {
+  (width, inset) = each((68, 28), (67, 12))
+  piece = marked_piece(rectangle("p", 900, width), [0; 4], [2, 0, 2, 0])
+  for at, label in labels_of(piece) {
+    expect (label.height, (label.center.y - piece.ticks[at].point.y).abs()) == (12 * mm, inset * mm)
+  }
+}
+
+// The generated test found this.
+test "a number finds a clear place that's only a small pocket" {
+  gore = panel_of("p", [(0, 0, 0), (80, -1, 0), (80, 1, 0)])
+  check_labels(marked_piece(gore, [0, 0, 6 * mm], [5, 0, 4]))
+}
+
+type Crowd = Int where 4 <= it <= 10
+
+test "on a small gore with many marks, a number crosses other ink only for want of a place" (
+  letters: Letters,
+  breadth: Gap,
+  grain: Angle,
+  widths: [Width; 3],
+  counts: [Crowd; 2],
+) {
+  drawn = panel_of("p".repeat(letters), [(0, 0, 0), (80, -breadth, 0), (80, breadth, 0)])
+  check_labels(marked_piece(Panel { ..drawn, grain }, widths.map(width => 3 * mm * width), [
+    counts[0],
+    0,
+    counts[1],
+  ]))
 }
 
 test "on a thin strip, the numbers are as large as its width allows" {

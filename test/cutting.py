@@ -67,6 +67,8 @@ def read_pieces(path):
             assert entity[1] not in piece["marks"]
             piece["marks"][entity[1]] = (point(before, 10), point(before, 11))
             piece["labels"][entity[1]] = (point(entity, 11), float(entity[40]))
+        elif before.get(8) == "GRAIN":
+            piece["name"] = (entity[1], (point(entity, 11), float(entity[40])))
         elif entity[0] == "SEQEND" and entity[8] == "CUT":
             pieces.append(piece)
             piece = {"SEW": [], "CUT": [], "marks": {}, "labels": {}}
@@ -78,6 +80,10 @@ def read_picture(path):
     def points(element):
         return [complex(*map(float, pair.split(","))) for pair in element.get("points").split()]
 
+    def words(element):
+        height = float(element.get("font-size")) / 1.4
+        return complex(float(element.get("x")), float(element.get("y")) - height / 2), height
+
     pieces, elements = [], list(ElementTree.parse(path).getroot())
     for before, element in zip(elements, elements[1:]):
         if element.get("stroke") == "#8090a0":
@@ -85,10 +91,10 @@ def read_picture(path):
         elif element.tag.endswith("polygon"):
             pieces[-1]["CUT"] = points(element)
         elif before.get("stroke") == "#0060d0":
-            height = float(element.get("font-size")) / 1.4
-            center = complex(float(element.get("x")), float(element.get("y")) - height / 2)
             pieces[-1]["marks"][element.text] = points(before)
-            pieces[-1]["labels"][element.text] = (center, height)
+            pieces[-1]["labels"][element.text] = words(element)
+        elif before.get("stroke") == "#208040":
+            pieces[-1]["name"] = (element.text, words(element))
     return pieces
 
 
@@ -187,15 +193,32 @@ def check_labels(piece, sewn):
         assert min(sewn, key=lambda other: abs(sewn[other] - center)) == text
 
 
+# No label may be drawn over the name, another label or another mark. The picture rounds its sizes.
+def check_clear(piece):
+    words = list(piece["labels"].items()) + [piece["name"]]
+    for text, (center, height) in piece["labels"].items():
+        width = len(text) * height
+        for other, (other_center, other_height) in words:
+            apart = 2 * (center - other_center)
+            beside = abs(apart.real) - width - len(other) * other_height
+            above = abs(apart.imag) - height - other_height
+            assert other == text or max(beside, above) > -0.005, (text, other)
+        for other, (outer, inner) in piece["marks"].items():
+            if other != text and abs(outer - center) < 2 * width + abs(outer - inner):
+                offsets = [2 * (outer + (inner - outer) * step / 50 - center) for step in range(51)]
+                assert all(abs(at.real) >= width or abs(at.imag) >= height for at in offsets), text
+
+
 # Radial panels, each with its own grain, are sewn side to side into a ring.
-def check_gores(count):
+def check_gores(count, spacing, marks):
     gore = [(0, [(point, 0)]) for point in (0, 3000 - 150j, 3000 + 150j)]
     panels = [(random.uniform(-180, 180), gore) for _ in range(count)]
     seams = [(at, 2, (at + 1) % count, 0) for at in range(count)]
-    pieces = cut(panels, seams, roll=4000) + read_picture("test.svg")
-    assert [len(piece["labels"]) for piece in pieces] == [22] * 2 * count
+    pieces = cut(panels, seams, roll=4000, spacing=spacing) + read_picture("test.svg")
+    assert [len(piece["labels"]) for piece in pieces] == [2 * marks] * 2 * count
     for piece in pieces:
         check_labels(piece, check_strokes(piece))
+        check_clear(piece)
 
     # The picture shows each cut where the cutting file has it, measured from the roll's lower edge.
     edge = max(point.imag for point in pieces[count]["CUT"]) * 1j
@@ -209,4 +232,5 @@ random.seed(1)
 check_sheet(1000)
 check_traced_outline(100_000)
 check_largest_panel()
-check_gores(200)
+check_gores(200, spacing=300, marks=11)
+check_gores(200, spacing=400, marks=8)
