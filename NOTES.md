@@ -1,7 +1,7 @@
 # Notes
 
 ## Open questions
-- **Should two numbers that overlap be moved apart?** Taken as no, since you asked that a number that's on the cloth and by its mark stay where it is. But on an ordinary gore, wherever it's about 56 to 68 mm wide, the two seams' numbers are drawn over each other and can't be read. In test/designs/gores.json with a mark spacing of 400, `1-7` and `2-7` are 0.3 mm apart.
+- **Should a number go below 4 mm to keep clear of other ink?** Taken as no, since you asked that today's limits stand. So where marks are about 10 mm apart, or crowd a sharp point, 4 mm numbers can cross although smaller ones might not.
 - **Should a corner that's nearly in line still step, when the wider edge is so short that the cutting lines on both sides of it meet within the limit?** Taken as yes, so that the edge keeps its allowance. A short 80 mm hem between 12 mm edges can then make a panel about 60 mm wider than a mitre would.
 - **Should a corner be judged by more than the two segments that meet there?** Taken as no, however short they are. So a 40 mm hem that starts 0.5 mm before a corner, in line with a 12 mm edge, steps, and makes the panel 28 mm wider. And an 80 mm hem that starts 60 mm before a corner loses that stretch to a mitre if the outline turns there by even 0.1°.
 - **Should a mitre also trim a later edge's allowance?** Taken as yes, within the mitre's limit, since that cloth stands out past the narrower cutting line. It takes a short edge between the two. It can nick the end of a wider hem, or take cloth from the tip beyond a notch, and how much can depend on how the edges are divided into segments.
@@ -20,6 +20,7 @@
 8. Once a panel is cut out, its name is on it, and so is each mark's number, by that mark, wherever there's room for the smallest size.
 9. A panel is cut the same whichever edge is listed first, and whichever way round it's drawn.
 10. A mark's stroke stays on its own panel, and meets the sewing line only at its own mark.
+11. Where there's room, no number is drawn over another number, another mark or the panel's name.
 
 ## Other rules
 - The file layout is this project's own, as FORMAT.md gives it.
@@ -31,7 +32,7 @@
 - Lengths follow the true arcs. The cutting file has short lines in their place, and a panel's width is measured on those. The sewing line strays by at most about 0.01 mm. The cut can stray by some tenths of a millimetre, at an arc's mitre or around a tight arc with a wide allowance.
 - A sharp tip is cut off where it would run on for more than twice the wider allowance.
 - Past a corner, an arc's cutting line runs straight on.
-- A number that's right in its usual place stays there, even if it overlaps another.
+- Where two numbers' usual places overlap, both move. A number may cross the grain line, the sewing line and its own mark.
 - At an inside corner, a dart or a narrow slot, the allowances share the cloth, and no slit is cut between them.
 - Panels go end to end in the design's order, 20 mm apart, against the roll's lower edge. They aren't nested or turned end for end.
 - A design is refused if it has no panels, two panels with one name, an outline that crosses or touches itself, a segment with no length, or an arc of more than a half circle.

@@ -22,7 +22,9 @@ Where the allowance changes along a straight side, the cut steps, at whatever an
 A mark is a stroke that's square to its seam. Going in, it runs 10 mm, or halfway to where it would next meet the panel's sewing line, whichever is less. Going out, it runs across the allowance as far as the cut. But if it would meet the sewing line again on the way, as in a dart, it stops halfway there.
 
 ## Numbers and names
-A mark's number is 12 mm high, and 28 mm in from the sewing line. If it wouldn't then be wholly inside the cut and nearer to its own mark than to any other, it moves to a place that's both, up to 100 mm from its mark along the seam or across it. It's made smaller, in steps, only as far as it takes to fit and to keep clear of other numbers, marks and the panel's name. Below 4 mm it shrinks only to fit, and may cross them.
+A mark's number is usually 12 mm high, and 28 mm in from the sewing line. It stays there if it's wholly inside the cut, nearer to its own mark than to any other, and clear of the panel's name, of every other mark's stroke and of every other number's usual place. Each character is taken to be as wide as it's high, and boxes that only touch are clear.
+
+Any other number moves to a place that's inside the cut and nearest to its own mark, up to 100 mm from that mark along the seam or across it. It's made smaller, in steps, only as far as it takes to fit and to keep clear of other numbers, marks and the panel's name. Below 4 mm it shrinks only to fit. At 4 mm or less it may cross them, if there's no clear place at its size.
 
 **The smallest size is 0.5 mm.** If no place is found even for that, as on a sliver with no allowance, the number is drawn 0.5 mm high and centred on its mark, and may cross the cut.
 
@@ -43,7 +45,7 @@ Except for the decoder's, these proofs are about runs that don't panic. Each cov
 - That a panel is cut the same, to the micrometre, whichever edge is listed first and whichever way round it's drawn, is tested on generated panels. A few mirror images are tested too.
 - That paired marks land together is tested on generated seams of lines and arcs.
 - That a stroke stays on its panel and stops short of any other sewing line is tested on generated panels with darts and slots. It's measured on gores in the DXF and the SVG.
-- Where the marks' numbers go is tested on generated panels, and measured in the DXF and the SVG. That a name is inside the cut is tested on generated panels.
+- Where the marks' numbers go, and that they keep clear of each other, of other marks and of the name, is tested on generated panels, and measured in the DXF and the SVG. That a name is inside the cut is tested on generated panels.
 - The report, the DXF and the SVG are tested, and so is every flag in them, on generated designs. test/cutting.py writes its own designs and measures the DXF, with 1,000 panels, with 100,000 segments in one panel, and at the format's largest coordinates. No real cutter or CAD program has read the DXF.
 - A design reads back as it was written, and an output is whole or absent after a crash. Both are tested.
 - Every save first checks that the output isn't the input. Arithmetic outside the decoder is checked for overflow as it runs.

@@ -1,5 +1,5 @@
-// Keeps a piece's words on its cloth. For each mark's label, a search proposes places, and
-// `is_right` has the last word.
+// Keeps a piece's words on its cloth, and apart. For each mark's label, a search proposes places,
+// and `is_right` and `is_clear` have the last word.
 import ./drawing { Words }
 import ./fence { Fence }
 import ./lines { Bounds, Line, LineIndex, covering, ring_through }
@@ -19,9 +19,17 @@ const legible_height = 4000  // Up to this, a label would rather cross other ink
 // How far a label's center may be from its mark, along the seam or across.
 const max_move = 100_000
 const halfway_margin = 50.0  // How far it stays short of halfway to another mark.
+const rounding_margin = 2    // How far a label stays from ink that it's just clear of.
 
 // The search follows this many lines on each side of where it starts, further and further apart.
 const scan_lines = 16
+
+// What a label keeps clear of, from the best to the last resort.
+type Care =
+  | with_margin  // all ink, with some space around it
+  | just_clear   // all ink
+  | others_only  // all ink but its own mark's stroke
+  | cut_only
 
 // `strokes` and `labels` have an item for each of the piece's marks.
 type Sheet {
@@ -30,6 +38,7 @@ type Sheet {
   strokes: LineIndex,
   name: read Words,
   labels: List<Words>,
+  label_reach: Int,  // No part of a label is further than this from its mark.
 }
 
 // Where the center of a mark's label may go: inside the ring `cell`, and best of all at `best`.
@@ -40,28 +49,47 @@ pub fn place(piece: Piece, cut: LineIndex, strokes: [Line], name: Words) -> List
   // However a label is moved or shrunk, none is dropped or given to another mark.
   claim are_of_ticks(result, piece.ticks)
 
+  widest = piece.ticks.map(tick => half_size(tick.label, usual_height).x).max() else 0
   var sheet = Sheet {
     piece,
     cut,
     strokes: LineIndex(strokes),
     name,
     labels: piece.ticks.map(usual_label),
+    label_reach: 3 * max_move / 2 + widest,
   }
 
+  // This is decided while every label is still in its usual place.
+  stays = List.filled_by(piece.ticks.size, mark => {
+    sheet.is_right(mark, sheet.labels[mark]) and sheet.is_clear(mark, sheet.labels[mark])
+  })
+
   // A label that has to move starts out on its mark, and stays there if there's no room at all.
-  var growing = List<Room>()
+  var rooms = List<Room>()
   for mark, tick in piece.ticks {
-    if sheet.is_right(mark, sheet.labels[mark]) { continue }
+    if stays[mark] { continue }
     sheet.labels[mark] = Words { text: tick.label, center: tick.point, height: heights[0] }
-    if sheet.room_for(mark) is some(room) { growing.push(room) }
+    if sheet.room_for(mark) is some(room) { rooms.push(room) }
   }
 
   // They grow a step at a time, so that none takes all the room from its neighbors.
+  var growing = copy rooms
   for height in heights {
-    growing.retain(room => {
-      sheet.labels[room.mark] = sheet.fit(room, height) else return false
-      true
-    })
+    last_resort: Care = if height <= legible_height { :cut_only } else { :with_margin }
+    growing.retain(room => sheet.move(room, height, last_resort))
+  }
+
+  // A label that crosses other ink may have a clear place now that its neighbors have moved. Each
+  // move leaves fewer that cross, so this loop ends.
+  var has_moved = true
+  while has_moved {
+    has_moved = false
+    for room in rooms {
+      label = sheet.labels[room.mark]
+      if not sheet.is_clear(room.mark, label) and sheet.move(room, label.height, :others_only) {
+        has_moved = true
+      }
+    }
   }
 
   sheet.labels
@@ -91,6 +119,10 @@ fn half_size(text: Str, height: Int) -> Point {
   Point { x: text.char_count() * height / 2, y: height / 2 }
 }
 
+fn box_of(words: Words) -> Bounds {
+  Bounds.at(words.center).grown(half_size(words.text, words.height))
+}
+
 fn square(half: Int) -> Point { Point { x: half, y: half } }
 fn distance_between(one: Point, other: Point) -> F64 { one.minus(other).vector().length() }
 
@@ -98,15 +130,34 @@ fn Sheet.is_right(self, mark: Int, label: Words) -> Bool {
   is_on_cloth(label, @cut) and @is_nearest(mark, label.center)
 }
 
-// The label's box may touch the cut, but no part of the cut may pass through it.
 fn is_on_cloth(label: Words, cut: LineIndex) -> Bool {
+  lines_through(label, cut).is_empty() and cut.encloses(label.center)
+}
+
+// Whether a mark's label is off the panel's name, and every other mark's stroke and label.
+fn Sheet.is_clear(self, mark: Int, label: Words) -> Bool {
+  not overlap(label, @name)
+    and lines_through(label, @strokes).all(other => other == mark)
+    and @marks_near(box_of(label), @label_reach)
+      .all(other => other == mark or not overlap(label, @labels[other]))
+}
+
+// Returns the positions of the lines that pass through a label's box, and don't just touch it.
+fn lines_through(label: Words, index: LineIndex) -> List<Int> {
   half = half_size(label.text, label.height)
-  is_crossed = cut.near(Bounds.at(label.center).grown(half.minus(square(1)))).any(at => {
-    (step, offset) = (cut.lines[at].step(), label.center.minus(cut.lines[at].from))
+  index.near(box_of(label).grown(square(-1))).filter(at => {
+    (step, offset) = (index.lines[at].step(), label.center.minus(index.lines[at].from))
     step.cross(offset).abs() < step.y.abs() * half.x + step.x.abs() * half.y
   })
+}
 
-  not is_crossed and cut.encloses(label.center)
+// Boxes that only touch don't overlap. This uses whole sizes, since half of a name's may be
+// rounded.
+fn overlap(one: Words, other: Words) -> Bool {
+  apart = one.center.minus(other.center)
+  2 * apart.y.abs() < one.height + other.height
+    and 2 * apart.x.abs()
+      < one.text.char_count() * one.height + other.text.char_count() * other.height
 }
 
 fn Sheet.is_nearest(self, mark: Int, center: Point) -> Bool {
@@ -156,30 +207,43 @@ fn Sheet.room_for(self, mark: Int) -> Room? {
   Room { mark, cell: sides, best: tick.point.vector() - tick.outward * inset }
 }
 
-// Returns a label of this height for a mark, if a place can be found for one.
-fn Sheet.fit(self, room: Room, height: Int) -> Words? {
-  claim if result is some(label) { label.text == @piece.ticks[room.mark].label }
+// Gives a mark's label this height and a new place, with as much care as it can, down to
+// `last_resort`. Returns false, and leaves it as it was, if no place is found.
+fn Sheet.move(edit self, room: Room, height: Int, last_resort: Care) -> Bool {
+  claim if result { @labels[room.mark].text == @piece.ticks[room.mark].label }
 
+  for care in Care.all[..=Int(last_resort)] {
+    @labels[room.mark] = @search(room, height, care) else continue
+    return true
+  }
+
+  false
+}
+
+// Returns where the center of a label of this height mustn't be: first for the cell and the cut,
+// and then for ink.
+fn Sheet.obstacles(self, room: Room, height: Int, care: Care) -> (List<Obstacle>, List<Obstacle>) {
   half = half_size(@piece.ticks[room.mark].label, height)
 
   // The margins keep a label off the knife's path, and apart from what's next to it.
-  (to_cut, to_ink) = (half.plus(square(height / 40)), half.plus(square(height / 4)))
-  area = covering(room.cell.map(side => Bounds.at(side.from))).grown(to_ink)
+  (to_cut, spaced) = (half.plus(square(height / 40)), half.plus(square(height / 4)))
+  to_ink = if care == :with_margin { spaced } else { half.plus(square(rounding_margin)) }
+  area = covering(room.cell.map(side => Bounds.at(side.from))).grown(spaced)
   limits = room.cell.map(side => beside_line(side, square(1)))
     + @cut.near(area).map(at => beside_line(@cut.lines[at], to_cut))
+  if care == :cut_only { return (limits, []) }
 
-  var ink = @strokes.near(area).map(at => beside_line(@strokes.lines[at], to_ink))
+  var ink = @strokes.near(area)
+    .filter(at => at != room.mark or care != :others_only)
+    .map(at => beside_line(@strokes.lines[at], to_ink))
   ink.push(beside_words(@name, to_ink))
-  for other in @marks_near(area, 2 * max_move) {
-    label = @labels[other]
-    if other != room.mark
-        and Bounds.at(label.center).grown(half_size(label.text, label.height)).overlaps(area) {
-      ink.push(beside_words(label, to_ink))
+  for other in @marks_near(area, @label_reach) {
+    if other != room.mark and box_of(@labels[other]).overlaps(area) {
+      ink.push(beside_words(@labels[other], to_ink))
     }
   }
 
-  @search(room, height, limits + ink)
-    else if height <= legible_height { @search(room, height, limits) } else { none }
+  (limits, ink)
 }
 
 fn beside_line(line: Line, half: Point) -> Obstacle {
@@ -191,30 +255,36 @@ fn beside_words(words: Words, half: Point) -> Obstacle {
   obstacle.near_line(center, center, half.plus(half_size(words.text, words.height)).vector())
 }
 
-// Looks along lines that run with the seam and across it, for the clear place that's nearest the
-// best.
-fn Sheet.search(self, room: Room, height: Int, obstacles: [Obstacle]) -> Words? {
+// Looks along straight lines, for the clear place that's nearest the best.
+fn Sheet.search(self, room: Room, height: Int, care: Care) -> Words? {
   claim if result is some(label) { label.text == @piece.ticks[room.mark].label }
 
   tick = @piece.ticks[room.mark]
-  (across, along) = (tick.outward, right_of(tick.outward))
+  (limits, ink) = @obstacles(room, height, care)
+  var tracks = scan(room, tick)
+
+  // A scan can miss a small pocket, so the last try for a clear place also skirts all the ink.
+  if care == :others_only {
+    for each in ink {
+      tracks.append(each.skirting(room.best, F64(rounding_margin)))
+    }
+  }
+
+  obstacles = limits + ink
   var found: Words? = none, lowest_cost = F64.infinity()
-  for (aside, heading) in [(across, along), (-across, along), (along, across), (-along, across)] {
-    extent = room.cell.map(side => (side.from.vector() - room.best).dot(aside)).max()
-      else panic("a cell has sides")
-    for step in 0..scan_lines {
-      offset = aside * extent * (F64(step) / F64(scan_lines)).powi(2)
-      if cost_of(offset, tick) >= lowest_cost { break }
+  for (origin, heading) in tracks {
+    if least_cost(origin - room.best, heading, tick) >= lowest_cost { continue }
 
-      for spot in obstacle.gaps(obstacles, room.best + offset, heading) {
-        cost = cost_of(spot - room.best, tick)
-        if cost >= lowest_cost { continue }
+    for spot in obstacle.gaps(obstacles, origin, heading) {
+      cost = cost_of(spot - room.best, tick)
+      if cost >= lowest_cost { continue }
 
-        label = Words { text: tick.label, center: Point { x: 0, y: 0 }.moved(spot), height }
-        if @is_right(room.mark, label) {
-          found = label
-          lowest_cost = cost
-        }
+      label = Words { text: tick.label, center: Point { x: 0, y: 0 }.moved(spot), height }
+      if is_within_move(label.center, tick)
+          and @is_right(room.mark, label)
+          and (care == :cut_only or @is_clear(room.mark, label)) {
+        found = label
+        lowest_cost = cost
       }
     }
   }
@@ -222,7 +292,35 @@ fn Sheet.search(self, room: Room, height: Int, obstacles: [Obstacle]) -> Words? 
   found
 }
 
+// Returns lines that run with the seam and across it, each as an origin and a heading.
+fn scan(room: Room, tick: Tick) -> List<(Vector, Vector)> {
+  (across, along) = (tick.outward, right_of(tick.outward))
+  [(across, along), (-across, along), (along, across), (-along, across)].flat_map(
+    ((aside, heading)) => {
+      extent = room.cell.map(side => (side.from.vector() - room.best).dot(aside)).max()
+        else panic("a cell has sides")
+      List.filled_by(
+        scan_lines,
+        step => (room.best + aside * extent * (F64(step) / F64(scan_lines)).powi(2), heading),
+      )
+    }
+  )
+}
+
+fn is_within_move(center: Point, tick: Tick) -> Bool {
+  move = center.minus(tick.point).vector()
+  max(move.cross(tick.outward).abs(), move.dot(tick.outward).abs()) <= F64(max_move)
+}
+
 // A move across the seam counts for more, since that's what leaves a reader unsure of the edge.
+const across_cost = 4.0
+
 fn cost_of(move: Vector, tick: Tick) -> F64 {
-  move.cross(tick.outward).abs() + 4.0 * move.dot(tick.outward).abs()
+  move.cross(tick.outward).abs() + across_cost * move.dot(tick.outward).abs()
+}
+
+// Returns the cost of the cheapest move onto a straight line, which is along the seam or across it.
+fn least_cost(offset: Vector, heading: Vector, tick: Tick) -> F64 {
+  offset.cross(heading).abs()
+    / max(heading.dot(tick.outward).abs(), heading.cross(tick.outward).abs() / across_cost)
 }

@@ -59,3 +59,20 @@ pub fn gaps(obstacles: [Obstacle], origin: Vector, heading: Vector) -> List<Vect
 
   found
 }
+
+// Returns a straight line that runs `margin` outside each side of the obstacle, as its nearest
+// point to `near` and its heading. Every clear place among some obstacles has one of these along
+// its edge.
+pub fn Obstacle.skirting(self, near: Vector, margin: F64) -> List<(Vector, Vector)> {
+  var lines = List<(Vector, Vector)>()
+  for band in @bands {
+    // A box that doesn't slide has only four sides.
+    unit = band.axis.normalize() else continue
+    size = band.axis.length()
+    for level in [band.low / size - margin, band.high / size + margin] {
+      lines.push((near + unit * (level - unit.dot(near)), right_of(unit)))
+    }
+  }
+
+  lines
+}
