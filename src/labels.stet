@@ -243,6 +243,10 @@ fn Sheet.obstacles(self, room: Room, height: Int, care: Care) -> (List<Obstacle>
     }
   }
 
+  // Where marks are close, the cell is a narrow strip, and most of the ink in `area` misses it.
+  along = right_of(@piece.ticks[room.mark].outward)
+  runs = room.cell.map(side => side.from.vector().dot(along)).sorted_by(run => run)
+  ink.retain(each => each.reaches(along, runs[0], runs[runs.size - 1]))
   (limits, ink)
 }
 

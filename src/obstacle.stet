@@ -5,8 +5,8 @@ import ./point { Vector, right_of }
 // The points whose dot product with `axis` is between `low` and `high`.
 type Band { axis: Vector, low: F64, high: F64 }
 
-// The points that are in all three bands.
-pub type Obstacle { bands: [Band; 3] }
+// The points that are in all three bands, which a box covers as it slides between two points.
+pub type Obstacle { bands: [Band; 3], from: Vector, to: Vector, half: Vector }
 
 // Returns where the center of a box mustn't be, if the box is to miss the line between two points.
 // `half` is half of the box's size.
@@ -17,7 +17,16 @@ pub fn near_line(from: Vector, to: Vector, half: Vector) -> Obstacle {
       band_around(from, to, half, vec2(0.0, 1.0)),
       band_around(from, to, half, right_of(to - from)),
     ],
+    from,
+    to,
+    half,
   }
+}
+
+// Whether any of the obstacle's points has a dot product with `axis` between `low` and `high`.
+pub fn Obstacle.reaches(self, axis: Vector, low: F64, high: F64) -> Bool {
+  band = band_around(@from, @to, @half, axis)
+  band.low <= high and low <= band.high
 }
 
 fn band_around(from: Vector, to: Vector, half: Vector, axis: Vector) -> Band {
@@ -34,12 +43,13 @@ fn Obstacle.span(self, origin: Vector, heading: Vector) -> (F64, F64)? {
       (one, other) = ((band.low - start) / rate, (band.high - start) / rate)
       enters = max(enters, min(one, other))
       leaves = min(leaves, max(one, other))
+      if enters >= leaves { return none }
     } else if not (band.low <= start <= band.high) {
       return none
     }
   }
 
-  if enters < leaves { (enters, leaves) } else { none }
+  (enters, leaves)
 }
 
 // Returns the point that's nearest to `origin` in each clear stretch of a line, between two
