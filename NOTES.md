@@ -2,12 +2,8 @@
 
 ## Open questions
 - **Should a number go below 4 mm to keep clear of other ink?** Taken as no, since you asked that today's limits stand. So where marks are about 10 mm apart, or crowd a sharp point, 4 mm numbers can cross although smaller ones might not.
-- **Should a corner that's nearly in line still step, when the wider edge is so short that the cutting lines on both sides of it meet within the limit?** Taken as yes, so that the edge keeps its allowance. A short 80 mm hem between 12 mm edges can then make a panel about 60 mm wider than a mitre would.
-- **Should a corner be judged by more than the two segments that meet there?** Taken as no, however short they are. So a 40 mm hem that starts 0.5 mm before a corner, in line with a 12 mm edge, steps, and makes the panel 28 mm wider. And an 80 mm hem that starts 60 mm before a corner loses that stretch to a mitre if the outline turns there by even 0.1°.
-- **Should a mitre also trim a later edge's allowance?** Taken as yes, within the mitre's limit, since that cloth stands out past the narrower cutting line. It takes a short edge between the two. It can nick the end of a wider hem, or take cloth from the tip beyond a notch, and how much can depend on how the edges are divided into segments.
 - **Should a mark that falls on a corner inside its own edge be aimed another way?** Taken as no: it's square to the segment that ends there. At a corner of 90° or sharper, it then has no room on one side, and goes only the other way. If that's an outside corner with no allowance, the mark is just a dot, with its number.
-- **Should a name be refused or shortened if DXF R12 can't hold it?** Taken as no. A letter outside ASCII takes seven characters there, so 37 of them make a line of over 255, which an old reader may refuse. An emoji becomes `?`, so names that differ only in those look alike on the cloth.
-- **Should a refused design remove its older output?** Taken as no. Someone who misses the message and the exit code could cut from the old file.
+- **Should the strokes of two marks that face each other leave a gap?** Taken as no, since each stops halfway, as you asked. Across a gore's point or a dart they then meet, and look like one line through both sewing lines.
 
 ## Rules that must always hold
 1. Both sides of a seam get the same number of marks, in matching order, even when the edges run opposite ways.
@@ -32,9 +28,8 @@
 - Lengths follow the true arcs. The cutting file has short lines in their place, and a panel's width is measured on those. The sewing line strays by at most about 0.01 mm. The cut can stray by some tenths of a millimetre, at an arc's mitre or around a tight arc with a wide allowance.
 - A sharp tip is cut off where it would run on for more than twice the wider allowance.
 - Past a corner, an arc's cutting line runs straight on.
-- Where two numbers' usual places overlap, both move. A number may cross the grain line, the sewing line and its own mark.
+- Where two numbers' usual places overlap, both move. A number may cross the grain line, the sewing line and its own mark. A mark may cross the panel's name.
 - At an inside corner, a dart or a narrow slot, the allowances share the cloth, and no slit is cut between them.
 - Panels go end to end in the design's order, 20 mm apart, against the roll's lower edge. They aren't nested or turned end for end.
 - A design is refused if it has no panels, two panels with one name, an outline that crosses or touches itself, a segment with no length, or an arc of more than a half circle.
 - `pack` checks only ranges and names. Outlines and links are checked by the other commands.
-- A refused design writes nothing, so an older output of that name stays as it was. Otherwise the output is replaced, even if every panel is held back.

@@ -9,7 +9,11 @@ Build it with `stet release -o out/sailcheck`, and then try the example:
     out/sailcheck cut out/jib.sail -o out/jib.dxf              # report, and write the cutting file
     out/sailcheck draw out/jib.sail --roll 850 -o out/jib.svg  # see it on a roll that's too narrow
 
-Lengths are in millimetres, and `--roll` replaces the design's roll width. The exit code is 0 if every panel can be cut, 1 if any is flagged, and 2 if the command couldn't do its job. [FORMAT.md](FORMAT.md) describes the design file and the DXF, and [NOTES.md](NOTES.md) has the open questions and the smaller rules.
+Lengths are in millimetres, and `--roll` replaces the design's roll width. The exit code is 0 if every panel can be cut, 1 if any is flagged, and 2 if the command couldn't do its job.
+
+**A refused design writes nothing, and leaves any older output of that name as it was,** so check the exit code before you cut from that file. Otherwise the output is replaced, even if every panel is held back.
+
+[FORMAT.md](FORMAT.md) describes the design file and the DXF, and [NOTES.md](NOTES.md) has the open questions and the smaller rules.
 
 ## Corners
 Outside corners are mitred: the two cutting lines meet where they cross, and a wider allowance ends there, on the narrower one's line. If the edges are so nearly in line that the narrower line would run on past the corner for more than twice the wider allowance, the cut steps from one to the other. That holds however short the wider edge is, and whatever is at its other end.
@@ -17,6 +21,8 @@ Outside corners are mitred: the two cutting lines meet where they cross, and a w
 **At any other corner, if the wider edge is too short for its mitre,** the narrower line runs on until it meets the next cutting line, and the short edge keeps only what's inside it. The same limit applies, and past it the cut steps. Within that limit, a mitre may also trim the end of a later edge's allowance that stands out past the narrower line.
 
 Where the allowance changes along a straight side, the cut steps, at whatever angle that side is drawn.
+
+A corner is judged by the two segments that meet there, however short they are. **So a wide hem that starts just before a corner of its own edge can lose that stretch to a mitre,** if the outline turns at all where the hem starts. To keep the stretch, make it an edge of its own.
 
 ## Marks
 A mark is a stroke that's square to its seam. Going in, it runs 10 mm, or halfway to where it would next meet the panel's sewing line, whichever is less. Going out, it runs across the allowance as far as the cut. But if it would meet the sewing line again on the way, as in a dart, it stops halfway there.
@@ -29,6 +35,8 @@ Any other number moves to a place that's inside the cut and nearest to its own m
 **The smallest size is 0.5 mm.** If no place is found even for that, as on a sliver with no allowance, the number is drawn 0.5 mm high and centred on its mark, and may cross the cut.
 
 A panel's name stands above its grain line, halfway across the panel. It's up to 50 mm high, and is made smaller until it's inside the cut, down to that same smallest size.
+
+Names aren't refused or shortened for DXF, whose limit is 255 characters to a line. There, each character outside ASCII, and each `\`, `%` or `^`, takes seven. So 37 of them are over the limit, and an old reader may refuse the file. A character past U+FFFF, as most emoji are, becomes `?`.
 
 ## What's proved
 Except for the decoder's, these proofs are about runs that don't panic. Each covers one step of the work. That a command hands each step's answer to the next, and exits with the report's code, is only tested.
@@ -46,6 +54,6 @@ Except for the decoder's, these proofs are about runs that don't panic. Each cov
 - That paired marks land together is tested on generated seams of lines and arcs.
 - That a stroke stays on its panel and stops short of any other sewing line is tested on generated panels with darts and slots. It's measured on gores in the DXF and the SVG.
 - Where the marks' numbers go, and that they keep clear of each other, of other marks and of the name, is tested on generated panels, and measured in the DXF and the SVG. That a name is inside the cut is tested on generated panels.
-- The report, the DXF and the SVG are tested, and so is every flag in them, on generated designs. test/cutting.py writes its own designs and measures the DXF, with 1,000 panels, with 100,000 segments in one panel, and at the format's largest coordinates. No real cutter or CAD program has read the DXF.
+- The report, the DXF and the SVG are tested, and so is every flag in them, on generated designs. test/cutting.py writes its own designs and measures the DXF, with 1,000 panels, with 100,000 segments in one panel, with 80,000 marks 10 mm apart, and at the format's largest coordinates. No real cutter or CAD program has read the DXF.
 - A design reads back as it was written, and an output is whole or absent after a crash. Both are tested.
 - Every save first checks that the output isn't the input. Arithmetic outside the decoder is checked for overflow as it runs.

@@ -13,7 +13,7 @@ const stray = flatness + 2.0 * slack
 // A side whose angle to the stroke has a smaller sine than this runs along it.
 const min_sine = 0.01
 
-// The distances going in and going out. Each is none if the sewing line isn't met within reach.
+// The distances going in and going out. One that's further than was looked may be none.
 pub data Clearance { inside: Size?, outside: Size? }
 
 // A side of the sewing line is in line with a mark's stroke, this far out from the mark.

@@ -233,6 +233,15 @@ test "cut reports, and writes the same file every time" with scenarios {
   })
 }
 
+test "a refused design leaves its older output alone" with scenarios {
+  with_jib(() => {
+    write_file("out", "older")
+    change_jib(`["jib 1", "upper"]`, `["jib 1", "foot"]`)
+    expect run_command("{each("cut", "draw")} changed.sail -o out").exit_code == 2
+    expect read_file("out") == "older"
+  })
+}
+
 test "a cutting file can't be given a second allowance" with scenarios {
   with_jib(() => {
     expect run_command("cut jib.sail -o a.dxf").exit_code == 0
