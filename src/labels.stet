@@ -210,7 +210,7 @@ fn Sheet.room_for(self, mark: Int) -> Room? {
 // Gives a mark's label this height and a new place, with as much care as it can, down to
 // `last_resort`. Returns false, and leaves it as it was, if no place is found.
 fn Sheet.move(edit self, room: Room, height: Int, last_resort: Care) -> Bool {
-  claim if result { @labels[room.mark].text == @piece.ticks[room.mark].label }
+  claim if are_of_ticks(old @labels, @piece.ticks) { are_of_ticks(@labels, @piece.ticks) }
 
   for care in Care.all[..=Int(last_resort)] {
     @labels[room.mark] = @search(room, height, care) else continue
