@@ -1,15 +1,13 @@
 # Notes
 
 ## Open questions
-- **Should a number go below 4 mm to keep clear of other ink?** Taken as no, since you asked that today's limits stand. So where marks are about 10 mm apart, or crowd a sharp point, 4 mm numbers can cross although smaller ones might not.
-- **Should a mark that falls on a corner inside its own edge be aimed another way?** Taken as no: it's square to the segment that ends there. At a corner of 90° or sharper, it then has no room on one side, and goes only the other way. If that's an outside corner with no allowance, the mark is just a dot, with its number.
-- **Should the strokes of two marks that face each other leave a gap?** Taken as no, since each stops halfway, as you asked. Across a gore's point or a dart they then meet, and look like one line through both sewing lines.
+- **Should a number keep clear of the marks on the panel that's nested beside it?** Taken as no, since no option may move anything on a panel. So while the panels are still on the roll, a number can be nearer to a neighbor's mark than to its own. It's always inside its own cut.
 
 ## Rules that must always hold
 1. Both sides of a seam get the same number of marks, in matching order, even when the edges run opposite ways.
 2. An allowance is never added twice, and away from its corners every edge has the whole of its own.
-3. A panel is never turned off its grain to make it fit.
-4. Nothing is cut off the side of the roll or out of another panel, and a panel that's left out is always flagged.
+3. A panel is never turned off its grain to make it fit. Nesting may turn it end for end, but not with `--one-way`, and never flips it over.
+4. No two cuts are closer than the gap, none leaves the roll or is inside another, and each panel that isn't held back is cut exactly once. A panel that's left out is always flagged.
 5. A seam whose sides differ by more than the tolerance is always flagged.
 6. A damaged design is refused, and a design is never overwritten by its own output.
 7. A panel is never held back for cloth beyond its mitred allowances.
@@ -17,6 +15,9 @@
 9. A panel is cut the same whichever edge is listed first, and whichever way round it's drawn.
 10. A mark's stroke stays on its own panel, and meets the sewing line only at its own mark.
 11. Where there's room, no number is drawn over another number, another mark or the panel's name.
+12. Once cut out, a nested panel is the same piece as without nesting. No option changes what's drawn on it, or where.
+13. Nesting never takes more cloth than going end to end with the same gap.
+14. The same design and options always give the same layout, in all three commands, however fast or busy the computer is.
 
 ## Other rules
 - The file layout is this project's own, as FORMAT.md gives it.
@@ -30,6 +31,9 @@
 - Past a corner, an arc's cutting line runs straight on.
 - Where two numbers' usual places overlap, both move. A number may cross the grain line, the sewing line and its own mark. A mark may cross the panel's name.
 - At an inside corner, a dart or a narrow slot, the allowances share the cloth, and no slit is cut between them.
-- Panels go end to end in the design's order, 20 mm apart, against the roll's lower edge. They aren't nested or turned end for end.
+- Without `--nest`, panels go end to end in the design's order, the gap apart, against the roll's lower edge, and none is turned.
+- A number doesn't go below 4 mm to keep clear of other ink. So where marks are about 10 mm apart, or crowd a sharp point, 4 mm numbers can cross although smaller ones might not.
+- A mark that falls on a corner inside its own edge is square to the segment that ends there. At a corner of 90° or sharper, it goes only the way that has room. If that's an outside corner with no allowance, the mark is just a dot, with its number.
+- The strokes of two marks that face each other each stop halfway, and leave no gap. Across a gore's point or a dart, they look like one line through both sewing lines.
 - A design is refused if it has no panels, two panels with one name, an outline that crosses or touches itself, a segment with no length, or an arc of more than a half circle.
 - `pack` checks only ranges and names. Outlines and links are checked by the other commands.
