@@ -6,7 +6,7 @@ import ./design { Design }
 import ./design_reader
 import ./design_writer
 import ./dxf
-import ./plan { Entry }
+import ./plan { Entry, Rules }
 import ./report
 import ./sail { Invalid, Sail }
 import ./source
@@ -26,11 +26,13 @@ type Command =
 
 data CheckOptions {
   roll: source.RollWidth?,  // the roll's width in mm, in place of the design's
+  gap: source.Gap?,         // the least distance between two cuts in mm, or else 20
 }
 
 data OutputOptions {
   out: cli.File,            // the file to write
   roll: source.RollWidth?,  // the roll's width in mm, in place of the design's
+  gap: source.Gap?,         // the least distance between two cuts in mm, or else 20
 }
 
 data PackOptions {
@@ -38,8 +40,8 @@ data PackOptions {
 }
 
 Options is cli.Cli { command as "COMMAND" }
-CheckOptions is cli.Cli { roll as "--roll MM" }
-OutputOptions is cli.Cli { out as "-o --out", roll as "--roll MM" }
+CheckOptions is cli.Cli { roll as "--roll MM", gap as "--gap MM" }
+OutputOptions is cli.Cli { out as "-o --out", roll as "--roll MM", gap as "--gap MM" }
 PackOptions is cli.Cli { out as "-o --out" }
 
 // The command couldn't do its job.
@@ -64,22 +66,24 @@ fn run(command: Command) -> u8 {
   match command {
     :check(file, options) => {
       sail = load(file, options.roll)
-      print_report(sail, plan.make(sail))
+      print_report(sail, plan.make(sail, rules_of(options.gap)))
     }
-    :cut(file, options) => write_plan(file, options.roll, options.out, dxf.cutting_file)
-    :draw(file, options) => write_plan(file, options.roll, options.out, svg.picture)
+    :cut(file, options) => write_plan(file, options, options.out, dxf.cutting_file)
+    :draw(file, options) => write_plan(file, options, options.out, svg.picture)
     :pack(file, options) => pack(file, options.out)
   }
 }
 
+fn rules_of(gap: source.Gap?) -> Rules { Rules { gap: gap?.units else plan.usual_gap } }
+
 fn write_plan(
   file: cli.File,
-  roll: source.RollWidth?,
+  options: OutputOptions,
   out: cli.File,
   render: fn(Sail, [Entry]) -> Text,
 ) -> u8 {
-  sail = load(file, roll)
-  entries = plan.make(sail)
+  sail = load(file, options.roll)
+  entries = plan.make(sail, rules_of(options.gap))
   save_output(file.path(), out.path(), render(sail, entries))
   print_report(sail, entries)
 }

@@ -210,6 +210,24 @@ test "cut and draw report on panels whose marks are crowded" with scenarios {
   })
 }
 
+test "--gap is the space between panels that go end to end" with scenarios {
+  (gap, cloth) = each(("5.5", 2511), ("1", 2502), ("20.000", 2540), ("1000", 4500))
+  with_design("patches", () => {
+    outcome = run_command("{each("check", "cut -o a", "draw -o a")} design.sail --gap {gap}")
+    expect outcome.exit_code == 1
+    expect outcome.stdout.ends_with("3 of 4 panels can be cut, from {cloth} mm of cloth.\n")
+  })
+}
+
+test "any other gap is refused, and nothing is written" with scenarios {
+  gap = each("0.999", "1000.001", "0", "-5", "5.0001", "wide")
+  with_design("patches", () => {
+    outcome = run_command("cut design.sail --gap {gap} -o none.dxf")
+    expect outcome.exit_code == 2 and outcome.stdout == "" and outcome.stderr.contains("--gap")
+    expect read_file("none.dxf") is none
+  })
+}
+
 test "check refuses a file that isn't a usable design" with scenarios {
   with_jib(() => {
     expect run_command("check jib.json") == refused("jib.json: it isn't a sail design file")

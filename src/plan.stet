@@ -5,14 +5,17 @@ import ./marks
 import ./piece { Piece }
 import ./sail { Sail }
 
-// The cloth that's left between two pieces, in micrometres.
-pub const gap = 20_000
+// The least distance between two cuts, in micrometres.
+pub type Gap = Int where 1000 <= it <= 1_000_000
+pub const usual_gap = 20_000
+
+pub data Rules { gap: Gap = usual_gap }
 
 // `start` is how far along the roll the piece begins, and is none if it's held back.
 pub data Entry { piece: Piece, is_too_wide: Bool, has_mismatched_seam: Bool, start: Size? }
 
 // Returns an entry for each panel.
-pub fn make(sail: Sail) -> List<Entry> {
+pub fn make(sail: Sail, rules: Rules = Rules {}) -> List<Entry> {
   claim result.size == sail.design.panels.size
 
   // Each panel is cut from its own outline, allowances and marks, on its own grain. The roll's
@@ -32,9 +35,9 @@ pub fn make(sail: Sail) -> List<Entry> {
       or every corner in entry.piece.cut { 0 <= corner.y <= sail.design.roll_width }
   }
 
-  // No piece is cut out of another.
+  // No two cuts are closer than the gap.
   claim every later, entry in result {
-    every other in result[..later] { is_clear_before(other, entry) }
+    every other in result[..later] { is_clear_before(other, entry, rules.gap) }
   }
 
   is_mismatched = panels_with_mismatched_seams(sail)
@@ -43,14 +46,14 @@ pub fn make(sail: Sail) -> List<Entry> {
     invariant entries.size == panel
     invariant every at, entry in entries { is_piece_of(entry.piece, sail, at) }
     invariant every entry in entries {
-      if entry.start is some(start) { start + entry.piece.length < next_start }
+      if entry.start is some(start) { start + entry.piece.length + rules.gap <= next_start }
     }
 
     prove is_piece_of(piece, sail, panel)
     is_too_wide = piece.width > sail.design.roll_width
     has_mismatched_seam = is_mismatched[panel]
     start: Size? = if is_too_wide or has_mismatched_seam { none } else { next_start }
-    if start is not none { next_start += piece.length + gap }
+    if start is not none { next_start += piece.length + rules.gap }
     entries.push(Entry { piece, is_too_wide, has_mismatched_seam, start })
   }
 
@@ -76,11 +79,11 @@ spec fn is_in_mismatch(sail: Sail, seams: [Seam], panel: Int) -> Bool {
   }
 }
 
-spec fn is_clear_before(earlier: Entry, later: Entry) -> Bool {
+spec fn is_clear_before(earlier: Entry, later: Entry, gap: Int) -> Bool {
   earlier_start = earlier.start else return true
   later_start = later.start else return true
   every corner in earlier.piece.cut {
-    every other in later.piece.cut { earlier_start + corner.x < later_start + other.x }
+    every other in later.piece.cut { earlier_start + corner.x + gap <= later_start + other.x }
   }
 }
 
