@@ -3,6 +3,7 @@ import ./clearance
 import ./labels
 import ./lines { Line, LineIndex, ring_through }
 import ./piece { Piece, Tick }
+import ./place { Place }
 import ./point { Point, nearest }
 
 // Only the cut layer is for the knife.
@@ -15,7 +16,7 @@ pub table Layer | title: Str {
 }
 
 pub type Figure = ring(List<Point>) | stroke(from: Point, to: Point) | words(Words)
-pub data Words { text: Text, center: Point, height: Int }
+pub data Words { text: Text, center: Point, height: Int, is_turned: Bool = false }
 pub data Shape { layer: Layer, figure: Figure }
 
 // In micrometres.
@@ -23,89 +24,92 @@ const tick_reach = 10_000  // How far a mark goes on inside the sewing line, if 
 const tick_overrun = 100   // How far a mark may go past the cut, which only roughly follows an arc.
 const max_name_height = 50_000
 
-// Returns the shapes of a piece that begins this far along the roll. The cut comes last, since
-// cloth that's loose would slip under the pen.
-pub fn of_piece(piece: Piece, start: Int) -> List<Shape> {
-  // The knife follows the piece's outline, slid along the roll, and cuts nothing else.
+// Returns the shapes of a piece at its place on the roll. The cut comes last, since cloth that's
+// loose would slip under the pen.
+pub fn of_piece(piece: Piece, place: Place) -> List<Shape> {
+  // The knife follows the piece's outline, at its place, and cuts nothing else.
   claim result.count(shape => shape.layer == :cut) == 1
   claim result.last() is some(last)
     and last.layer == :cut
     and last.figure is :ring(corners)
     and corners.size == piece.cut.size
-    and every at, corner in corners {
-      corner.x == piece.cut[at].x + start and corner.y == piece.cut[at].y
-    }
+    and every at, corner in corners { corner == place.of(piece, piece.cut[at]) }
 
   // Each mark is drawn once, in its place, and is followed by its own number.
   claim result.count(shape => shape.layer == :mark) == piece.ticks.size
   claim result.count(shape => shape.layer == :label) == piece.ticks.size + 1
-  claim has_marks(result[1..], piece.ticks, piece.sewing, Point { x: start, y: 0 })
+  claim has_marks(result[1..], piece.ticks, piece, place)
 
-  shift = Point { x: start, y: 0 }
-  var shapes: List<Shape> = [Shape { layer: :sewing, figure: ring(piece.sewing, shift) }]
-  shapes.extend(pen_shapes(piece, shift))
-  shapes.push(Shape { layer: :cut, figure: ring(piece.cut, shift) })
+  var shapes: List<Shape> = [Shape { layer: :sewing, figure: ring(piece.sewing, piece, place) }]
+  shapes.extend(pen_shapes(piece, place))
+  shapes.push(Shape { layer: :cut, figure: ring(piece.cut, piece, place) })
   shapes
 }
 
 // Whether the shapes begin with a stroke and a number for each tick.
-spec fn has_marks(shapes: [Shape], ticks: [Tick], sewing: [Point], shift: Point) -> Bool {
+spec fn has_marks(shapes: [Shape], ticks: [Tick], piece: Piece, place: Place) -> Bool {
   shapes.size >= 2 * ticks.size and every at, tick in ticks {
-    is_stroke_of(shapes[2 * at], tick, sewing, shift) and is_number_of(shapes[2 * at + 1], tick)
+    is_stroke_of(shapes[2 * at], tick, piece, place)
+      and is_number_of(shapes[2 * at + 1], tick, place)
   }
 }
 
 // This places the stroke's inner end, 10 mm in or halfway across the panel. Its outer end depends
 // on where the cut is.
-spec fn is_stroke_of(shape: Shape, tick: Tick, sewing: [Point], shift: Point) -> Bool {
-  across = clearance.of_tick(tick, LineIndex(ring_through(sewing)), 20_000).inside else 20_000
+spec fn is_stroke_of(shape: Shape, tick: Tick, piece: Piece, place: Place) -> Bool {
+  across = clearance.of_tick(tick, LineIndex(ring_through(piece.sewing)), 20_000).inside else 20_000
   depth = if across >= 20_000 { 10_000 } else if across < 2 { 1 } else { across / 2 }
   inner = tick.point.moved(tick.outward * F64(-depth))
-  shape.layer == :mark
-    and shape.figure is :stroke(_, to)
-    and to.x == inner.x + shift.x
-    and to.y == inner.y + shift.y
+  shape.layer == :mark and shape.figure is :stroke(_, to) and to == place.of(piece, inner)
 }
 
-spec fn is_number_of(shape: Shape, tick: Tick) -> Bool {
-  shape.layer == :label and shape.figure is :words(label) and label.text == tick.label
+spec fn is_number_of(shape: Shape, tick: Tick, place: Place) -> Bool {
+  shape.layer == :label
+    and shape.figure is :words(label)
+    and label.text == tick.label
+    and label.is_turned == place.is_turned
 }
 
-fn ring(corners: [Point], shift: Point) -> Figure {
-  :ring(corners.map(corner => corner.plus(shift)))
+fn ring(corners: [Point], piece: Piece, place: Place) -> Figure {
+  :ring(corners.map(corner => place.of(piece, corner)))
 }
 
 // Returns each mark and its label, and then the grain line and the name.
-fn pen_shapes(piece: Piece, shift: Point) -> List<Shape> {
+fn pen_shapes(piece: Piece, place: Place) -> List<Shape> {
   claim every shape in result { shape.layer != :cut }
   claim result.count(shape => shape.layer == :mark) == piece.ticks.size
   claim result.count(shape => shape.layer == :label) == piece.ticks.size + 1
-  claim has_marks(result, piece.ticks, piece.sewing, shift)
+  claim has_marks(result, piece.ticks, piece, place)
 
   (sewing, cut) = (LineIndex(ring_through(piece.sewing)), LineIndex(ring_through(piece.cut)))
   strokes = piece.ticks.map(tick => tick_stroke(tick, sewing, cut))
   (grain, name) = grain_and_name(piece, cut)
   var shapes = List<Shape>()
   for at, label in labels.place(piece, cut, strokes, name) {
-    invariant shapes.size == 2 * at and has_marks(shapes, piece.ticks[..at], piece.sewing, shift)
+    invariant shapes.size == 2 * at and has_marks(shapes, piece.ticks[..at], piece, place)
     invariant shapes.count(shape => shape.layer == :mark) == at
     invariant shapes.count(shape => shape.layer == :label) == at
 
-    shapes.push(Shape { layer: :mark, figure: stroke(strokes[at].from, strokes[at].to, shift) })
-    shapes.push(Shape { layer: :label, figure: words(label, shift) })
+    shapes.push(Shape {
+      layer: :mark,
+      figure: stroke(strokes[at].from, strokes[at].to, piece, place),
+    })
+
+    shapes.push(Shape { layer: :label, figure: words(label, piece, place) })
   }
 
-  shapes.push(Shape { layer: :grain, figure: stroke(grain.0, grain.1, shift) })
-  shapes.push(Shape { layer: :label, figure: words(name, shift) })
+  shapes.push(Shape { layer: :grain, figure: stroke(grain.0, grain.1, piece, place) })
+  shapes.push(Shape { layer: :label, figure: words(name, piece, place) })
   shapes
 }
 
-fn stroke(from: Point, to: Point, shift: Point) -> Figure {
-  :stroke(from.plus(shift), to.plus(shift))
+fn stroke(from: Point, to: Point, piece: Piece, place: Place) -> Figure {
+  :stroke(place.of(piece, from), place.of(piece, to))
 }
 
-fn words(label: Words, shift: Point) -> Figure {
-  :words(Words { ..label, center: label.center.plus(shift) })
+// Lettering turns with its piece, so that 1-6 isn't read as 9-1 beside its mate.
+fn words(label: Words, piece: Piece, place: Place) -> Figure {
+  :words(Words { ..label, center: place.of(piece, label.center), is_turned: place.is_turned })
 }
 
 // A mark crosses the allowance and the sewing line, so it shows however the seam is lapped. It

@@ -6,6 +6,8 @@ import ./sail { Sail }
 import ./source
 import ./samples { at_mm, edge_id, encloses, mm, panel_of, rectangle }
 
+const at_start = Place { start: 0 }
+
 fn on_layer(shapes: [Shape], layer: Layer) -> List<Figure> {
   shapes.filter(shape => shape.layer == layer).map(shape => shape.figure)
 }
@@ -17,7 +19,8 @@ fn plain_piece(panel: Panel) -> Piece {
 test "a mark runs from the cut to just inside the sewing line" {
   panel = rectangle("p", 900, 500)
   mark = Mark { seam: 0, pair: 1, edge: edge_id(0, 2), distance: 100 * mm }
-  shapes = of_piece(Piece(panel, Outline(panel), [0, 0, 15 * mm, 0], [mark]), 1000 * mm)
+  shapes =
+    of_piece(Piece(panel, Outline(panel), [0, 0, 15 * mm, 0], [mark]), Place { start: 1000 * mm })
   expect on_layer(shapes, :mark) == [Figure.stroke(at_mm(1800, 515), at_mm(1800, 490))]
   expect on_layer(shapes, :label)[0]
     == Figure.words(Words { text: "1-2", center: at_mm(1800, 472), height: 12 * mm })
@@ -26,7 +29,7 @@ test "a mark runs from the cut to just inside the sewing line" {
 test "a mark beside a mitre stops at the cut, and so stays on the roll" {
   panel = panel_of("p", [(0, 0, 0), (100, 0, 0), (300, 150, 0), (0, 150, 0)])
   mark = Mark { seam: 0, pair: 0, edge: edge_id(0, 1), distance: 10 * mm }
-  shapes = of_piece(Piece(panel, Outline(panel), [10 * mm, 40 * mm, 0, 0], [mark]), 0)
+  shapes = of_piece(Piece(panel, Outline(panel), [10 * mm, 40 * mm, 0, 0], [mark]), at_start)
   expect on_layer(shapes, :mark) == [Figure.stroke(at_mm(120, 0), at_mm(102, 24))]
 }
 
@@ -38,9 +41,31 @@ fn pieces_of(design: [u8]) -> List<Piece> {
   plan.make(Sail(source.parse(design))).map(entry => entry.piece)
 }
 
+test "a piece is moved and turned whole, with its lettering" {
+  place = Place { start: 70 * mm, across: 3 * mm, is_turned: each(false, true) }
+  for piece in pieces_of(radial_json) {
+    far = Point { x: 70 * mm + piece.length, y: 3 * mm + piece.width }
+    upright = of_piece(piece, at_start)
+    expect of_piece(piece, place) == upright.map(shape => Shape {
+      ..shape,
+      figure: moved(shape.figure, place.is_turned, point => {
+        if place.is_turned { far.minus(point) } else { at_mm(70, 3).plus(point) }
+      }),
+    })
+  }
+}
+
+fn moved(figure: Figure, is_turned: Bool, move: fn(Point) -> Point) -> Figure {
+  match figure {
+    :ring(corners) => :ring(corners.map(corner => move(corner)))
+    :stroke(from, to) => :stroke(move(from), move(to))
+    :words(label) => :words(Words { ..label, center: move(label.center), is_turned })
+  }
+}
+
 // Returns how far each mark's stroke goes out from the mark, and how far in.
 fn reaches_of(piece: Piece) -> List<(F64, F64)> {
-  strokes = on_layer(of_piece(piece, 0), :mark)
+  strokes = on_layer(of_piece(piece, at_start), :mark)
   List.filled_by(strokes.size, at => {
     :stroke(outer, inner) = strokes[at] else panic("a mark is a stroke")
     tick = piece.ticks[at]
@@ -79,7 +104,7 @@ test "in a dart, a mark that would reach the other side stops halfway there" {
 test "the grain line stays on the cloth of a hollow panel" {
   hollow =
     panel_of("p", [(0, 0, 0), (900, 0, 0), (900, 400, 0), (500, 400, 0), (500, 50, 0), (0, 400, 0)])
-  expect on_layer(of_piece(plain_piece(hollow), 0), :grain)
+  expect on_layer(of_piece(plain_piece(hollow), at_start), :grain)
     == [Figure.stroke(at_mm(600, 200), at_mm(800, 200))]
 }
 
@@ -88,12 +113,12 @@ test "a sliver with no width left on its grain can still be drawn" {
   sliver.edges[2].segments[0].y = 1
   sliver.grain = 15
   expect plain_piece(sliver).width == 0
-  expect of_piece(plain_piece(sliver), 0).size == 4
+  expect of_piece(plain_piece(sliver), at_start).size == 4
 }
 
 // Returns the labels of a piece's marks, which come before its name.
 fn labels_of(piece: Piece) -> List<Words> {
-  labels = on_layer(of_piece(piece, 0), :label).filter_map(figure => {
+  labels = on_layer(of_piece(piece, at_start), :label).filter_map(figure => {
     if figure is :words(words) { words } else { none }
   })
 
@@ -220,7 +245,7 @@ fn is_before_next_piece(label: Words, tick: Tick, piece: Piece) -> Bool {
 
 fn check_labels(piece: Piece) {
   drawn = Ink {
-    strokes: on_layer(of_piece(piece, 0), :mark),
+    strokes: on_layer(of_piece(piece, at_start), :mark),
     labels: labels_of(piece),
     name: name_of(piece),
   }
@@ -533,7 +558,8 @@ test "marks that fall on one point both keep their numbers" {
 }
 
 fn name_of(piece: Piece) -> Words {
-  :words(name) = on_layer(of_piece(piece, 0), :label).last() else panic("the name comes last")
+  :words(name) =
+    on_layer(of_piece(piece, at_start), :label).last() else panic("the name comes last")
   name
 }
 

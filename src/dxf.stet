@@ -6,19 +6,19 @@ import ./report { millimetres }
 import ./sail { Sail }
 
 pub fn cutting_file(sail: Sail, entries: [Entry]) -> Text {
-  // The pieces that are drawn are those that the plan cuts, each once, in order and at its start.
-  claim drawing.of_piece.calls.size == entries.count(entry => entry.start is not none)
-  claim before drawing.of_piece(piece, start) {
-    any at, entry in entries {
-      identical(entry.piece, piece)
-        and entry.start == start
-        and drawing.of_piece.calls.size == entries[..at].count(earlier => earlier.start is not none)
+  // The pieces that are drawn are those that the plan cuts, each once, in order and at its place.
+  claim drawing.of_piece.calls.size == plan.cutting_order(entries).size
+  claim before drawing.of_piece(piece, place) {
+    any step, placed in plan.cutting_order(entries) {
+      identical(entries[placed.panel].piece, piece)
+        and entries[placed.panel].place == place
+        and drawing.of_piece.calls.size == step
     }
   }
 
   var out = "999\n{escaped(sail.design.name)}\n"
   for entry in entries {
-    if entry.start is none {
+    if entry.place is none {
       reason = report.why_held(entry, sail.design.roll_width)
       out.add("999\nHELD BACK, {reason}: {escaped(entry.piece.name)}\n")
     }
@@ -26,12 +26,12 @@ pub fn cutting_file(sail: Sail, entries: [Entry]) -> Text {
 
   out.add("0\nSECTION\n2\nHEADER\n9\n$ACADVER\n1\nAC1009\n9\n$INSUNITS\n70\n4\n0\nENDSEC\n")
   out.add("0\nSECTION\n2\nENTITIES\n")
-  for at, entry in entries {
-    invariant drawing.of_piece.calls.size
-      == entries[..at].count(earlier => earlier.start is not none)
+  for step, placed in plan.cutting_order(entries) {
+    invariant drawing.of_piece.calls.size == step
 
-    start = entry.start else continue
-    for shape in drawing.of_piece(entry.piece, start) { add_shape(edit out, shape) }
+    for shape in drawing.of_piece(entries[placed.panel].piece, placed.place) {
+      add_shape(edit out, shape)
+    }
   }
 
   out.add("0\nENDSEC\n0\nEOF\n")
@@ -49,9 +49,11 @@ fn add_shape(edit out: Text, shape: Shape) {
     :stroke(from, to) => out.add("0\nLINE\n{layer}{first_point(from)}{second_point(to)}")
     :words(words) => {
       out.add("0\nTEXT\n{layer}{first_point(words.center)}40\n{millimetres(words.height)}\n")
+      out.add("1\n{escaped(words.text)}\n")
+      if words.is_turned { out.add("50\n180\n") }
 
       // Codes 72 and 73 center the text on its second point.
-      out.add("1\n{escaped(words.text)}\n72\n1\n{second_point(words.center)}73\n2\n")
+      out.add("72\n1\n{second_point(words.center)}73\n2\n")
     }
   }
 }

@@ -1,4 +1,4 @@
-import ./plan
+import ./place { Place }
 import ./samples { design_of, mm, rectangle }
 
 // Each word is a line of the file. The first panel has a 10 mm hem below it, and the second starts
@@ -23,6 +23,28 @@ test "a cutting file, worked by hand" {
       0 ENDSEC 0 EOF
       """.words()
       .list()
+}
+
+test "panels are cut in the order in which they start, and a turned one's name is turned" {
+  sail = Sail(design_of(["a", "b", "c"].map(name => rectangle(name, 120, 60)), []))
+  var entries = plan.make(sail)
+  entries[0].place = Place { start: 140 * mm }
+  entries[1].place = Place { start: 0, across: 80 * mm, is_turned: true }
+  entries[2].place = Place { start: 0 }
+  expect plan.cutting_order(entries).map(placed => placed.panel) == [1, 2, 0]
+  expect cutting_file(sail, entries)
+    .lines()
+    .join(" ")
+    .contains(
+      """
+        ENTITIES
+        {closed_ring("SEW", [(120, 140), (0, 140), (0, 80), (120, 80)])}
+        0 LINE 8 GRAIN 10 90.000 20 110.000 11 30.000 21 110.000
+        0 TEXT 8 LABEL 10 60.000 20 100.000 40 10.000 1 b 50 180 72 1 11 60.000 21 100.000 73 2
+        {closed_ring("CUT", [(120, 140), (0, 140), (0, 80), (120, 80)])}
+        {closed_ring("SEW", [(0, 0), (120, 0), (120, 60), (0, 60)])}
+        """.replace("\n", " ")
+    )
 }
 
 // Code 70 closes the polyline, without which the knife would leave its last side uncut.

@@ -92,7 +92,7 @@ fn write_plan(
 fn print_report(sail: Sail, entries: [Entry]) -> u8 {
   // A script can't take a cutting file for complete if a panel was left out of it.
   claim if succeeds {
-    result == if entries.any(entry => entry.start is none) { 1 } else { 0 }
+    result == if entries.any(entry => entry.place is none) { 1 } else { 0 }
   }
 
   io.write_stdout(report.describe(sail, entries))

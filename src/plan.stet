@@ -3,6 +3,7 @@
 import ./design { Seam }
 import ./marks
 import ./piece { Piece }
+import ./place { Place }
 import ./sail { Sail }
 
 // The least distance between two cuts, in micrometres.
@@ -11,8 +12,8 @@ pub const usual_gap = 20_000
 
 pub data Rules { gap: Gap = usual_gap }
 
-// `start` is how far along the roll the piece begins, and is none if it's held back.
-pub data Entry { piece: Piece, is_too_wide: Bool, has_mismatched_seam: Bool, start: Size? }
+// `place` is none if the piece is held back.
+pub data Entry { piece: Piece, is_too_wide: Bool, has_mismatched_seam: Bool, place: Place? }
 
 // Returns an entry for each panel.
 pub fn make(sail: Sail, rules: Rules = Rules {}) -> List<Entry> {
@@ -26,13 +27,16 @@ pub fn make(sail: Sail, rules: Rules = Rules {}) -> List<Entry> {
   claim every panel, entry in result {
     entry.is_too_wide == (entry.piece.width > sail.design.roll_width)
       and entry.has_mismatched_seam == is_in_mismatch(sail, sail.design.seams, panel)
-      and (entry.start is none) == (entry.is_too_wide or entry.has_mismatched_seam)
+      and (entry.place is none) == (entry.is_too_wide or entry.has_mismatched_seam)
   }
 
   // The knife never leaves the roll.
   claim every entry in result {
-    entry.start is none
-      or every corner in entry.piece.cut { 0 <= corner.y <= sail.design.roll_width }
+    if entry.place is some(place) {
+      every corner in entry.piece.cut {
+        0 <= place.of(entry.piece, corner).y <= sail.design.roll_width
+      }
+    }
   }
 
   // No two cuts are closer than the gap.
@@ -46,15 +50,20 @@ pub fn make(sail: Sail, rules: Rules = Rules {}) -> List<Entry> {
     invariant entries.size == panel
     invariant every at, entry in entries { is_piece_of(entry.piece, sail, at) }
     invariant every entry in entries {
-      if entry.start is some(start) { start + entry.piece.length + rules.gap <= next_start }
+      if entry.place is some(place) { place.start + entry.piece.length + rules.gap <= next_start }
     }
 
     prove is_piece_of(piece, sail, panel)
     is_too_wide = piece.width > sail.design.roll_width
     has_mismatched_seam = is_mismatched[panel]
-    start: Size? = if is_too_wide or has_mismatched_seam { none } else { next_start }
-    if start is not none { next_start += piece.length + rules.gap }
-    entries.push(Entry { piece, is_too_wide, has_mismatched_seam, start })
+    place: Place? = if is_too_wide or has_mismatched_seam {
+      none
+    } else {
+      Place { start: next_start }
+    }
+
+    if place is not none { next_start += piece.length + rules.gap }
+    entries.push(Entry { piece, is_too_wide, has_mismatched_seam, place })
   }
 
   entries
@@ -80,10 +89,12 @@ spec fn is_in_mismatch(sail: Sail, seams: [Seam], panel: Int) -> Bool {
 }
 
 spec fn is_clear_before(earlier: Entry, later: Entry, gap: Int) -> Bool {
-  earlier_start = earlier.start else return true
-  later_start = later.start else return true
+  earlier_place = earlier.place else return true
+  later_place = later.place else return true
   every corner in earlier.piece.cut {
-    every other in later.piece.cut { earlier_start + corner.x + gap <= later_start + other.x }
+    every other in later.piece.cut {
+      earlier_place.of(earlier.piece, corner).x + gap <= later_place.of(later.piece, other).x
+    }
   }
 }
 
@@ -114,10 +125,23 @@ fn panels_with_mismatched_seams(sail: Sail) -> List<Bool> {
   found
 }
 
-pub fn is_all_cut(entries: [Entry]) -> Bool { entries.all(entry => entry.start is not none) }
+pub fn is_all_cut(entries: [Entry]) -> Bool { entries.all(entry => entry.place is not none) }
 
 // Returns the length of roll that the cut pieces take.
 pub fn cloth_length(entries: [Entry]) -> Int {
-  last = entries.last_where(entry => entry.start is not none) else return 0
-  (last.start else never) + last.piece.length
+  entries.filter_map(entry => entry.place.map(place => place.start + entry.piece.length)).max()
+    else 0
+}
+
+pub data Placed { panel: Int, place: Place }
+
+// Returns the panels that are cut, in the order in which they start along the roll, and in the
+// design's order on a tie.
+pub fn cutting_order(entries: [Entry]) -> List<Placed> {
+  var order = List<Placed>()
+  for panel, entry in entries {
+    if entry.place is some(place) { order.push(Placed { panel, place }) }
+  }
+
+  order.sorted_by(placed => placed.place.start)
 }

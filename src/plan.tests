@@ -4,7 +4,7 @@ import ./samples { design_of, mm, rectangle, seam_of }
 test "pieces go end to end, and one that's held back takes no cloth" {
   panels = [rectangle("a", 900, 500), rectangle("b", 1200, 1001), rectangle("c", 300, 1000)]
   entries = make(Sail(design_of(panels, [])))
-  expect entries.map(entry => entry.start) == [some(0), none, some(920 * mm)]
+  expect entries.map(entry => entry.place?.start) == [some(0), none, some(920 * mm)]
   expect entries.map(entry => entry.is_too_wide) == [false, true, false]
   expect cloth_length(entries) == 1220 * mm
   expect not is_all_cut(entries)
@@ -13,7 +13,7 @@ test "pieces go end to end, and one that's held back takes no cloth" {
 test "a panel that would fit only off its grain is flagged, and stays as it is" {
   [entry] = make(Sail(design_of([Panel { ..rectangle("a", 3000, 200), grain: 90_000 }], [])))
     else panic("there's one panel")
-  expect entry.is_too_wide and entry.start is none
+  expect entry.is_too_wide and entry.place is none
   expect (entry.piece.length, entry.piece.width) == (200 * mm, 3000 * mm)
   expect cloth_length([entry]) == 0
 }
@@ -26,7 +26,7 @@ test "the roll's width decides whether a piece is cut, and nothing else about it
     entry = make(Sail(Design { ..design, roll_width }))[0]
     expect (entry.piece.cut, entry.piece.sewing, entry.piece.ticks)
       == (piece.cut, piece.sewing, piece.ticks)
-    expect (entry.start is none) == (roll_width < piece.width)
+    expect (entry.place is none) == (roll_width < piece.width)
   }
 }
 
@@ -41,5 +41,5 @@ test "both panels of a mismatched seam are held back" {
   panels = [rectangle("a", 900, 500), rectangle("b", 900, 500), rectangle("c", 903, 500)]
   entries = make(Sail(design_of(panels, [seam_of((0, 2), (1, 0)), seam_of((1, 2), (2, 0))])))
   expect entries.map(entry => entry.has_mismatched_seam) == [false, true, true]
-  expect entries.map(entry => entry.start) == [some(0), none, none]
+  expect entries.map(entry => entry.place?.start) == [some(0), none, none]
 }

@@ -23,7 +23,7 @@ pub fn describe(sail: Sail, entries: [Entry]) -> Text {
   text.add("{mismatched.with_noun("seam", "seams")} mismatched, ")
   text.add("{too_wide.with_noun("panel", "panels")} too wide.\n")
 
-  ready = entries.count(entry => entry.start is not none)
+  ready = entries.count(entry => entry.place is not none)
   text.add("{ready} of {entries.size.with_noun("panel", "panels")} can be cut, ")
   text.add("from {short(plan.cloth_length(entries))} of cloth.\n")
   text
@@ -59,7 +59,7 @@ fn panel_table(sail: Sail, entries: [Entry]) -> Text {
       Thousandths.units(sail.design.panels[at].grain).text().without_trailing_zeros(),
       millimetres(entry.piece.length),
       millimetres(entry.piece.width),
-      if entry.start is none {
+      if entry.place is none {
         "HELD BACK: {why_held(entry, sail.design.roll_width)}"
       } else {
         "ok"

@@ -2,6 +2,7 @@
 // the panels that were held back, in red, each on a strip of roll of its own.
 import markup
 import ./drawing { Layer, Shape, Words }
+import ./place { Place }
 import ./plan { Entry }
 import ./point { Point }
 import ./report { millimetres }
@@ -27,14 +28,14 @@ pub fn picture(sail: Sail, entries: [Entry]) -> Text {
   var page = Page { roll_width: sail.design.roll_width }
   page.add_strip(sail.design.name, plan.cloth_length(entries), page.roll_width)
   for entry in entries {
-    if entry.start is some(start) { page.add_shapes(drawing.of_piece(entry.piece, start), false) }
+    if entry.place is some(place) { page.add_shapes(drawing.of_piece(entry.piece, place), false) }
   }
 
   for entry in entries {
-    if entry.start is not none { continue }
+    if entry.place is not none { continue }
     caption = "{entry.piece.name} is held back: {report.why_held(entry, page.roll_width)}"
     page.add_strip(caption, entry.piece.length, max(entry.piece.width, page.roll_width))
-    page.add_shapes(drawing.of_piece(entry.piece, 0), true)
+    page.add_shapes(drawing.of_piece(entry.piece, Place { start: 0 }), true)
   }
 
   (width, height) = (millimetres(page.right + 2 * margin), millimetres(page.bottom + margin))
@@ -83,6 +84,14 @@ fn Page.text(self, words: Words, ink: Str) -> Html {
 
   // A font's size is about 1.4 times the height of its capitals.
   size = millimetres(words.height * 7 / 5)
+  if words.is_turned {
+    y = millimetres(@bottom - words.center.y)
+    return """
+      <text x="{x}" y="{baseline}" font-size="{size}" text-anchor="middle" fill="{ink}" transform="rotate(180 {x} {y})">{words.text}</text>
+
+      """
+  }
+
   """
     <text x="{x}" y="{baseline}" font-size="{size}" text-anchor="middle" fill="{ink}">{words.text}</text>
 
