@@ -4,16 +4,12 @@ import ./outline { Outline }
 import ./plan
 import ./sail { Sail }
 import ./source
-import ./samples { at_mm, edge_id, encloses, mm, panel_of, rectangle }
+import ./samples { at_mm, edge_id, encloses, mm, panel_of, plain_piece, rectangle }
 
 const at_start = Place { start: 0 }
 
 fn on_layer(shapes: [Shape], layer: Layer) -> List<Figure> {
   shapes.filter(shape => shape.layer == layer).map(shape => shape.figure)
-}
-
-fn plain_piece(panel: Panel) -> Piece {
-  Piece(panel, Outline(panel), panel.edges.map(edge => edge.hem), [])
 }
 
 test "a mark runs from the cut to just inside the sewing line" {

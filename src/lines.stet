@@ -35,9 +35,9 @@ pub fn Bounds.grown(self, margin: Point) -> Bounds {
   Bounds { low: @low.minus(margin), high: @high.plus(margin) }
 }
 
-fn Line.bounds(self) -> Bounds { Bounds.at(@from).with(Bounds.at(@to)) }
+pub fn Line.bounds(self) -> Bounds { Bounds.at(@from).with(Bounds.at(@to)) }
 
-fn Bounds.with(self, other: Bounds) -> Bounds {
+pub fn Bounds.with(self, other: Bounds) -> Bounds {
   Bounds {
     low: Point { x: min(@low.x, other.low.x), y: min(@low.y, other.low.y) },
     high: Point { x: max(@high.x, other.high.x), y: max(@high.y, other.high.y) },

@@ -5,10 +5,9 @@ import ./marks
 import ./piece { Piece }
 import ./place { Place }
 import ./sail { Sail }
+import ./spacing { Gap }
 
-// The least distance between two cuts, in micrometres.
-pub type Gap = Int where 1000 <= it <= 1_000_000
-pub const usual_gap = 20_000
+pub const usual_gap = 20_000  // In micrometres.
 
 pub data Rules { gap: Gap = usual_gap }
 

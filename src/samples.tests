@@ -1,6 +1,9 @@
 // Small designs for the tests, given in whole millimetres.
+import math { tau }
 import ./design { Design, Edge, EdgeId, Panel, Seam, SeamKind, Segment }
-import ./point { Point }
+import ./outline { Outline }
+import ./piece { Piece }
+import ./point { Point, nearest }
 
 pub const mm = 1000
 
@@ -19,6 +22,21 @@ pub fn panel_of(name: Str, starts: [(Int, Int, Int)]) -> Panel {
 // Its edges are the bottom, right, top and left, which run counterclockwise.
 pub fn rectangle(name: Str, length: Int, width: Int) -> Panel {
   panel_of(name, [(0, 0, 0), (length, 0, 0), (length, width, 0), (0, width, 0)])
+}
+
+// How far each corner is from the middle, at even angles around it.
+pub type Star = List<Ray> where 3 <= it.size <= 12
+pub type Ray = Int where 10 <= it <= 300
+
+pub fn star(name: Str, rays: Star) -> Panel {
+  panel_of(name, List.filled_by(rays.size, at => {
+    (ray, angle) = (F64(rays[at]), tau * F64(at) / F64(rays.size))
+    (nearest(ray * angle.cos()), nearest(ray * angle.sin()), 0)
+  }))
+}
+
+pub fn plain_piece(panel: Panel) -> Piece {
+  Piece(panel, Outline(panel), panel.edges.map(edge => edge.hem), [])
 }
 
 pub fn edge_id(panel: u32, edge: u32) -> EdgeId { EdgeId { panel, edge } }
@@ -52,6 +70,35 @@ pub fn encloses(corners: [Point], x: F64, y: F64) -> Bool {
   }
 
   is_inside
+}
+
+// Measures every pair of sides in floats, and shares nothing with the program's own geometry.
+pub fn are_cuts_apart(one: [Point], other: [Point], gap: Int) -> Bool {
+  for at, from in one {
+    to = one[(at + 1) % one.size]
+    for other_at, start in other {
+      end = other[(other_at + 1) % other.size]
+      if is_between(from, to, start, end) and is_between(start, end, from, to) { return false }
+      if min(distance_to(from, start, end), distance_to(start, from, to)) < F64(gap) - 0.000_001 {
+        return false
+      }
+    }
+  }
+
+  not encloses(one, F64(other[0].x), F64(other[0].y))
+    and not encloses(other, F64(one[0].x), F64(one[0].y))
+}
+
+// Whether the line through `from` and `to` passes between two points.
+fn is_between(from: Point, to: Point, one: Point, other: Point) -> Bool {
+  step = to.minus(from).vector()
+  step.cross(one.minus(from).vector()) * step.cross(other.minus(from).vector()) < 0.0
+}
+
+fn distance_to(point: Point, from: Point, to: Point) -> F64 {
+  (step, offset) = (to.minus(from).vector(), point.minus(from).vector())
+  share = if from == to { 0.0 } else { (offset.dot(step) / step.dot(step)).clamp(0.0, 1.0) }
+  (offset - step * share).length()
 }
 
 // Returns the same panel, with another of its edges listed first.
