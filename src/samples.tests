@@ -25,10 +25,12 @@ pub fn rectangle(name: Str, length: Int, width: Int) -> Panel {
 }
 
 // How far each corner is from the middle, at even angles around it.
-pub type Star = List<Ray> where 3 <= it.size <= 12
+pub data Star { rays: [Ray; 12], count: CornerCount }
+pub type CornerCount = Int where 3 <= it <= 12
 pub type Ray = Int where 10 <= it <= 300
 
-pub fn star(name: Str, rays: Star) -> Panel {
+pub fn star(name: Str, shape: Star) -> Panel {
+  rays = shape.rays[..shape.count]
   panel_of(name, List.filled_by(rays.size, at => {
     (ray, angle) = (F64(rays[at]), tau * F64(at) / F64(rays.size))
     (nearest(ray * angle.cos()), nearest(ray * angle.sin()), 0)
