@@ -27,12 +27,16 @@ type Command =
 data CheckOptions {
   roll: source.RollWidth?,  // the roll's width in mm, in place of the design's
   gap: source.Gap?,         // the least distance between two cuts in mm, or else 20
+  nest: Bool,               // lay the panels out on as short a length of roll as can be found
+  one_way: Bool,            // with --nest, turn no panel end for end
 }
 
 data OutputOptions {
   out: cli.File,            // the file to write
   roll: source.RollWidth?,  // the roll's width in mm, in place of the design's
   gap: source.Gap?,         // the least distance between two cuts in mm, or else 20
+  nest: Bool,               // lay the panels out on as short a length of roll as can be found
+  one_way: Bool,            // with --nest, turn no panel end for end
 }
 
 data PackOptions {
@@ -66,7 +70,8 @@ fn run(command: Command) -> u8 {
   match command {
     :check(file, options) => {
       sail = load(file, options.roll)
-      print_report(sail, plan.make(sail, rules_of(options.gap)))
+      rules = rules_of(options.gap, options.nest, options.one_way)
+      print_report(sail, plan.make(sail, rules), rules)
     }
     :cut(file, options) => write_plan(file, options, options.out, dxf.cutting_file)
     :draw(file, options) => write_plan(file, options, options.out, svg.picture)
@@ -74,7 +79,9 @@ fn run(command: Command) -> u8 {
   }
 }
 
-fn rules_of(gap: source.Gap?) -> Rules { Rules { gap: gap?.units else plan.usual_gap } }
+fn rules_of(gap: source.Gap?, is_nested: Bool, is_one_way: Bool) -> Rules {
+  Rules { gap: gap?.units else plan.usual_gap, is_nested, is_one_way }
+}
 
 fn write_plan(
   file: cli.File,
@@ -83,19 +90,20 @@ fn write_plan(
   render: fn(Sail, [Entry]) -> Text,
 ) -> u8 {
   sail = load(file, options.roll)
-  entries = plan.make(sail, rules_of(options.gap))
+  rules = rules_of(options.gap, options.nest, options.one_way)
+  entries = plan.make(sail, rules)
   save_output(file.path(), out.path(), render(sail, entries))
-  print_report(sail, entries)
+  print_report(sail, entries, rules)
 }
 
 // Returns the exit code.
-fn print_report(sail: Sail, entries: [Entry]) -> u8 {
+fn print_report(sail: Sail, entries: [Entry], rules: Rules) -> u8 {
   // A script can't take a cutting file for complete if a panel was left out of it.
   claim if succeeds {
     result == if entries.any(entry => entry.place is none) { 1 } else { 0 }
   }
 
-  io.write_stdout(report.describe(sail, entries))
+  io.write_stdout(report.describe(sail, entries, rules))
   if plan.is_all_cut(entries) { 0 } else { exit_flagged }
 }
 

@@ -210,6 +210,64 @@ test "cut and draw report on panels whose marks are crowded" with scenarios {
   })
 }
 
+test "three gores nest side by side" with scenarios {
+  with_design("radial", () => {
+    tables = design_file("radial.out").lines()[..12].join("\n")
+    expect run_command("{each("check", "cut -o a", "draw -o a")} design.sail --nest")
+      == CommandResult {
+        stdout: """
+          {tables}
+          3 of 3 panels can be cut, from 3036.569 mm of cloth.
+          Nesting saves 6113.138 mm, and the panels take 56% of the cloth.
+
+          """,
+      }
+  })
+}
+
+test "patches nest in each other's hollows, and the one that's held back takes no cloth"
+    with scenarios {
+  (options, cloth, saving) = each(
+    ("--nest", "1320", "Nesting saves 1220 mm, and the panels take 93% of the cloth.\n"),
+    ("--nest --one-way", "2020", "Nesting saves 520 mm, and the panels take 60% of the cloth.\n"),
+    (
+      "--nest --gap 5.5",
+      "1305.5",
+      "Nesting saves 1205.5 mm, and the panels take 94% of the cloth.\n",
+    ),
+    ("--gap 5.5 --one-way", "2511", ""),
+  )
+  with_design("patches", () => {
+    expect run_command("{each("check", "cut -o a", "draw -o a")} design.sail {options}")
+      == CommandResult {
+        exit_code: 1,
+        stdout: """
+          Patches: roll 914 mm wide, seams to match within 1 mm
+
+          Panel   Grain    Length     Width  Result
+          pocket      0   500.000    50.000  ok
+          tack        0  1000.000   900.000  ok
+          tape       90    50.000  1000.000  HELD BACK: too wide by 86 mm
+          clew        0  1000.000   900.000  ok
+
+          0 seams mismatched, 1 panel too wide.
+          3 of 4 panels can be cut, from {cloth} mm of cloth.
+          {saving}
+          """,
+      }
+  })
+}
+
+test "nesting saves nothing if nothing is cut" with scenarios {
+  with_design("patches", () => {
+    outcome = run_command("cut design.sail --nest --roll 49 -o a")
+    expect outcome.exit_code == 1
+    expect outcome.stdout.ends_with(
+      "from 0 mm of cloth.\nNesting saves 0 mm, and the panels take 0% of the cloth.\n"
+    )
+  })
+}
+
 test "--gap is the space between panels that go end to end" with scenarios {
   (gap, cloth) = each(("5.5", 2511), ("1", 2502), ("20.000", 2540), ("1000", 4500))
   with_design("patches", () => {
@@ -222,7 +280,7 @@ test "--gap is the space between panels that go end to end" with scenarios {
 test "any other gap is refused, and nothing is written" with scenarios {
   gap = each("0.999", "1000.001", "0", "-5", "5.0001", "wide")
   with_design("patches", () => {
-    outcome = run_command("cut design.sail --gap {gap} -o none.dxf")
+    outcome = run_command("cut design.sail --nest --gap {gap} -o none.dxf")
     expect outcome.exit_code == 2 and outcome.stdout == "" and outcome.stderr.contains("--gap")
     expect read_file("none.dxf") is none
   })

@@ -50,6 +50,13 @@ pub fn Piece.new(panel: Panel, outline: Outline, allowances: [Allowance], marks:
   }
 }
 
+// Returns twice the area inside the cut, which is a whole number.
+pub fn Piece.double_area(self) -> i128 {
+  var total = i128(0)
+  for at, corner in @cut { total += i128(corner.cross(@cut[(at + 1) % @cut.size])) }
+  total
+}
+
 // The cut, the sewing line and the marks are all turned by the panel's grain and slid together, and
 // nothing else is done to them. The allowances are added once, and there's one tick for each mark.
 pub spec fn is_made_from(

@@ -1,15 +1,15 @@
-// Decides which panels are cut, and where on the roll. They go end to end in the design's order,
-// each against the roll's lower edge.
+// Decides which panels are cut, and where on the roll. They go end to end, or are nested.
 import ./design { Seam }
 import ./marks
+import ./nest
 import ./piece { Piece }
 import ./place { Place }
 import ./sail { Sail }
-import ./spacing { Gap }
+import ./spacing { Gap, Laid }
 
 pub const usual_gap = 20_000  // In micrometres.
 
-pub data Rules { gap: Gap = usual_gap }
+pub data Rules { gap: Gap = usual_gap, is_nested: Bool = false, is_one_way: Bool = false }
 
 // `place` is none if the piece is held back.
 pub data Entry { piece: Piece, is_too_wide: Bool, has_mismatched_seam: Bool, place: Place? }
@@ -29,18 +29,38 @@ pub fn make(sail: Sail, rules: Rules = Rules {}) -> List<Entry> {
       and (entry.place is none) == (entry.is_too_wide or entry.has_mismatched_seam)
   }
 
-  // The knife never leaves the roll.
+  // The knife never leaves the roll, and with `is_one_way`, no piece is turned.
   claim every entry in result {
     if entry.place is some(place) {
-      every corner in entry.piece.cut {
-        0 <= place.of(entry.piece, corner).y <= sail.design.roll_width
+      not (place.is_turned and rules.is_one_way) and every corner in entry.piece.cut {
+        laid = place.of(entry.piece, corner)
+        0 <= laid.x and 0 <= laid.y <= sail.design.roll_width
       }
     }
   }
 
-  // No two cuts are closer than the gap.
+  // No two cuts are closer than the gap, and no piece is cut out of another.
+  claim are_spaced(result, rules.gap)
+
+  // Nesting never takes more cloth than going end to end.
+  claim every entry in result {
+    if entry.place is some(place) {
+      place.start + entry.piece.length <= end_to_end_length(result, rules.gap)
+    }
+  }
+
+  entries = end_to_end(sail, rules.gap)
+  if not rules.is_nested { return entries }
+
+  // The search works in floats, on simpler outlines, so an exact check has the last word.
+  proposal = nested(entries, sail.design.roll_width, rules)
+  if is_allowed(proposal, sail.design.roll_width, rules) { proposal } else { entries }
+}
+
+// Lays the pieces in the design's order, each against the roll's lower edge.
+fn end_to_end(sail: Sail, gap: Gap) -> List<Entry> {
   claim every later, entry in result {
-    every other in result[..later] { is_clear_before(other, entry, rules.gap) }
+    every other in result[..later] { is_clear_before(other, entry, gap) }
   }
 
   is_mismatched = panels_with_mismatched_seams(sail)
@@ -49,7 +69,7 @@ pub fn make(sail: Sail, rules: Rules = Rules {}) -> List<Entry> {
     invariant entries.size == panel
     invariant every at, entry in entries { is_piece_of(entry.piece, sail, at) }
     invariant every entry in entries {
-      if entry.place is some(place) { place.start + entry.piece.length + rules.gap <= next_start }
+      if entry.place is some(place) { place.start + entry.piece.length + gap <= next_start }
     }
 
     prove is_piece_of(piece, sail, panel)
@@ -61,11 +81,59 @@ pub fn make(sail: Sail, rules: Rules = Rules {}) -> List<Entry> {
       Place { start: next_start }
     }
 
-    if place is not none { next_start += piece.length + rules.gap }
+    if place is not none { next_start += piece.length + gap }
     entries.push(Entry { piece, is_too_wide, has_mismatched_seam, place })
   }
 
   entries
+}
+
+// Returns the same entries, with the places that the search proposes for those that are cut.
+fn nested(entries: [Entry], roll_width: Int, rules: Rules) -> List<Entry> {
+  order = cutting_order(entries)
+  places = nest.arrange(order.map(placed => entries[placed.panel].piece), roll_width, rules)
+  var moved = copy entries
+  for at, placed in order { moved[placed.panel].place = places[at] }
+  moved
+}
+
+fn is_allowed(entries: [Entry], roll_width: Int, rules: Rules) -> Bool {
+  longest = end_to_end_length(entries, rules.gap)
+  for at, entry in entries {
+    place = entry.place else continue
+    if not (0 <= place.start <= longest - entry.piece.length)
+        or not (0 <= place.across <= roll_width - entry.piece.width)
+        or (place.is_turned and rules.is_one_way)
+        or not entries[..at].all(other => keep_gap(other, entry, rules.gap)) {
+      return false
+    }
+  }
+
+  true
+}
+
+fn keep_gap(one: Entry, other: Entry, gap: Gap) -> Bool {
+  place = one.place else return true
+  other_place = other.place else return true
+  spacing.keeps_gap(
+    Laid { piece: one.piece, place },
+    Laid { piece: other.piece, place: other_place },
+    gap,
+  )
+}
+
+spec fn are_spaced(entries: [Entry], gap: Gap) -> Bool {
+  every later, entry in entries {
+    every other in entries[..later] {
+      if other.place is some(first) and entry.place is some(second) {
+        spacing.is_spaced(
+          Laid { piece: other.piece, place: first },
+          Laid { piece: entry.piece, place: second },
+          gap,
+        )
+      }
+    }
+  }
 }
 
 spec fn is_piece_of(made: Piece, sail: Sail, panel: Int) -> Bool {
@@ -130,6 +198,11 @@ pub fn is_all_cut(entries: [Entry]) -> Bool { entries.all(entry => entry.place i
 pub fn cloth_length(entries: [Entry]) -> Int {
   entries.filter_map(entry => entry.place.map(place => place.start + entry.piece.length)).max()
     else 0
+}
+
+// Returns the length that they would take end to end.
+pub fn end_to_end_length(entries: [Entry], gap: Gap) -> Int {
+  max(0, entries.sum(entry => if entry.place is none { 0 } else { entry.piece.length + gap }) - gap)
 }
 
 pub data Placed { panel: Int, place: Place }

@@ -1,5 +1,6 @@
 import ./design { Angle, Design, Panel }
-import ./samples { design_of, mm, rectangle, seam_of }
+import ./point { Point }
+import ./samples { Star, are_cuts_apart, design_of, mm, rectangle, seam_of, star }
 
 test "pieces go end to end, and one that's held back takes no cloth" {
   panels = [rectangle("a", 900, 500), rectangle("b", 1200, 1001), rectangle("c", 300, 1000)]
@@ -42,4 +43,55 @@ test "both panels of a mismatched seam are held back" {
   entries = make(Sail(design_of(panels, [seam_of((0, 2), (1, 0)), seam_of((1, 2), (2, 0))])))
   expect entries.map(entry => entry.has_mismatched_seam) == [false, true, true]
   expect entries.map(entry => entry.place?.start) == [some(0), none, none]
+}
+
+test "the check refuses a layout that breaks any rule" {
+  var entries = make(Sail(design_of([rectangle("a", 900, 400), rectangle("b", 900, 400)], [])))
+  (place, is_good) = each(
+    (Place { start: 0, across: 420 * mm }, true),
+    (Place { start: 920 * mm, across: 600 * mm }, true),
+    (Place { start: 0, across: 420 * mm - 1 }, false),
+    (Place { start: 0, across: 600 * mm + 1 }, false),
+    (Place { start: 920 * mm, across: -1 }, false),
+    (Place { start: -1, across: 420 * mm }, false),
+    (Place { start: 920 * mm + 1 }, false),
+    (Place { start: 0, across: 420 * mm, is_turned: true }, false),
+  )
+  entries[1].place = place
+  expect is_allowed(entries, 1000 * mm, Rules { is_one_way: true }) == is_good
+}
+
+type Stars = List<Star> where it.size <= 4
+type Roll = Int where 100_000 <= it <= 1_000_000
+
+test "nesting keeps the same pieces, on the roll and the gap apart" (
+  stars: Stars,
+  roll_width: Roll,
+  gap: Gap,
+  is_one_way: Bool,
+) {
+  panels = List.filled_by(stars.size, at => star("p{at}", stars[at])) + [rectangle("a", 90, 50)]
+  sail = Sail(Design { ..design_of(panels, []), roll_width })
+  plain = make(sail, Rules { gap })
+
+  // This is what the search proposes, so that a fault in it can't hide behind the check.
+  rules = Rules { gap, is_nested: true, is_one_way }
+  entries = nested(plain, roll_width, rules)
+  expect is_allowed(entries, roll_width, rules)
+  expect cloth_length(entries) <= cloth_length(plain)
+  expect cloth_length(plain) == end_to_end_length(entries, gap)
+
+  var cuts = List<List<Point>>()
+  for at, entry in entries {
+    expect entry.piece.cut == plain[at].piece.cut
+      and (entry.place is none) == (plain[at].place is none)
+    place = entry.place else continue
+    cut = entry.piece.cut.map(corner => place.of(entry.piece, corner))
+    expect cut.all(corner => 0 <= corner.y <= roll_width) and not (is_one_way and place.is_turned)
+    expect cuts.all(other => are_cuts_apart(cut, other, gap))
+    cuts.push(cut)
+  }
+
+  runs = cuts.flat_map(cut => cut.map(corner => corner.x))
+  expect runs.min() == 0 and runs.max() == cloth_length(entries)
 }

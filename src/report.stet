@@ -2,7 +2,7 @@
 import unicode
 import ./design { Seam }
 import ./marks
-import ./plan { Entry }
+import ./plan { Entry, Rules }
 import ./sail { Sail, edge_name }
 import ./source { Thousandths }
 
@@ -11,7 +11,7 @@ pub fn millimetres(length: Int) -> Text { Thousandths.units(length).text() }
 
 fn short(length: Int) -> Text { "{millimetres(length).without_trailing_zeros()} mm" }
 
-pub fn describe(sail: Sail, entries: [Entry]) -> Text {
+pub fn describe(sail: Sail, entries: [Entry], rules: Rules) -> Text {
   design = sail.design
   var text = "{design.name}: roll {short(design.roll_width)} wide, "
   text.add("seams to match within {short(design.tolerance)}\n\n")
@@ -26,7 +26,22 @@ pub fn describe(sail: Sail, entries: [Entry]) -> Text {
   ready = entries.count(entry => entry.place is not none)
   text.add("{ready} of {entries.size.with_noun("panel", "panels")} can be cut, ")
   text.add("from {short(plan.cloth_length(entries))} of cloth.\n")
+  if rules.is_nested {
+    saving = plan.end_to_end_length(entries, rules.gap) - plan.cloth_length(entries)
+    text.add("Nesting saves {short(saving)}, ")
+    text.add("and the panels take {percent_used(entries, design.roll_width)}% of the cloth.\n")
+  }
+
   text
+}
+
+// This is rounded down.
+fn percent_used(entries: [Entry], roll_width: Int) -> i128 {
+  cloth = i128(plan.cloth_length(entries)) * i128(roll_width)
+  if cloth == 0 { return 0 }
+
+  50 * entries.sum(entry => if entry.place is none { i128(0) } else { entry.piece.double_area() })
+    / cloth
 }
 
 fn seam_table(sail: Sail) -> Text {
