@@ -26,17 +26,29 @@ fn Pattern.parts(self, is_turned: Bool) -> [Convex] {
 
 pub data Spot { pattern: Int, place: Place }
 
+// The roll before `floor` is closed, and `spots` leaves out the pieces that are there.
 // `work` counts the steps that its searches have taken, so that they can be limited with no clock.
 pub data Board {
   patterns: [Pattern],
   roll_width: Int,
   gap: Int,
   spots: List<Spot> = [],
+  floor: Int = 0,
   work: Int = 0,
 }
 
 pub fn Board.end_of(self, spot: Spot) -> Int { spot.place.start + @patterns[spot.pattern].size.x }
 pub fn Board.length(self) -> Int { @spots.map(spot => @end_of(spot)).max() else 0 }
+
+// Closes the roll up to the end of all but the last few pieces, and returns those that are done
+// with.
+pub fn Board.close_all_but(edit self, count: Int) -> List<Spot> {
+  by_end = @spots.sorted_by(spot => @end_of(spot))
+  closed = by_end[..max(0, by_end.size - count)]
+  if closed.last() is some(last) { @floor = @end_of(last) + @gap }
+  @spots = by_end[closed.size..]
+  closed
+}
 
 // Returns the first place at or after `floor` where a pattern keeps the gap, and the lowest of
 // those.

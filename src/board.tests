@@ -87,3 +87,12 @@ test "each place is on the roll, and keeps the gap from all before it" (
     }
   }
 }
+
+test "a piece isn't laid on the part of the roll that's closed" {
+  patterns = patterns_of([plain_piece(rectangle("p", 500, 100))])
+  spots = [1040, 0, 520].map(start => Spot { pattern: 0, place: Place { start: start * mm } })
+  var board = Board { patterns, roll_width: 900 * mm, gap: 20 * mm, spots }
+  expect board.close_all_but(3).is_empty() and board.floor == 0
+  expect board.close_all_but(1) == spots[1..] and board.spots == spots[..1]
+  expect board.first_place(0, false, board.floor) == Place { start: 1040 * mm, across: 120 * mm }
+}

@@ -1,4 +1,6 @@
 // Searches for a short layout. It only proposes one, and the plan checks it before it's used.
+// The pieces are laid in batches, longest first, and the search tries many orders for each batch.
+import ./batch
 import ./board { Board, Pattern, Spot }
 import ./cover
 import ./piece { Piece }
@@ -9,25 +11,34 @@ import ./point { Point }
 // How many more convex parts than pieces there may be. Each one slows every later search.
 const spare_parts = 400
 
+const max_batch = 32
+
+// How many pairs of pieces are fitted together. Past 1,000 pieces, each looks back over fewer.
+const max_pairs = 1_000_000
+
+// The work that's spent on trying other orders, in a board's steps. It takes about two seconds.
+pub const usual_effort = 150_000_000
+
 // Returns a place for each piece. They all have to fit across the roll.
-pub fn arrange(pieces: [Piece], roll_width: Int, rules: Rules) -> List<Place> {
+pub fn arrange(pieces: [Piece], roll_width: Int, rules: Rules, effort: Int) -> List<Place> {
+  if pieces.is_empty() { return [] }
+
   patterns = patterns_of(pieces)
-  var board = Board { patterns, roll_width, gap: rules.gap }
-  ways: List<Bool> = if rules.is_one_way { [false] } else { [false, true] }
-  for pattern in List.filled_by(pieces.size, at => at).sorted_by(at => -pieces[at].length) {
-    place = ways
-        .map(is_turned => board.first_place(pattern, is_turned, 0))
-        .min_by(place => place.start)
-      else panic("there's a way to lay it")
-    board.spots.push(Spot { pattern, place })
+  order = List.filled_by(pieces.size, at => at).sorted_by(at => -pieces[at].length)
+  batches = pieces.size.ceil_div(max_batch)
+  var board = Board { patterns, roll_width, gap: rules.gap }, spots = List<Spot>()
+  for number in 0..batches {
+    spots.append(board.close_all_but(max(max_batch, max_pairs / pieces.size)))
+    waiting = order[number * pieces.size / batches..(number + 1) * pieces.size / batches]
+    batch.lay(edit board, waiting, rules.is_one_way, effort / batches)
   }
 
-  board.spots.sorted_by(spot => spot.pattern).map(spot => spot.place)
+  (spots + board.spots).sorted_by(spot => spot.pattern).map(spot => spot.place)
 }
 
 fn patterns_of(pieces: [Piece]) -> List<Pattern> {
   // A hollow isn't worth following if it's shallow beside even the narrowest piece.
-  narrowest = pieces.map(piece => min(piece.length, piece.width)).min() else return []
+  narrowest = pieces.map(piece => min(piece.length, piece.width)).min() else panic("there are some")
   covers = cover.of_cuts(pieces.map(piece => piece.cut), F64(narrowest) / 20.0, spare_parts)
   List.filled_by(pieces.size, at => {
     Pattern(Point { x: pieces[at].length, y: pieces[at].width }, covers[at])

@@ -53,7 +53,7 @@ pub fn make(sail: Sail, rules: Rules = Rules {}) -> List<Entry> {
   if not rules.is_nested { return entries }
 
   // The search works in floats, on simpler outlines, so an exact check has the last word.
-  proposal = nested(entries, sail.design.roll_width, rules)
+  proposal = nested(entries, sail.design.roll_width, rules, nest.usual_effort)
   if is_allowed(proposal, sail.design.roll_width, rules) { proposal } else { entries }
 }
 
@@ -89,9 +89,9 @@ fn end_to_end(sail: Sail, gap: Gap) -> List<Entry> {
 }
 
 // Returns the same entries, with the places that the search proposes for those that are cut.
-fn nested(entries: [Entry], roll_width: Int, rules: Rules) -> List<Entry> {
+fn nested(entries: [Entry], roll_width: Int, rules: Rules, effort: Int) -> List<Entry> {
   order = cutting_order(entries)
-  places = nest.arrange(order.map(placed => entries[placed.panel].piece), roll_width, rules)
+  places = nest.arrange(order.map(placed => entries[placed.panel].piece), roll_width, rules, effort)
   var moved = copy entries
   for at, placed in order { moved[placed.panel].place = places[at] }
   moved

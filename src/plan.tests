@@ -76,7 +76,7 @@ test "nesting keeps the same pieces, on the roll and the gap apart" (
 
   // This is what the search proposes, so that a fault in it can't hide behind the check.
   rules = Rules { gap, is_nested: true, is_one_way }
-  entries = nested(plain, roll_width, rules)
+  entries = nested(plain, roll_width, rules, 20_000)
   expect is_allowed(entries, roll_width, rules)
   expect cloth_length(entries) <= cloth_length(plain)
   expect cloth_length(plain) == end_to_end_length(entries, gap)

@@ -1,0 +1,56 @@
+import ./design { Panel }
+import ./sail { Sail }
+import ./samples { mm, plain_piece, rectangle }
+import ./source
+import ./spacing { Laid }
+
+// Tests aren't optimized, so they search less than the command does. test/nesting.py runs that.
+const test_effort = 5_000_000
+
+// Returns the length of the layout that's found, which has to keep the rules.
+fn nested_length(pieces: [Piece], roll_width: Int, rules: Rules) -> Int {
+  places = arrange(pieces, roll_width, rules, test_effort)
+  var length = 0
+  for at, place in places {
+    laid = Laid { piece: pieces[at], place }
+    expect place.start >= 0 and 0 <= place.across <= roll_width - pieces[at].width
+    expect not (place.is_turned and rules.is_one_way)
+    for other in 0..at {
+      expect spacing.keeps_gap(laid, Laid { piece: pieces[other], place: places[other] }, rules.gap)
+    }
+
+    length = max(length, place.start + pieces[at].length)
+  }
+
+  length
+}
+
+fn panels_length(panels: [Panel], roll: Int, rules: Rules = Rules {}) -> Int {
+  nested_length(panels.map(plain_piece), roll * mm, rules)
+}
+
+const mainsail_json: [u8] = embed "../test/designs/mainsail.json"
+const jib_json: [u8] = embed "../examples/jib.json"
+
+fn sail_length(json: [u8], rules: Rules) -> Int {
+  sail = Sail(source.parse(json))
+  nested_length(plan.make(sail).map(entry => entry.piece), sail.design.roll_width, rules)
+}
+
+test "the mainsail and the jib take no more cloth than they may" {
+  expect sail_length(mainsail_json, Rules {}) <= 32_000 * mm
+  expect sail_length(mainsail_json, Rules { is_one_way: true }) <= 38_000 * mm
+  expect sail_length(jib_json, Rules {}) <= 6500 * mm
+}
+
+// With their gaps these take 300, 300, 200, 200 and 200 mm. Longest first, one lane would get 700.
+test "the search finds an order that fills two lanes exactly" {
+  strips = [280, 280, 180, 180, 180].map(length => rectangle("p", length, 100))
+  expect panels_length(strips, 220) == 580 * mm
+}
+
+test "a later batch fills the room that an earlier one left" {
+  sheets = List.filled(40, rectangle("p", 500, 300))
+  tapes = List.filled(40, rectangle("p", 499, 80))
+  expect panels_length(sheets + tapes, 400) == (40 * 520 - 20) * mm
+}
