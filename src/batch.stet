@@ -9,8 +9,9 @@ import ./point
 type Way = either | upright | turned
 
 // `floors` has where the piece's first place started before any of the batch was laid, upright and
-// turned. More pieces can't bring that any closer.
-type Step { pattern: Int, way: Way, floors: List<Int> }
+// turned. More pieces can't bring that any closer. `is_high` is the side of the roll that it
+// prefers.
+type Step { pattern: Int, way: Way, floors: List<Int>, is_high: Bool = false }
 
 // A batch in some order, with the layout that comes of it.
 type Trial { steps: List<Step>, spots: List<Spot>, length: Int, cost: Int }
@@ -58,9 +59,13 @@ fn first_step(edit board: Board, pattern: Int, is_one_way: Bool) -> Step {
 // Makes one random change, and returns how many steps at the front it left alone.
 fn change(edit steps: List<Step>, is_one_way: Bool, edit rng: random.Rng) -> Int {
   (one, other) = (rng.below(steps.size), rng.below(steps.size))
-  match rng.below(if is_one_way { 2 } else { 3 }) {
-    0 => steps.swap(one, other)
-    1 => steps.insert(other, steps.remove(one))
+  match rng.below(if is_one_way { 5 } else { 7 }) {
+    0 | 1 => steps.swap(one, other)
+    2 | 3 => steps.insert(other, steps.remove(one))
+    4 => {
+      steps[one].is_high = not steps[one].is_high
+      return one
+    }
     else => {
       steps[one].way = Way.all[(Int(steps[one].way) + rng.between(1, 2)) % 3]
       return one
@@ -90,10 +95,13 @@ fn trial(edit board: Board, steps: [Step], known: [Spot], limit: Int) -> Trial? 
 }
 
 fn place_for(edit board: Board, step: Step) -> Place {
-  if step.way == :turned { return board.first_place(step.pattern, true, step.floors[1]) }
-  upright = board.first_place(step.pattern, false, step.floors[0])
+  if step.way == :turned {
+    return board.first_place(step.pattern, true, step.floors[1], step.is_high)
+  }
+
+  upright = board.first_place(step.pattern, false, step.floors[0], step.is_high)
   if step.way == :upright { return upright }
 
-  turned = board.first_place(step.pattern, true, step.floors[1])
+  turned = board.first_place(step.pattern, true, step.floors[1], step.is_high)
   if turned.start < upright.start { turned } else { upright }
 }

@@ -51,12 +51,25 @@ pub fn Board.close_all_but(edit self, count: Int) -> List<Spot> {
 }
 
 // Returns the first place at or after `floor` where a pattern keeps the gap, and the lowest of
-// those.
-pub fn Board.first_place(edit self, pattern: Int, is_turned: Bool, floor: Int) -> Place {
+// those, or else the highest.
+pub fn Board.first_place(
+  edit self,
+  pattern: Int,
+  is_turned: Bool,
+  floor: Int,
+  is_high: Bool = false,
+) -> Place {
   top = @roll_width - @patterns[pattern].size.y
   zones = @zones(@patterns[pattern], is_turned, floor, top)
   past_all = zones.map(zone => zone.bounds.high.x).max() else floor
-  var hunt = Hunt { zones, floor, top, best: Point { x: past_all, y: 0 } }
+  var hunt = Hunt {
+    zones,
+    floor,
+    top,
+    is_high,
+    best: Point { x: past_all, y: if is_high { top } else { 0 } },
+  }
+
   hunt.run()
   @work += hunt.work + @spots.size + zones.sum(zone => zone.walls.size + 16)
   Place { start: hunt.best.x, across: hunt.best.y, is_turned }
@@ -83,7 +96,7 @@ fn Board.zones(self, moving: Pattern, is_turned: Bool, floor: Int, top: Int) -> 
 }
 
 // Looks for the first point that's in no zone, with x from `floor` on, and y from 0 to `top`.
-type Hunt { zones: [Zone], floor: Int, top: Int, best: Point, work: Int = 0 }
+type Hunt { zones: [Zone], floor: Int, top: Int, is_high: Bool, best: Point, work: Int = 0 }
 
 // Something stops that point from being any further back. So it's at the floor, or on a wall that
 // faces along the roll.
@@ -102,6 +115,10 @@ fn Hunt.run(edit self) {
   }
 }
 
+fn Hunt.rank(self, point: Point) -> (Int, Int) {
+  (point.x, if @is_high { -point.y } else { point.y })
+}
+
 fn Hunt.zones_near(edit self, box: Bounds) -> List<Int> {
   var near = List<Int>()
   for at, zone in @zones {
@@ -116,7 +133,7 @@ fn Hunt.zones_near(edit self, box: Bounds) -> List<Int> {
 // Goes along a wall from its back end, through one zone after another, to its first clear point.
 fn Hunt.walk(edit self, wall: Wall, edit near: List<Int>) {
   up = wall.outward.perpendicular()
-  (origin, heading) = if up.x >= 0.0 {
+  (origin, heading) = if up.x > 0.0 or (up.x == 0.0 and not @is_high) {
     (wall.from, up)
   } else {
     (wall.from + up * wall.length, -up)
@@ -135,7 +152,7 @@ fn Hunt.walk(edit self, wall: Wall, edit near: List<Int>) {
     if point.x > F64(@best.x) + slack { return }
     along += @way_out(point, heading, edit near) else {
       found = Point { x: 0, y: 0 }.moved(point)
-      if (found.x, found.y) < (@best.x, @best.y) { @best = found }
+      if @rank(found) < @rank(@best) { @best = found }
       return
     }
   }

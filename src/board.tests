@@ -12,11 +12,11 @@ fn patterns_of(pieces: [Piece]) -> List<Pattern> {
 }
 
 // Lays the panels in order, each turned or not, and returns their places.
-fn lay(panels: [(Panel, Bool)], roll_width: Int, gap: Int) -> List<Place> {
+fn lay(panels: [(Panel, Bool)], roll_width: Int, gap: Int, is_high: Bool = false) -> List<Place> {
   patterns = patterns_of(panels.map(((panel, _)) => plain_piece(panel)))
   var board = Board { patterns, roll_width, gap }
   for pattern, (_, is_turned) in panels {
-    place = board.first_place(pattern, is_turned, 0)
+    place = board.first_place(pattern, is_turned, 0, is_high)
     board.spots.push(Spot { pattern, place })
   }
 
@@ -31,6 +31,8 @@ test "strips go side by side if they fit exactly, and not with a micrometre less
   strips = List.filled(3, (rectangle("p", 500, 100), false))
   expect corners_of(lay(strips, 340 * mm, 20 * mm)) == [(0, 0), (0, 120 * mm), (0, 240 * mm)]
   expect lay(strips, 340 * mm - 1, 20 * mm)[2].start > 500 * mm
+  expect corners_of(lay(strips, 350 * mm, 20 * mm, true))
+    == [(0, 250 * mm), (0, 130 * mm), (0, 10 * mm)]
   expect corners_of(lay(strips, 100 * mm, 5500)) == [(0, 0), (505_500, 0), (1_011_000, 0)]
 }
 
@@ -70,12 +72,13 @@ test "each place is on the roll, and keeps the gap from all before it" (
   stars: Stars,
   gap: Gap,
   spare: Spare,
+  is_high: Bool,
 ) {
   panels = stars.map(((rays, is_turned)) => (star("p", rays), is_turned))
     + [(panel_of("p", [(0, 0, -200), (500, 0, 70)]), true)]
   pieces = panels.map(((panel, _)) => plain_piece(panel))
   roll_width = (pieces.map(piece => piece.width).max() else 0) + spare
-  places = lay(panels, roll_width, gap)
+  places = lay(panels, roll_width, gap, is_high)
   for at, place in places {
     expect place.start >= 0 and 0 <= place.across <= roll_width - pieces[at].width
     for other in 0..at {

@@ -1,6 +1,6 @@
 import ./design { Panel }
 import ./sail { Sail }
-import ./samples { mm, plain_piece, rectangle }
+import ./samples { mm, panel_of, plain_piece, rectangle }
 import ./source
 import ./spacing { Laid }
 
@@ -53,4 +53,17 @@ test "a later batch fills the room that an earlier one left" {
   sheets = List.filled(40, rectangle("p", 500, 300))
   tapes = List.filled(40, rectangle("p", 499, 80))
   expect panels_length(sheets + tapes, 400) == (40 * 520 - 20) * mm
+}
+
+test "a panel goes against the roll's upper edge, if that lets another into its hollow" {
+  gallows = panel_of("p", [
+    (0, 0, 0),
+    (300, 0, 0),
+    (300, 400, 0),
+    (1000, 400, 0),
+    (1000, 500, 0),
+    (0, 500, 0),
+  ])
+  expect panels_length([gallows, rectangle("p", 680, 600)], 720, Rules { is_one_way: true })
+    == 1000 * mm
 }
