@@ -3,7 +3,7 @@
 import ./lines { Line }
 import ./point { Point, Vector, direction, nearest, right_of }
 
-const max_parts = 24
+const max_parts = 48
 const max_corners = 16
 const fine_swell = 500.0  // In micrometres. A curve isn't followed more closely than this.
 
@@ -11,16 +11,18 @@ const fine_swell = 500.0  // In micrometres. A curve isn't followed more closely
 // counterclockwise, and inside the box around them.
 pub data Part { corners: List<Point>, swell: F64 }
 
-// Returns the parts of each cut. It has one, and while there are `spare` ones, the cuts take turns
-// to have a part split at a hollow that's deeper than `min_depth`.
-pub fn of_cuts(cuts: [List<Point>], min_depth: F64, spare: Int) -> List<List<Part>> {
-  var covers: List<List<Chunk>> = cuts.map(cut => [Chunk(cut)]), left = spare
-  for _ in 1..max_parts {
+// Returns the parts of each cut. It starts with one, and while the `budget` lasts, the cuts take
+// turns to have a part split at a hollow that's deeper than `min_depth`.
+pub fn of_cuts(cuts: [List<Point>], min_depth: F64, budget: Int) -> List<List<Part>> {
+  var covers: List<List<Chunk>> = cuts.map(cut => [Chunk(cut)]), left = budget
+  for count in 1..max_parts {
+    // Fitting two cuts together takes much longer if both have many parts.
+    price = 1 + count / 4
     for edit chunks in covers {
       at = chunks.find_max_by(chunk => chunk.hollow?.depth else 0.0) else panic("it has a chunk")
-      if left > 0 and chunks[at].hollow is some(hollow) and hollow.depth > min_depth {
+      if left >= price and chunks[at].hollow is some(hollow) and hollow.depth > min_depth {
         chunks.append(split(chunks.remove(at), hollow))
-        left -= 1
+        left -= price
       }
     }
   }

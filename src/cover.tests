@@ -17,7 +17,7 @@ test "a convex cut with few corners is its own cover" {
   expect of_cuts([cut_of(rectangle("p", 900, 500))], 0.0, 9) == [[Part { corners, swell: 0.0 }]]
 }
 
-test "a hollow is left uncovered, if it's deep enough and there's a part to spare" {
+test "a hollow is left uncovered, if it's deep enough and the budget allows" {
   [parts] = of_cuts([bracket], 1000.0, 9) else panic("there's one cut")
   expect parts.size == 2
   expect not parts.any(part => encloses(part.corners, F64(301 * mm), F64(401 * mm)))
@@ -36,10 +36,10 @@ fn covers(part: Part, point: Vector) -> Bool {
     })
 }
 
-test "the parts cover the whole cut" (rays: Star, spare: u8) {
+test "the parts cover the whole cut" (rays: Star, budget: u8) {
   crescent = panel_of("p", [(0, 0, -400), (1000, 0, 150)])
   cuts = [cut_of(star("p", rays)), cut_of(crescent)]
-  for at, parts in of_cuts(cuts, 100.0, spare) {
+  for at, parts in of_cuts(cuts, 100.0, budget) {
     expect parts.size <= max_parts and parts.all(part => part.corners.size <= max_corners)
     for side in lines.ring_through(cuts[at]) {
       for step in 0..4 {

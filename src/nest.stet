@@ -8,8 +8,8 @@ import ./place { Place }
 import ./plan { Rules }
 import ./point { Point }
 
-// How many more convex parts than pieces there may be. Each one slows every later search.
-const spare_parts = 400
+// This limits how often pieces are split into convex parts, since each part slows the search.
+const split_budget = 400
 
 const max_batch = 32
 
@@ -39,7 +39,7 @@ pub fn arrange(pieces: [Piece], roll_width: Int, rules: Rules, effort: Int) -> L
 fn patterns_of(pieces: [Piece]) -> List<Pattern> {
   // A hollow isn't worth following if it's shallow beside even the narrowest piece.
   narrowest = pieces.map(piece => min(piece.length, piece.width)).min() else panic("there are some")
-  covers = cover.of_cuts(pieces.map(piece => piece.cut), F64(narrowest) / 20.0, spare_parts)
+  covers = cover.of_cuts(pieces.map(piece => piece.cut), F64(narrowest) / 20.0, split_budget)
   List.filled_by(pieces.size, at => {
     Pattern(Point { x: pieces[at].length, y: pieces[at].width }, covers[at])
   })

@@ -67,3 +67,16 @@ test "a panel goes against the roll's upper edge, if that lets another into its 
   expect panels_length([gallows, rectangle("p", 680, 600)], 720, Rules { is_one_way: true })
     == 1000 * mm
 }
+
+test "every slot of a long comb is filled" {
+  var corners: List<(Int, Int, Int)> = [(0, 0, 0), (2500, 0, 0)]
+  for tooth in reverse 0..13 {
+    corners.extend([(200 * tooth + 100, 300, 0), (200 * tooth, 300, 0)])
+    if tooth > 0 {
+      corners.extend([(200 * tooth, 100, 0), (200 * tooth - 100, 100, 0)])
+    }
+  }
+
+  expect panels_length([panel_of("p", corners)] + List.filled(12, rectangle("p", 60, 180)), 300)
+    == 2500 * mm
+}
