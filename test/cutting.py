@@ -23,7 +23,7 @@ def counted(items):
 
 
 # A panel is (grain, edges), an edge is (hem, segments), and a segment is (complex point, bow).
-def cut(panels, seams, roll, spacing=300):
+def write_design(panels, seams, roll, spacing=300):
     def edge(hem, segments):
         starts = [thousandths(point.real, point.imag, bow) for point, bow in segments]
         return name("edge") + thousandths(hem) + counted(starts)
@@ -37,6 +37,10 @@ def cut(panels, seams, roll, spacing=300):
     body += counted([struct.pack("<5I", 0, *seam) for seam in seams])
     with open("test.sail", "wb") as file:
         file.write(body + struct.pack("<I", zlib.crc32(body)))
+
+
+def cut(panels, seams, roll, spacing=300):
+    write_design(panels, seams, roll, spacing)
     for command, out in [("draw", "test.svg"), ("cut", "test.dxf")]:
         run = [os.environ["PROGRAM"], command, "test.sail", "-o", out]
         subprocess.run(run, check=True, stdout=subprocess.DEVNULL, timeout=60)
@@ -228,9 +232,10 @@ def check_gores(count, spacing, marks):
             assert abs(point - (shown - edge).conjugate()) < 0.0005
 
 
-random.seed(1)
-check_sheet(1000)
-check_traced_outline(100_000)
-check_largest_panel()
-check_gores(200, spacing=300, marks=11)
-check_gores(200, spacing=400, marks=8)
+if __name__ == "__main__":
+    random.seed(1)
+    check_sheet(1000)
+    check_traced_outline(100_000)
+    check_largest_panel()
+    check_gores(200, spacing=300, marks=11)
+    check_gores(200, spacing=400, marks=8)
