@@ -23,3 +23,12 @@ pub proof fn keeps_the_piece(place: Place, piece: Piece, one: Point, other: Poin
   claim place.of(piece, other).y - place.of(piece, one).y
     == if place.is_turned { one.y - other.y } else { other.y - one.y }
 }
+
+// Turned or not, a cut stays inside the box that the layout keeps for it.
+pub proof fn stays_in_its_box(place: Place, piece: Piece) {
+  claim every corner in piece.cut {
+    laid = place.of(piece, corner)
+    place.start <= laid.x <= place.start + piece.length
+      and place.across <= laid.y <= place.across + piece.width
+  }
+}

@@ -23,11 +23,7 @@ pub fn make(sail: Sail, rules: Rules = Rules {}) -> List<Entry> {
   claim every panel, entry in result { is_piece_of(entry.piece, sail, panel) }
 
   // A panel is flagged exactly when it should be, and is cut exactly when it isn't flagged.
-  claim every panel, entry in result {
-    entry.is_too_wide == (entry.piece.width > sail.design.roll_width)
-      and entry.has_mismatched_seam == is_in_mismatch(sail, sail.design.seams, panel)
-      and (entry.place is none) == (entry.is_too_wide or entry.has_mismatched_seam)
-  }
+  claim every panel, entry in result { is_rightly_flagged(entry, sail, panel) }
 
   // The knife never leaves the roll, and with `is_one_way`, no piece is turned.
   claim every entry in result {
@@ -45,34 +41,50 @@ pub fn make(sail: Sail, rules: Rules = Rules {}) -> List<Entry> {
   // Nesting never takes more cloth than going end to end.
   claim every entry in result {
     if entry.place is some(place) {
-      place.start + entry.piece.length <= end_to_end_length(result, rules.gap)
+      place.start + entry.piece.length <= with_gaps(result, rules.gap) - rules.gap
     }
   }
 
-  entries = end_to_end(sail, rules.gap)
+  entries = end_to_end(sail, pieces_of(sail), rules.gap)
+  prove every panel, entry in entries { is_piece_of(entry.piece, sail, panel) }
+  prove are_spaced(entries, rules.gap)
   if not rules.is_nested { return entries }
 
   // The search works in floats, on simpler outlines, so an exact check has the last word.
   proposal = nested(entries, sail.design.roll_width, rules, nest.usual_effort)
+  prove every panel, entry in proposal { is_piece_of(entry.piece, sail, panel) }
   if is_allowed(proposal, sail.design.roll_width, rules) { proposal } else { entries }
 }
 
 // Lays the pieces in the design's order, each against the roll's lower edge.
-fn end_to_end(sail: Sail, gap: Gap) -> List<Entry> {
+fn end_to_end(sail: Sail, take pieces: List<Piece>, gap: Gap) -> List<Entry> {
+  claim result.size == (old pieces).size
+  claim every panel, entry in result { identical(entry.piece, (old pieces)[panel]) }
+  claim every panel, entry in result { is_rightly_flagged(entry, sail, panel) }
+  claim every entry in result {
+    if entry.place is some(place) {
+      place.start >= 0
+        and place.across == 0
+        and not place.is_turned
+        and place.start + entry.piece.length + gap <= with_gaps(result, gap)
+    }
+  }
+
   claim every later, entry in result {
     every other in result[..later] { is_clear_before(other, entry, gap) }
   }
 
   is_mismatched = panels_with_mismatched_seams(sail)
   var entries = List<Entry>(), next_start: Size = 0
-  for panel, piece in take pieces_of(sail) {
+  for panel, piece in take pieces {
     invariant entries.size == panel
-    invariant every at, entry in entries { is_piece_of(entry.piece, sail, at) }
+    invariant every at, entry in entries { identical(entry.piece, (old pieces)[at]) }
+    invariant every at, entry in entries { is_rightly_flagged(entry, sail, at) }
+    invariant next_start == with_gaps(entries, gap)
     invariant every entry in entries {
       if entry.place is some(place) { place.start + entry.piece.length + gap <= next_start }
     }
 
-    prove is_piece_of(piece, sail, panel)
     is_too_wide = piece.width > sail.design.roll_width
     has_mismatched_seam = is_mismatched[panel]
     place: Place? = if is_too_wide or has_mismatched_seam {
@@ -90,16 +102,45 @@ fn end_to_end(sail: Sail, gap: Gap) -> List<Entry> {
 
 // Returns the same entries, with the places that the search proposes for those that are cut.
 fn nested(entries: [Entry], roll_width: Int, rules: Rules, effort: Int) -> List<Entry> {
+  claim result.size == entries.size
+  claim every at, entry in result { is_only_moved(entry, entries[at]) }
+
   order = cutting_order(entries)
   places = nest.arrange(order.map(placed => entries[placed.panel].piece), roll_width, rules, effort)
   var moved = copy entries
-  for at, placed in order { moved[placed.panel].place = places[at] }
+  for step, placed in order {
+    invariant moved.size == entries.size
+    invariant every at, entry in moved { is_only_moved(entry, entries[at]) }
+
+    moved[placed.panel].place = places[step]
+  }
+
   moved
 }
 
+spec fn is_only_moved(entry: Entry, before: Entry) -> Bool {
+  identical(entry.piece, before.piece)
+    and entry.is_too_wide == before.is_too_wide
+    and entry.has_mismatched_seam == before.has_mismatched_seam
+    and (entry.place is none) == (before.place is none)
+}
+
 fn is_allowed(entries: [Entry], roll_width: Int, rules: Rules) -> Bool {
+  claim if result { are_spaced(entries, rules.gap) }
+  claim if result {
+    every entry in entries {
+      if entry.place is some(place) {
+        0 <= place.start <= with_gaps(entries, rules.gap) - rules.gap - entry.piece.length
+          and 0 <= place.across <= roll_width - entry.piece.width
+          and not (place.is_turned and rules.is_one_way)
+      }
+    }
+  }
+
   longest = end_to_end_length(entries, rules.gap)
   for at, entry in entries {
+    invariant are_spaced(entries[..at], rules.gap)
+
     place = entry.place else continue
     if not (0 <= place.start <= longest - entry.piece.length)
         or not (0 <= place.across <= roll_width - entry.piece.width)
@@ -149,6 +190,17 @@ spec fn is_piece_of(made: Piece, sail: Sail, panel: Int) -> Bool {
     )
 }
 
+spec fn is_rightly_flagged(entry: Entry, sail: Sail, panel: Int) -> Bool {
+  entry.is_too_wide == (entry.piece.width > sail.design.roll_width)
+    and entry.has_mismatched_seam == is_in_mismatch(sail, sail.design.seams, panel)
+    and (entry.place is none) == (entry.is_too_wide or entry.has_mismatched_seam)
+}
+
+// The length of the pieces that are cut, with a gap after each.
+spec fn with_gaps(entries: [Entry], gap: Int) -> Int {
+  entries.sum(entry => if entry.place is none { 0 } else { entry.piece.length + gap })
+}
+
 spec fn is_in_mismatch(sail: Sail, seams: [Seam], panel: Int) -> Bool {
   any seam in seams {
     (seam.first.panel == panel or seam.second.panel == panel) and sail.is_mismatched(seam)
@@ -158,11 +210,7 @@ spec fn is_in_mismatch(sail: Sail, seams: [Seam], panel: Int) -> Bool {
 spec fn is_clear_before(earlier: Entry, later: Entry, gap: Int) -> Bool {
   earlier_place = earlier.place else return true
   later_place = later.place else return true
-  every corner in earlier.piece.cut {
-    every other in later.piece.cut {
-      earlier_place.of(earlier.piece, corner).x + gap <= later_place.of(later.piece, other).x
-    }
-  }
+  earlier_place.start + earlier.piece.length + gap <= later_place.start
 }
 
 fn pieces_of(sail: Sail) -> List<Piece> {
@@ -196,12 +244,22 @@ pub fn is_all_cut(entries: [Entry]) -> Bool { entries.all(entry => entry.place i
 
 // Returns the length of roll that the cut pieces take.
 pub fn cloth_length(entries: [Entry]) -> Int {
+  claim every entry in entries {
+    if entry.place is some(place) { place.start + entry.piece.length <= result }
+  }
+
+  claim result == 0 or any entry in entries {
+    entry.place is some(place) and place.start + entry.piece.length == result
+  }
+
   entries.filter_map(entry => entry.place.map(place => place.start + entry.piece.length)).max()
     else 0
 }
 
 // Returns the length that they would take end to end.
 pub fn end_to_end_length(entries: [Entry], gap: Gap) -> Int {
+  claim result == max(0, with_gaps(entries, gap) - gap)
+
   max(0, entries.sum(entry => if entry.place is none { 0 } else { entry.piece.length + gap }) - gap)
 }
 
@@ -210,10 +268,24 @@ pub data Placed { panel: Int, place: Place }
 // Returns the panels that are cut, in the order in which they start along the roll, and in the
 // design's order on a tie.
 pub fn cutting_order(entries: [Entry]) -> List<Placed> {
+  claim every placed in result {
+    0 <= placed.panel < entries.size and entries[placed.panel].place == placed.place
+  }
+
+  claim every panel, entry in entries {
+    result.count(placed => placed.panel == panel) == if entry.place is none { 0 } else { 1 }
+  }
+
+  claim every later, placed in result {
+    every other in result[..later] {
+      (other.place.start, other.panel) <= (placed.place.start, placed.panel)
+    }
+  }
+
   var order = List<Placed>()
   for panel, entry in entries {
     if entry.place is some(place) { order.push(Placed { panel, place }) }
   }
 
-  order.sorted_by(placed => placed.place.start)
+  order.sorted_by(placed => (placed.place.start, placed.panel))
 }

@@ -49,8 +49,10 @@ fn are_boxes_apart(one: Bounds, other: Bounds, gap: Gap) -> Bool {
 
 // Halves one list of sides, and each time drops those of the other that are plainly too far away.
 fn are_all_apart(sides: [Line], others: [Line], gap: Gap) -> Bool {
-  claim result == every side in sides {
-    every other in others { are_apart(side, other, gap) }
+  claim if result {
+    every side in sides {
+      every other in others { are_apart(side, other, gap) }
+    }
   }
 
   if sides.is_empty() or others.is_empty() { return true }
@@ -58,14 +60,24 @@ fn are_all_apart(sides: [Line], others: [Line], gap: Gap) -> Bool {
 
   box = bounds_of(sides)
   near = others.filter(other => not are_boxes_apart(box, other.bounds(), gap))
+  prove every other in others {
+    near.has(other) or every side in sides { are_boxes_apart(side.bounds(), other.bounds(), gap) }
+  }
+
   half = sides.size / 2
   are_all_apart(sides[..half], near, gap) and are_all_apart(sides[half..], near, gap)
 }
 
 fn bounds_of(sides: [Line]) -> Bounds {
+  claim every side in sides { holds(result, side.from) and holds(result, side.to) }
+
   var box = sides[0].bounds()
   for side in sides { box = box.with(side.bounds()) }
   box
+}
+
+spec fn holds(box: Bounds, point: Point) -> Bool {
+  box.low.x <= point.x <= box.high.x and box.low.y <= point.y <= box.high.y
 }
 
 // Two sides that don't touch are nearest at an end of one of them.
