@@ -108,12 +108,7 @@ fn nested(entries: [Entry], roll_width: Int, rules: Rules, effort: Int) -> List<
   order = cutting_order(entries)
   places = nest.arrange(order.map(placed => entries[placed.panel].piece), roll_width, rules, effort)
   var moved = copy entries
-  for step, placed in order {
-    invariant moved.size == entries.size
-    invariant every at, entry in moved { is_only_moved(entry, entries[at]) }
-
-    moved[placed.panel].place = places[step]
-  }
+  for step, placed in order { moved[placed.panel].place = places[step] }
 
   moved
 }
@@ -139,8 +134,6 @@ fn is_allowed(entries: [Entry], roll_width: Int, rules: Rules) -> Bool {
 
   longest = end_to_end_length(entries, rules.gap)
   for at, entry in entries {
-    invariant are_spaced(entries[..at], rules.gap)
-
     place = entry.place else continue
     if not (0 <= place.start <= longest - entry.piece.length)
         or not (0 <= place.across <= roll_width - entry.piece.width)

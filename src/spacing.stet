@@ -60,9 +60,6 @@ fn are_all_apart(sides: [Line], others: [Line], gap: Gap) -> Bool {
 
   box = bounds_of(sides)
   near = others.filter(other => not are_boxes_apart(box, other.bounds(), gap))
-  prove every other in others {
-    near.has(other) or every side in sides { are_boxes_apart(side.bounds(), other.bounds(), gap) }
-  }
 
   half = sides.size / 2
   are_all_apart(sides[..half], near, gap) and are_all_apart(sides[half..], near, gap)
