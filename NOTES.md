@@ -32,6 +32,9 @@
 - Where two numbers' usual places overlap, both move. A number may cross the grain line, the sewing line and its own mark. A mark may cross the panel's name.
 - At an inside corner, a dart or a narrow slot, the allowances share the cloth, and no slit is cut between them.
 - Without `--nest`, panels go end to end in the design's order, the gap apart, against the roll's lower edge, and none is turned.
+- In a nested layout, straight sides that run along or across the roll can be exactly the gap apart. Slanting sides, corners and curves are left a little further apart, and shallow hollows aren't used.
+- `--gap` is read as `--roll` is, by its value, so `5.0000` and `1e1` are accepted.
+- The picture draws its panels in the design's order, nested or not.
 - A number doesn't go below 4 mm to keep clear of other ink. So where marks are about 10 mm apart, or crowd a sharp point, 4 mm numbers can cross although smaller ones might not.
 - A mark that falls on a corner inside its own edge is square to the segment that ends there. At a corner of 90° or sharper, it goes only the way that has room. If that's an outside corner with no allowance, the mark is just a dot, with its number.
 - The strokes of two marks that face each other each stop halfway, and leave no gap. Across a gore's point or a dart, they look like one line through both sewing lines.

@@ -7,6 +7,7 @@ Build it with `stet release -o out/sailcheck`, and then try the example:
     out/sailcheck pack examples/jib.json -o out/jib.sail       # make a design file from JSON
     out/sailcheck check out/jib.sail                           # report on its seams and panels
     out/sailcheck cut out/jib.sail -o out/jib.dxf              # report, and write the cutting file
+    out/sailcheck cut out/jib.sail --nest -o out/jib.dxf       # the same, on less cloth
     out/sailcheck draw out/jib.sail --roll 850 -o out/jib.svg  # see it on a roll that's too narrow
 
 Lengths are in millimetres, and `--roll` replaces the design's roll width. The exit code is 0 if every panel can be cut, 1 if any is flagged, and 2 if the command couldn't do its job.
@@ -14,6 +15,21 @@ Lengths are in millimetres, and `--roll` replaces the design's roll width. The e
 **A refused design writes nothing, and leaves any older output of that name as it was,** so check the exit code before you cut from that file. Otherwise the output is replaced, even if every panel is held back.
 
 [FORMAT.md](FORMAT.md) describes the design file and the DXF, and [NOTES.md](NOTES.md) has the open questions and the smaller rules.
+
+## Nesting
+Panels go end to end in the design's order, unless you ask for more. `check`, `cut` and `draw` all take these options, and use the same layout.
+
+| Option | What it does |
+|-|-|
+| `--nest` | Lays the panels out in any order, side by side and into each other's hollows. A panel may be turned end for end, which keeps its grain along the roll. It's never turned by another angle, or flipped over. |
+| `--one-way` | Turns no panel end for end, for cloth that has a direction. Without `--nest`, it changes nothing. |
+| `--gap MM` | The least distance between two cuts, measured the shortest way, nested or not. It's 20 unless given, and may be from 1 to 1000, with up to three places. |
+
+**Nesting finds a short layout, and not always the shortest.** It never takes more cloth than going end to end. The search stops after a fixed amount of work, and not at a time, so the same design and options always give the same layout. That's about 2 seconds for a sail of 20 to 200 panels, and 4 to 15 for 1,000. Larger designs nest less tightly. The radial mainsail in test/designs goes from 98.4 m of roll to 28.8 m, or 33.7 m with `--one-way`.
+
+The same panels are held back as without nesting, and take no cloth. A turned panel is turned whole, lettering and all, and no option changes what's drawn on a panel or where. A cut may touch either edge of the roll.
+
+With `--nest`, the report ends with the saving against going end to end with the same gap, and with the share of the cloth that's inside the cuts, rounded down.
 
 ## Corners
 Outside corners are mitred: the two cutting lines meet where they cross, and a wider allowance ends there, on the narrower one's line. If the edges are so nearly in line that the narrower line would run on past the corner for more than twice the wider allowance, the cut steps from one to the other. That holds however short the wider edge is, and whatever is at its other end.
@@ -28,7 +44,7 @@ A corner is judged by the two segments that meet there, however short they are. 
 A mark is a stroke that's square to its seam. Going in, it runs 10 mm, or halfway to where it would next meet the panel's sewing line, whichever is less. Going out, it runs across the allowance as far as the cut. But if it would meet the sewing line again on the way, as in a dart, it stops halfway there.
 
 ## Numbers and names
-A mark's number is usually 12 mm high, and 28 mm in from the sewing line. It stays there if it's wholly inside the cut, nearer to its own mark than to any other, and clear of the panel's name, of every other mark's stroke and of every other number's usual place. Each character is taken to be as wide as it's high, and boxes that only touch are clear.
+A mark's number is usually 12 mm high, and 28 mm in from the sewing line. It stays there if it's wholly inside the cut, nearer to its own mark than to any other on its panel, and clear of the panel's name, of every other mark's stroke and of every other number's usual place. Each character is taken to be as wide as it's high, and boxes that only touch are clear.
 
 Any other number moves to a place that's inside the cut and nearest to its own mark, up to 100 mm from that mark along the seam or across it. It's made smaller, in steps, only as far as it takes to fit and to keep clear of other numbers, marks and the panel's name. Below 4 mm it shrinks only to fit. At 4 mm or less it may cross them, if there's no clear place at its size.
 
@@ -43,9 +59,10 @@ Except for the decoder's, these proofs are about runs that don't panic. Each cov
 
 - **Marks.** For any two lengths, marks come in pairs, at least two of them, each at the same share of both sides. They're in matching order, whether the edges run the same way or opposite ways. Each panel gets its own side of each pair exactly once, and no other marks. A panel's drawing has one stroke for each, followed by that mark's number. The stroke goes 10 mm in, or half of the measured way across the panel if that's less. Finding which way the edges run, finding the point that's so far along an edge, measuring across the panel, a stroke's outer end, and a number's digits and place are only tested.
 - **Allowances.** Each edge is assigned exactly one: its side of its seam's kind, or else its hem. Links are refused exactly when they name something that doesn't exist, sew an edge twice or sew a hemmed edge. The checked sail keeps that table, and each panel's cut is made once, from its own sewing line and its own row. Moving the outline out by that much, and shaping its corners, is only tested.
-- **Grain.** A panel's cut, sewing line and marks are turned by its own grain angle and slid together, and nothing else is done to them, whatever the roll's width. `--roll` changes nothing in the design but that width. The proof gives the turn as a formula in floats, and its accuracy is only tested.
+- **Grain.** A panel's cut, sewing line and marks are turned by its own grain angle and slid together, and nothing else is done to them, whatever the roll's width or the options. Laying it on the roll only slides it, or turns it by exactly 180°, and with `--one-way` only slides it. `--roll` changes nothing in the design but that width. The proof gives the turn as a formula in floats, and its accuracy is only tested.
 - **Flags.** A panel is held back exactly when its cutting outline is wider than the roll, or the measured sides of one of its seams differ by more than the tolerance. Once the report is printed, its exit code is 1 if any panel is held back, and 0 if none is. Measuring lines and arcs, and the words that flag a seam or a panel, are only tested.
-- **The roll.** In the layout, no outline that's cut leaves the side of the roll or overlaps another. The knife's path is the panel's outline, slid along the roll and not turned. The cutting file's writer draws each panel that isn't held back once, at its place in the layout, and draws no others. Writing those shapes as DXF is only tested.
+- **The roll.** In the layout, no cut leaves the side of the roll or starts before 0, no two are closer than the gap or one inside the other, and none ends further along than going end to end would take. For a nested layout, that's because **the search's answer is checked on every run,** in whole numbers, and the panels go end to end if it fails. The check is proved to miss no pair of panels, and no pair of their sides. Its measuring of two sides, and its test for a point inside a cut, are only tested.
+- **The cutting file.** Its writer draws each panel that isn't held back once, at its place in the layout, and draws no others. They come in the order in which they start, and in the design's order on a tie. The knife's path is the panel's outline at that place, and comes after its pen work. A mark's number is turned just when its panel is. Writing those shapes as DXF is only tested.
 - **Files.** No bytes can make the design file's decoder panic, and it accepts nothing with a wrong checksum.
 
 ## What's only tested, or checked at run time
@@ -54,6 +71,7 @@ Except for the decoder's, these proofs are about runs that don't panic. Each cov
 - That paired marks land together is tested on generated seams of lines and arcs.
 - That a stroke stays on its panel and stops short of any other sewing line is tested on generated panels with darts and slots. It's measured on gores in the DXF and the SVG.
 - Where the marks' numbers go, and that they keep clear of each other, of other marks and of the name, is tested on generated panels, and measured in the DXF and the SVG. That a name is inside the cut is tested on generated panels.
+- That the search's layouts pass the check, start at 0 and are short is tested on hand-worked and generated panels. So is that everything on a turned panel turns with it. test/nesting.py measures the gaps, the pieces and the report's figures from the DXF, compares the SVG with it, and holds the time limits: 10 seconds for 200 curved panels, and a minute for 1,000 with one of 100,000 segments.
 - The report, the DXF and the SVG are tested, and so is every flag in them, on generated designs. test/cutting.py writes its own designs and measures the DXF, with 1,000 panels, with 100,000 segments in one panel, with 80,000 marks 10 mm apart, and at the format's largest coordinates. No real cutter or CAD program has read the DXF.
 - A design reads back as it was written, and an output is whole or absent after a crash. Both are tested.
 - Every save first checks that the output isn't the input. Arithmetic outside the decoder is checked for overflow as it runs.
