@@ -1,7 +1,7 @@
 # Notes
 
 ## Open questions
-- **Should a number keep clear of the marks on the panel that's nested beside it?** Taken as no, since no option may move anything on a panel. So while the panels are still on the roll, a number can be nearer to a neighbor's mark than to its own. It's always inside its own cut.
+- **With `--curve-marks`, what does a straight edge get when it's sewn to a curved one?** The ticket gives the curved edge closer marks and the straight edge the design's, but rule 1 gives both sides the same number. Taken as closer marks on both, which keeps rules 1 and 15. So that straight edge has more marks than the ticket says. The other way to keep rule 1 is the design's spacing on both, which would break rule 15.
 
 ## Rules that must always hold
 1. Both sides of a seam get the same number of marks, in matching order, even when the edges run opposite ways.
@@ -15,9 +15,11 @@
 9. A panel is cut the same whichever edge is listed first, and whichever way round it's drawn.
 10. A mark's stroke stays on its own panel, and meets the sewing line only at its own mark.
 11. Where there's room, no number is drawn over another number, another mark or the panel's name.
-12. Once cut out, a nested panel is the same piece as without nesting. No option changes what's drawn on it, or where.
+12. Once cut out, a nested panel is the same piece as without nesting. No option but `--curve-marks` changes what's drawn on it, or where.
 13. Nesting never takes more cloth than going end to end with the same gap.
 14. The same design and options always give the same layout, in all three commands, however fast or busy the computer is.
+15. With `--curve-marks MM`, neighboring marks on a curved edge are never more than MM apart along it, and no edge has fewer marks than without.
+16. `--curve-marks` changes no cut, no panel's place on the roll, and no flag.
 
 ## Other rules
 - The file layout is this project's own, as FORMAT.md gives it.
@@ -25,15 +27,17 @@
 - Every panel is drawn as seen from the same side of the sail, clockwise or not. That decides which ends of two joined edges meet.
 - A panel that's too wide, and both panels of a seam that doesn't match, are left out of the cutting file. The others are written.
 - A seam is divided into the fewest equal parts, at least two, that are no longer than the mark spacing on its longer side. Each part is marked at its middle, and marks are numbered from the start of the seam's first edge.
+- With `--curve-marks MM`, a seam with an arc in either of its edges, however slight, is marked as though the mark spacing were MM, if that's less than the design's. An edge of straight segments is straight, even if it bends.
 - A seam that differs by exactly the tolerance matches, and a panel that's exactly as wide as the roll fits.
 - Lengths follow the true arcs. The cutting file has short lines in their place, and a panel's width is measured on those. The sewing line strays by at most about 0.01 mm. The cut can stray by some tenths of a millimetre, at an arc's mitre or around a tight arc with a wide allowance.
 - A sharp tip is cut off where it would run on for more than twice the wider allowance.
 - Past a corner, an arc's cutting line runs straight on.
 - Where two numbers' usual places overlap, both move. A number may cross the grain line, the sewing line and its own mark. A mark may cross the panel's name.
+- A number doesn't keep clear of the marks on the panel that's nested beside it, since nesting moves nothing on a panel. So while the panels are still on the roll, it can be nearer to a neighbor's mark than to its own. It's always inside its own cut.
 - At an inside corner, a dart or a narrow slot, the allowances share the cloth, and no slit is cut between them.
 - Without `--nest`, panels go end to end in the design's order, the gap apart, against the roll's lower edge, and none is turned.
 - In a nested layout, straight sides that run along or across the roll can be exactly the gap apart. Slanting sides, corners and curves are left a little further apart, and shallow hollows aren't used.
-- `--gap` is read as `--roll` is, by its value, so `5.0000` and `1e1` are accepted.
+- `--gap` and `--curve-marks` are read as `--roll` is, by their value, so `5.0000` and `1e1` are accepted.
 - The picture draws its panels in the design's order, nested or not.
 - A number doesn't go below 4 mm to keep clear of other ink. So where marks are about 10 mm apart, or crowd a sharp point, 4 mm numbers can cross although smaller ones might not.
 - A mark that falls on a corner inside its own edge is square to the segment that ends there. At a corner of 90° or sharper, it goes only the way that has room. If that's an outside corner with no allowance, the mark is just a dot, with its number.
