@@ -43,6 +43,9 @@ pub type Edges = List<Edge> where it.size > 0, "can't be empty"
 pub data Edge { name: Name, hem: Allowance, segments: Segments }
 pub type Segments = List<Segment> where it.size > 0, "can't be empty"
 
+// An edge of straight segments is straight, even if it bends.
+pub fn Edge.is_curved(self) -> Bool { @segments.any(segment => segment.bow != 0) }
+
 // A segment starts at (x, y) and ends where the panel's next one starts, so an outline always
 // closes. `bow` is how far its middle stands to the left of its chord: 0 for a line, and anything
 // else for a circular arc.

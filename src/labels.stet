@@ -164,7 +164,7 @@ fn Sheet.is_nearest(self, mark: Int, center: Point) -> Bool {
   distance = distance_between(center, @piece.ticks[mark].point)
 
   // The marks of other pieces are at least this far away when they go end to end as usual. The
-  // layout that was asked for has no say, since no option may move a label on its piece.
+  // layout that was asked for has no say, since nesting may not move a label on its piece.
   elsewhere = min(center.x, @piece.length - center.x) + plan.usual_gap
   distance < F64(elsewhere) and @marks_near(Bounds.at(center), nearest(distance) + 1).all(other => {
     other == mark or distance < distance_between(center, @piece.ticks[other].point)

@@ -25,18 +25,20 @@ type Command =
   | pack(source: cli.File, PackOptions)    // make a binary design from one written in JSON
 
 data CheckOptions {
-  roll: source.RollWidth?,  // the roll's width in mm, in place of the design's
-  gap: source.Gap?,         // the least distance between two cuts in mm, or else 20
-  nest: Bool,               // lay the panels out on as short a length of roll as can be found
-  one_way: Bool,            // with --nest, turn no panel end for end
+  roll: source.RollWidth?,       // the roll's width in mm, in place of the design's
+  gap: source.Gap?,              // the least distance between two cuts in mm, or else 20
+  nest: Bool,                    // lay the panels out on as short a length of roll as can be found
+  one_way: Bool,                 // with --nest, turn no panel end for end
+  curve_marks: source.Spacing?,  // the most that marks may be apart on a curved edge, in mm
 }
 
 data OutputOptions {
-  out: cli.File,            // the file to write
-  roll: source.RollWidth?,  // the roll's width in mm, in place of the design's
-  gap: source.Gap?,         // the least distance between two cuts in mm, or else 20
-  nest: Bool,               // lay the panels out on as short a length of roll as can be found
-  one_way: Bool,            // with --nest, turn no panel end for end
+  out: cli.File,                 // the file to write
+  roll: source.RollWidth?,       // the roll's width in mm, in place of the design's
+  gap: source.Gap?,              // the least distance between two cuts in mm, or else 20
+  nest: Bool,                    // lay the panels out on as short a length of roll as can be found
+  one_way: Bool,                 // with --nest, turn no panel end for end
+  curve_marks: source.Spacing?,  // the most that marks may be apart on a curved edge, in mm
 }
 
 data PackOptions {
@@ -44,8 +46,15 @@ data PackOptions {
 }
 
 Options is cli.Cli { command as "COMMAND" }
-CheckOptions is cli.Cli { roll as "--roll MM", gap as "--gap MM" }
-OutputOptions is cli.Cli { out as "-o --out", roll as "--roll MM", gap as "--gap MM" }
+
+CheckOptions is cli.Cli {
+  roll as "--roll MM", gap as "--gap MM", curve_marks as "--curve-marks MM"
+}
+
+OutputOptions is cli.Cli {
+  out as "-o --out", roll as "--roll MM", gap as "--gap MM", curve_marks as "--curve-marks MM"
+}
+
 PackOptions is cli.Cli { out as "-o --out" }
 
 // The command couldn't do its job.
@@ -70,7 +79,7 @@ fn run(command: Command) -> u8 {
   match command {
     :check(file, options) => {
       sail = load(file, options.roll)
-      rules = rules_of(options.gap, options.nest, options.one_way)
+      rules = rules_of(options.gap, options.nest, options.one_way, options.curve_marks)
       print_report(sail, plan.make(sail, rules), rules)
     }
     :cut(file, options) => write_plan(file, options, options.out, dxf.cutting_file)
@@ -79,8 +88,18 @@ fn run(command: Command) -> u8 {
   }
 }
 
-fn rules_of(gap: source.Gap?, is_nested: Bool, is_one_way: Bool) -> Rules {
-  Rules { gap: gap?.units else plan.usual_gap, is_nested, is_one_way }
+fn rules_of(
+  gap: source.Gap?,
+  is_nested: Bool,
+  is_one_way: Bool,
+  curve_marks: source.Spacing?,
+) -> Rules {
+  Rules {
+    gap: gap?.units else plan.usual_gap,
+    is_nested,
+    is_one_way,
+    curve_spacing: curve_marks?.units,
+  }
 }
 
 fn write_plan(
@@ -90,7 +109,7 @@ fn write_plan(
   render: fn(Sail, [Entry]) -> Text,
 ) -> u8 {
   sail = load(file, options.roll)
-  rules = rules_of(options.gap, options.nest, options.one_way)
+  rules = rules_of(options.gap, options.nest, options.one_way, options.curve_marks)
   entries = plan.make(sail, rules)
   save_output(file.path(), out.path(), render(sail, entries))
   print_report(sail, entries, rules)

@@ -286,6 +286,109 @@ test "any other gap is refused, and nothing is written" with scenarios {
   })
 }
 
+// Seams 1 and 4 are curved, 2 is straight, and 3 is made of straight segments.
+fn staysail_seams(roll: Int, first: Int, fourth: Int) -> Text {
+  """
+    Staysail: roll {roll} mm wide, seams to match within 1 mm
+
+    Seam  Kind  First         Length  Second           Length  Difference  Marks  Result
+       1  lap   foot/top    2001.200  lower/bottom   2001.541       0.341  {"{first}".pad_start(5)}  ok
+       2  lap   lower/top   2000.000  middle/bottom  2000.000       0.000      4  ok
+       3  lap   middle/top  2001.599  upper/bottom   2001.599       0.000      4  ok
+       4  lap   upper/top   2000.001  head/bottom    2000.001       0.000  {"{fourth}".pad_start(5)}  ok
+    """
+}
+
+test "--curve-marks gives the curved seams more marks, and the report counts them" with scenarios {
+  (options, first, fourth) = each(
+    ("", 4, 4),
+    ("--curve-marks 200", 11, 11),
+    ("--curve-marks 200.12", 11, 10),
+    ("--curve-marks 2e2", 11, 11),
+    ("--curve-marks 800", 4, 4),
+    ("--curve-marks 1000000", 4, 4),
+  )
+  with_design("staysail", () => {
+    expect run_command("{each("check", "cut -o a", "draw -o a")} design.sail {options}")
+      == CommandResult {
+        stdout: """
+          {staysail_seams(914, first, fourth)}
+
+          Panel   Grain    Length    Width  Result
+          foot        0  2050.000  727.000  ok
+          lower       0  2050.000  658.000  ok
+          middle      0  2050.000  664.010  ok
+          upper       0  2050.000  664.510  ok
+          head        0  2050.000  637.500  ok
+
+          0 seams mismatched, 0 panels too wide.
+          5 of 5 panels can be cut, from 10330 mm of cloth.
+
+          """,
+      }
+  })
+}
+
+test "--curve-marks mixes with other options, and reaches a panel that's held back" with scenarios {
+  with_design("staysail", () => {
+    expect run_command("draw design.sail --curve-marks 10 --roll 700 --gap 5 -o a.svg")
+      == CommandResult {
+        exit_code: 1,
+        stdout: """
+          {staysail_seams(700, 201, 201)}
+
+          Panel   Grain    Length    Width  Result
+          foot        0  2050.000  727.000  HELD BACK: too wide by 27 mm
+          lower       0  2050.000  658.000  ok
+          middle      0  2050.000  664.010  ok
+          upper       0  2050.000  664.510  ok
+          head        0  2050.000  637.500  ok
+
+          0 seams mismatched, 1 panel too wide.
+          4 of 5 panels can be cut, from 8215 mm of cloth.
+
+          """,
+      }
+
+    picture = read_file("a.svg") else panic("it was written")
+    for mark in 1..=201 { expect picture.count(">1-{mark}</text>") == 2 }
+  })
+}
+
+fn numbers(seam: Int, count: Int) -> Text {
+  List.filled_by(count, at => "{seam}-{at + 1}").join(" ")
+}
+
+test "the cutting file has the closer marks on both panels of a curved seam" with scenarios {
+  with_design("staysail", () => {
+    expect run_command("cut design.sail --curve-marks 200 -o a.dxf").exit_code == 0
+    file = read_file("a.dxf") else panic("it was written")
+    words = file.lines().chunks(2).filter(field => field[0] == "1").map(field => field[1])
+
+    // After the file's version, each panel has its marks' numbers and then its name.
+    expect words.join(" ")
+      == [
+        "AC1009",
+        "{numbers(1, 11)} foot",
+        "{numbers(1, 11)} {numbers(2, 4)} lower",
+        "{numbers(2, 4)} {numbers(3, 4)} middle",
+        "{numbers(3, 4)} {numbers(4, 11)} upper",
+        "{numbers(4, 11)} head",
+      ].join(" ")
+  })
+}
+
+test "any other --curve-marks is refused, and nothing is written" with scenarios {
+  spacing = each("9.999", "1000000.001", "0", "-200", "200.0001", "close")
+  command = each("check", "cut -o none", "draw -o none")
+  with_design("staysail", () => {
+    outcome = run_command("{command} design.sail --curve-marks {spacing}")
+    expect outcome.exit_code == 2 and outcome.stdout == ""
+    expect outcome.stderr.contains("--curve-marks")
+    expect read_file("none") is none
+  })
+}
+
 test "check refuses a file that isn't a usable design" with scenarios {
   with_jib(() => {
     expect run_command("check jib.json") == refused("jib.json: it isn't a sail design file")

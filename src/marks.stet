@@ -74,17 +74,26 @@ pub fn runs_opposite(sail: Sail, seam: Seam) -> Bool {
     == sail.outlines[seam.second.panel].is_drawn_clockwise
 }
 
-pub fn of_seam(sail: Sail, seam: Seam) -> List<Pair> {
-  // Each side's marks are measured along that side, at the design's spacing.
+// Marks come in pairs, so a straight edge that's sewn to a curved one gets the closer marks too.
+fn spacing_of(sail: Sail, seam: Seam, curve_spacing: Spacing?) -> Spacing {
+  if curve_spacing is some(closer) and (sail.is_curved(seam.first) or sail.is_curved(seam.second)) {
+    min(closer, sail.design.mark_spacing)
+  } else {
+    sail.design.mark_spacing
+  }
+}
+
+pub fn of_seam(sail: Sail, seam: Seam, curve_spacing: Spacing?) -> List<Pair> {
+  // Each side's marks are measured along that side, at the seam's spacing.
   claim result == pairs(
     sail.length(seam.first),
     sail.length(seam.second),
-    sail.design.mark_spacing,
+    spacing_of(sail, seam, curve_spacing),
     runs_opposite(sail, seam),
   )
 
   (first, second) = (sail.length(seam.first), sail.length(seam.second))
-  pairs(first, second, sail.design.mark_spacing, runs_opposite(sail, seam))
+  pairs(first, second, spacing_of(sail, seam, curve_spacing), runs_opposite(sail, seam))
 }
 
 // The mark at position `pair` of the seam at position `seam`, on one of its sides.
@@ -94,12 +103,13 @@ pub data Mark { seam: Int, pair: Int, edge: EdgeId, distance: Size }
 pub fn Mark.label(self) -> Text { "{@seam + 1}-{@pair + 1}" }
 
 // Returns the marks that go on each panel.
-pub fn of_panels(sail: Sail) -> List<List<Mark>> {
+pub fn of_panels(sail: Sail, curve_spacing: Spacing?) -> List<List<Mark>> {
   // Each panel gets its own side of each pair exactly once, and no other marks.
   claim result.size == sail.design.panels.size
   claim every panel, own in result {
     every mark: Mark {
-      own.count_of(mark) == if mark.edge.panel == panel and is_due(sail, mark) { 1 } else { 0 }
+      own.count_of(mark)
+        == if mark.edge.panel == panel and is_due(sail, curve_spacing, mark) { 1 } else { 0 }
     }
   }
 
@@ -108,11 +118,13 @@ pub fn of_panels(sail: Sail) -> List<List<Mark>> {
 
   var marks = List.filled(sail.design.panels.size, List<Mark>())
   for at, seam in sail.design.seams {
-    invariant marks.size == sail.design.panels.size and has_marks_before(marks, sail, at, 0)
+    invariant marks.size == sail.design.panels.size
+      and has_marks_before(marks, sail, curve_spacing, at, 0)
     invariant are_sides_even(marks, sail.design.seams)
 
-    for pair, distances in of_seam(sail, seam) {
-      invariant marks.size == sail.design.panels.size and has_marks_before(marks, sail, at, pair)
+    for pair, distances in of_seam(sail, seam, curve_spacing) {
+      invariant marks.size == sail.design.panels.size
+        and has_marks_before(marks, sail, curve_spacing, at, pair)
       invariant are_sides_even(marks, sail.design.seams)
 
       marks[seam.first.panel].push(Mark {
@@ -135,19 +147,25 @@ pub fn of_panels(sail: Sail) -> List<List<Mark>> {
 }
 
 // Whether a mark is one side of one of a seam's pairs.
-spec fn is_due(sail: Sail, mark: Mark) -> Bool {
+spec fn is_due(sail: Sail, curve_spacing: Spacing?, mark: Mark) -> Bool {
   seam = sail.design.seams.get(mark.seam) else return false
-  pair = of_seam(sail, seam).get(mark.pair) else return false
+  pair = of_seam(sail, seam, curve_spacing).get(mark.pair) else return false
   (mark.edge == seam.first and mark.distance == pair.first)
     or (mark.edge == seam.second and mark.distance == pair.second)
 }
 
 // Whether the panels have just the marks that are due before this pair of this seam.
-spec fn has_marks_before(marks: [List<Mark>], sail: Sail, seam: Int, pair: Int) -> Bool {
+spec fn has_marks_before(
+  marks: [List<Mark>],
+  sail: Sail,
+  curve_spacing: Spacing?,
+  seam: Int,
+  pair: Int,
+) -> Bool {
   every panel, own in marks {
     every mark: Mark {
       is_earlier = mark.seam < seam or (mark.seam == seam and mark.pair < pair)
-      is_expected = is_earlier and mark.edge.panel == panel and is_due(sail, mark)
+      is_expected = is_earlier and mark.edge.panel == panel and is_due(sail, curve_spacing, mark)
       own.count_of(mark) == if is_expected { 1 } else { 0 }
     }
   }

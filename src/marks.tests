@@ -31,7 +31,7 @@ test "paired marks land together, whichever way round each panel is drawn" {
     panel_of("upper", [(900, 100, -40), (0, 0, 0), (300, 600, 0)]),
   )
   sail = Sail(design_of([lower, upper], [seam_of((0, 0), (1, 0))]))
-  marks = of_panels(sail)
+  marks = of_panels(sail, none)
   for side in marks {
     expect side.map(mark => mark.label()) == ["1-1", "1-2", "1-3", "1-4"]
   }
@@ -46,7 +46,7 @@ test "paired marks land together, whichever way round each panel is drawn" {
 
 test "a panel that's sewn to itself gets both sides' marks" {
   sail = Sail(design_of([rectangle("sleeve", 400, 100)], [seam_of((0, 0), (0, 2))]))
-  points = of_panels(sail)[0].map(mark => {
+  points = of_panels(sail, none)[0].map(mark => {
     point = sail.outlines[0].spot(mark.edge.edge, mark.distance).point
     "{mark.label()} at {point.x / mm}, {point.y / mm}"
   })
@@ -54,10 +54,52 @@ test "a panel that's sewn to itself gets both sides' marks" {
   expect points == ["1-1 at 100, 0", "1-1 at 100, 100", "1-2 at 300, 0", "1-2 at 300, 100"]
 }
 
+// Returns a panel that's 900 mm long, with these segments for its top, from right to left.
+fn topped(name: Str, top: [Segment]) -> Panel {
+  var panel = rectangle(name, 900, 500)
+  panel.edges[2].segments = top
+  panel
+}
+
+const corner = Segment { x: 900 * mm, y: 500 * mm }
+const halfway = Segment { x: 450 * mm, y: 500 * mm }
+
+// Returns how many marks each of two panels gets, when their tops are sewn together.
+fn counts(first: [Segment], second: [Segment], curve_spacing: Spacing) -> List<Int> {
+  sail = Sail(design_of([topped("a", first), topped("b", second)], [seam_of((0, 2), (1, 2))]))
+  of_panels(sail, curve_spacing).map(own => own.size)
+}
+
+test "the slightest arc gives its whole edge the closer marks, and a bend doesn't" {
+  slight = [corner, Segment { ..halfway, bow: each(1, -1) }]
+  expect counts(slight, slight, 100 * mm) == [9, 9]
+
+  bent = [corner, Segment { ..halfway, y: 540 * mm }]
+  expect counts(bent, bent, 100 * mm) == [4, 4]
+}
+
+test "a straight edge that's sewn to a curved one has a mate for each of its marks" {
+  curved = [Segment { ..corner, bow: -5 * mm }]
+  expect counts(curved, [corner], 100 * mm) == [10, 10]
+  expect counts([corner], curved, 100 * mm) == [10, 10]
+}
+
+test "the design's spacing holds on a curve if it's the closer" {
+  curved = [Segment { ..corner, bow: -5 * mm }]
+  expect counts(curved, curved, each(300 * mm, 301 * mm, 800 * mm, 1_000_000 * mm)) == [4, 4]
+}
+
+test "an arc that's in no seam gets no marks, and brings none to its panel's other edges" {
+  panels = [topped("a", [Segment { ..corner, bow: -5 * mm }]), rectangle("b", 900, 500)]
+  sail = Sail(design_of(panels, [seam_of((0, 0), (1, 2))]))
+  expect of_panels(sail, 10 * mm) == of_panels(sail, none)
+}
+
 type Run = Int where 1 <= it <= 6
 type Slant = Int where -2 <= it <= 2
 type Bend { run: Run, slant: Slant, bow: Slant }
 type Position = Int where 0 <= it <= 2
+type CurveSpacing = Int where 10_000 <= it <= 600_000
 type Listing { first: Position, is_reversed: Bool }
 
 // Returns the starts of lines and arcs that go from left to right, and then their end.
@@ -111,6 +153,7 @@ test "along any seam of lines and arcs, paired marks are evenly spaced and land 
   listings: (Listing, Listing),
   order: Position,
   is_lower_first: Bool,
+  curve_spacing: CurveSpacing?,
 ) {
   line = seam_line(bends)
   (lower, lower_edge) = panel_along("lower", line, -9000 * mm, listings.0)
@@ -129,9 +172,14 @@ test "along any seam of lines and arcs, paired marks are evenly spaced and land 
   length = length_to(line, line[bends.size].x)
   expect F64(sail.length(below)).is_near(length, 20.0) and sail.difference(seam) == 0
 
-  marks = of_panels(sail)
+  var spacing = 300 * mm
+  if curve_spacing is some(closer) and closer < spacing and bends.any(bend => bend.bow != 0) {
+    spacing = closer
+  }
+
+  marks = of_panels(sail, curve_spacing)
   count = marks[below.panel].size
-  expect count == max(2, sail.length(below).ceil_div(300 * mm))
+  expect count == max(2, sail.length(below).ceil_div(spacing))
   for at in 0..count {
     (one, other) = (marks[below.panel][at], marks[above.panel][at])
     expect one.label() == "1-{at + 1}" and other.label() == "1-{at + 1}"

@@ -1,5 +1,5 @@
 // Decides which panels are cut, and where on the roll. They go end to end, or are nested.
-import ./design { Seam }
+import ./design { Seam, Spacing }
 import ./marks
 import ./nest
 import ./piece { Piece }
@@ -9,7 +9,12 @@ import ./spacing { Gap, Laid }
 
 pub const usual_gap = 20_000  // In micrometres.
 
-pub data Rules { gap: Gap = usual_gap, is_nested: Bool = false, is_one_way: Bool = false }
+pub data Rules {
+  gap: Gap = usual_gap,
+  is_nested: Bool = false,
+  is_one_way: Bool = false,
+  curve_spacing: Spacing? = none,  // The most that marks may be apart on a curved edge.
+}
 
 // `place` is none if the piece is held back.
 pub data Entry { piece: Piece, is_too_wide: Bool, has_mismatched_seam: Bool, place: Place? }
@@ -20,7 +25,7 @@ pub fn make(sail: Sail, rules: Rules = Rules {}) -> List<Entry> {
 
   // Each panel is cut from its own outline, allowances and marks, on its own grain. The roll's
   // width has no say in that.
-  claim every panel, entry in result { is_piece_of(entry.piece, sail, panel) }
+  claim every panel, entry in result { is_piece_of(entry.piece, sail, rules.curve_spacing, panel) }
 
   // A panel is flagged exactly when it should be, and is cut exactly when it isn't flagged.
   claim every panel, entry in result { is_rightly_flagged(entry, sail, panel) }
@@ -45,14 +50,17 @@ pub fn make(sail: Sail, rules: Rules = Rules {}) -> List<Entry> {
     }
   }
 
-  entries = end_to_end(sail, pieces_of(sail), rules.gap)
-  prove every panel, entry in entries { is_piece_of(entry.piece, sail, panel) }
+  entries = end_to_end(sail, pieces_of(sail, rules.curve_spacing), rules.gap)
+  prove every panel, entry in entries { is_piece_of(entry.piece, sail, rules.curve_spacing, panel) }
   prove are_spaced(entries, rules.gap)
   if not rules.is_nested { return entries }
 
   // The search works in floats, on simpler outlines, so an exact check has the last word.
   proposal = nested(entries, sail.design.roll_width, rules, nest.usual_effort)
-  prove every panel, entry in proposal { is_piece_of(entry.piece, sail, panel) }
+  prove every panel, entry in proposal {
+    is_piece_of(entry.piece, sail, rules.curve_spacing, panel)
+  }
+
   if is_allowed(proposal, sail.design.roll_width, rules) { proposal } else { entries }
 }
 
@@ -170,7 +178,7 @@ spec fn are_spaced(entries: [Entry], gap: Gap) -> Bool {
   }
 }
 
-spec fn is_piece_of(made: Piece, sail: Sail, panel: Int) -> Bool {
+spec fn is_piece_of(made: Piece, sail: Sail, curve_spacing: Spacing?, panel: Int) -> Bool {
   opaque
 
   0 <= panel < sail.design.panels.size
@@ -179,7 +187,7 @@ spec fn is_piece_of(made: Piece, sail: Sail, panel: Int) -> Bool {
       sail.design.panels[panel],
       sail.outlines[panel],
       sail.allowances[panel],
-      marks.of_panels(sail)[panel],
+      marks.of_panels(sail, curve_spacing)[panel],
     )
 }
 
@@ -206,11 +214,11 @@ spec fn is_clear_before(earlier: Entry, later: Entry, gap: Int) -> Bool {
   earlier_place.start + earlier.piece.length + gap <= later_place.start
 }
 
-fn pieces_of(sail: Sail) -> List<Piece> {
+fn pieces_of(sail: Sail, curve_spacing: Spacing?) -> List<Piece> {
   claim result.size == sail.design.panels.size
-  claim every panel, made in result { is_piece_of(made, sail, panel) }
+  claim every panel, made in result { is_piece_of(made, sail, curve_spacing, panel) }
 
-  panel_marks = marks.of_panels(sail)
+  panel_marks = marks.of_panels(sail, curve_spacing)
   List.filled_by(sail.design.panels.size, at => {
     Piece(sail.design.panels[at], sail.outlines[at], sail.allowances[at], panel_marks[at])
   })

@@ -15,7 +15,7 @@ pub fn describe(sail: Sail, entries: [Entry], rules: Rules) -> Text {
   design = sail.design
   var text = "{design.name}: roll {short(design.roll_width)} wide, "
   text.add("seams to match within {short(design.tolerance)}\n\n")
-  if not design.seams.is_empty() { text.add("{seam_table(sail)}\n") }
+  if not design.seams.is_empty() { text.add("{seam_table(sail, rules)}\n") }
   text.add("{panel_table(sail, entries)}\n")
 
   mismatched = design.seams.count(seam => sail.is_mismatched(seam))
@@ -44,15 +44,15 @@ fn percent_used(entries: [Entry], roll_width: Int) -> i128 {
     / cloth
 }
 
-fn seam_table(sail: Sail) -> Text {
+fn seam_table(sail: Sail, rules: Rules) -> Text {
   var rows: List<List<Text>> = [
     ["Seam", "Kind", "First", "Length", "Second", "Length", "Difference", "Marks", "Result"],
   ]
-  for at, seam in sail.design.seams { rows.push(seam_row(sail, at + 1, seam)) }
+  for at, seam in sail.design.seams { rows.push(seam_row(sail, rules, at + 1, seam)) }
   unicode.format_table(rows, [:right, :left, :left, :right, :left, :right, :right, :right])
 }
 
-fn seam_row(sail: Sail, number: Int, seam: Seam) -> List<Text> {
+fn seam_row(sail: Sail, rules: Rules, number: Int, seam: Seam) -> List<Text> {
   [
     "{number}",
     sail.design.kinds[seam.kind].name,
@@ -61,7 +61,7 @@ fn seam_row(sail: Sail, number: Int, seam: Seam) -> List<Text> {
     edge_name(sail.design, seam.second),
     millimetres(sail.length(seam.second)),
     millimetres(sail.difference(seam)),
-    "{marks.of_seam(sail, seam).size}",
+    "{marks.of_seam(sail, seam, rules.curve_spacing).size}",
     if sail.is_mismatched(seam) { "MISMATCHED" } else { "ok" },
   ]
 }

@@ -44,6 +44,10 @@ pub fn Sail.new(take design: Design) -> Sail fails Invalid {
   Sail { design, outlines, allowances: edge_allowances }
 }
 
+pub fn Sail.is_curved(self, id: EdgeId) -> Bool {
+  @design.panels[id.panel].edges[id.edge].is_curved()
+}
+
 pub fn Sail.length(self, id: EdgeId) -> Size { @outlines[id.panel].length(id.edge) }
 
 // Returns how much longer one side of a seam is than the other.

@@ -7,7 +7,7 @@ pub type Thousandths = Decimal(3)
 type Coordinate = Thousandths where -200_000 <= it <= 200_000
 type Allowance = Thousandths where 0 <= it <= 1000
 type Tolerance = Thousandths where 0 <= it <= 1_000_000
-type Spacing = Thousandths where 10 <= it <= 1_000_000
+pub type Spacing = Thousandths where 10 <= it <= 1_000_000
 type Degrees = Thousandths where -360 <= it <= 360
 pub type RollWidth = Thousandths where 0 < it <= 1_000_000
 pub type Gap = Thousandths where 1 <= it <= 1000
