@@ -1,6 +1,6 @@
 import ./design { Angle, Design, Panel }
 import ./point { Point }
-import ./samples { Star, are_cuts_apart, design_of, mm, rectangle, seam_of, star }
+import ./samples { Star, are_cuts_apart, design_of, mm, panel_of, rectangle, seam_of, star }
 
 test "pieces go end to end, and one that's held back takes no cloth" {
   panels = [rectangle("a", 900, 500), rectangle("b", 1200, 1001), rectangle("c", 300, 1000)]
@@ -94,4 +94,40 @@ test "nesting keeps the same pieces, on the roll and the gap apart" (
 
   runs = cuts.flat_map(cut => cut.map(corner => corner.x))
   expect runs.min() == 0 and runs.max() == cloth_length(entries)
+}
+
+type Bow = Int where -40 <= it <= 40
+type Depth = Int where 100 <= it <= 600
+type Strip { depth: Depth, bottom: Bow?, top: Bow? }
+type CurveSpacing = Int where 10_000 <= it <= 600_000
+
+// A deep bow makes a seam mismatch, and a narrow roll makes a strip too wide.
+test "closer marks change no cut, place or flag, and take no marks away" (
+  strips: [Strip; 3],
+  roll_width: Roll,
+  curve_spacing: CurveSpacing,
+  is_one_way: Bool,
+) {
+  panels = List.filled_by(strips.size, at => {
+    (depth, bottom, top) = (strips[at].depth, strips[at].bottom else 0, strips[at].top else 0)
+    panel_of("p{at}", [(0, 0, bottom), (900, 0, 0), (900, depth, top), (0, depth, 0)])
+  })
+
+  seams = [seam_of((0, 2), (1, 0)), seam_of((2, 0), (1, 2))]
+  sail = Sail(Design { ..design_of(panels, seams), roll_width })
+  (usual_rules, closer_rules) = (Rules { is_one_way }, Rules { is_one_way, curve_spacing })
+  var usual = make(sail, usual_rules), closer = make(sail, closer_rules)
+  if each(false, true) {
+    usual = nested(usual, roll_width, usual_rules, 20_000)
+    closer = nested(closer, roll_width, closer_rules, 20_000)
+  }
+
+  for at, entry in closer {
+    other = usual[at]
+    expect (entry.piece.cut, entry.piece.sewing, entry.place)
+      == (other.piece.cut, other.piece.sewing, other.place)
+    expect (entry.is_too_wide, entry.has_mismatched_seam)
+      == (other.is_too_wide, other.has_mismatched_seam)
+    expect other.piece.ticks.all(tick => entry.piece.ticks.any(own => own.label == tick.label))
+  }
 }

@@ -145,10 +145,27 @@ def traced_panel(count):
     return 0, [(40, [(point, 0) for point in points])]
 
 
+# Closer marks move no cut, and a panel has the same ones nested or not.
+def check_closer_marks(spacing):
+    def pieces(*options):
+        run("cut", "test.sail", "-o", "marked.dxf", *options)
+        return read_pieces("marked.dxf")
+
+    usual, closer = pieces("--nest"), pieces("--nest", "--curve-marks", spacing)
+    for key in ("name", "CUT", "SEW"):
+        assert [piece[key] for piece in closer] == [piece[key] for piece in usual]
+    assert all(set(piece["marks"]) >= set(other["marks"]) for piece, other in zip(closer, usual))
+    assert any(len(piece["marks"]) > len(other["marks"]) for piece, other in zip(closer, usual))
+
+    plain = {piece["name"][0]: piece for piece in pieces("--curve-marks", spacing)}
+    assert any([check_same_piece(piece, plain[piece["name"][0]]) for piece in closer])
+
+
 random.seed(1)
 run("pack", f"{HERE}/designs/mainsail.json", "-o", "test.sail")
 assert check_nesting(1370) <= 32_000
 assert check_nesting(1370, one_way=True) <= 38_000
+check_closer_marks("60")
 
 run("pack", f"{HERE}/../examples/jib.json", "-o", "test.sail")
 assert check_nesting(914) <= 6500
