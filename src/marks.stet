@@ -18,6 +18,13 @@ pub fn pairs(
   claim result.size * spacing >= max(first_length, second_length)
   claim every pair in result { pair.first <= first_length and pair.second <= second_length }
 
+  // There are no more marks than that takes, and they're never further apart than the spacing.
+  claim result.size == 2 or (result.size - 1) * spacing < max(first_length, second_length)
+  claim every at in 1..result.size {
+    (result[at].first - result[at - 1].first).abs() <= spacing
+      and (result[at].second - result[at - 1].second).abs() <= spacing
+  }
+
   // Someone who sews along the seam comes to the marks in the same order on both sides.
   claim every earlier in 0..result.size {
     every later in earlier..result.size {
@@ -49,6 +56,14 @@ pub fn pairs(
   }
 
   count = max(2, max(first_length, second_length).ceil_div(spacing))
+  prove every part in 1..count {
+    is_next_within(first_length, part, count, spacing)
+      and is_next_within(second_length, part, count, spacing)
+  } by {
+    middles_are_close(first_length, part, count, spacing)
+    middles_are_close(second_length, part, count, spacing)
+  }
+
   List.filled_by(count, part => {
     along_second = middle_of_part(second_length, part, count)
     Pair {
@@ -67,6 +82,20 @@ fn middle_of_part(length: Size, part: Int, count: Int) -> Size {
   Int(i128(length) * i128(2 * part + 1) / i128(2 * count))
 }
 
+spec fn is_next_within(length: Size, part: Int, count: Int, spacing: Int) -> Bool {
+  count > 0
+    and 0
+      <= length * (2 * part + 1) / (2 * count) - length * (2 * part - 1) / (2 * count)
+      <= spacing
+}
+
+// Rounding each middle down to a micrometre never puts two further apart than the spacing.
+proof fn middles_are_close(length: Size, part: Int, count: Int, spacing: Int) {
+  require 1 <= part < count, length <= count * spacing
+
+  claim is_next_within(length, part, count, spacing)
+}
+
 // If two neighboring panels are drawn the same way round, their outlines go opposite ways along the
 // seam between them.
 pub fn runs_opposite(sail: Sail, seam: Seam) -> Bool {
@@ -76,11 +105,22 @@ pub fn runs_opposite(sail: Sail, seam: Seam) -> Bool {
 
 // Marks come in pairs, so a straight edge that's sewn to a curved one gets the closer marks too.
 fn spacing_of(sail: Sail, seam: Seam, curve_spacing: Spacing?) -> Spacing {
+  // Only an arc brings a seam's marks closer than the design has them.
+  claim result <= sail.design.mark_spacing
+  claim result == sail.design.mark_spacing
+    or (result == curve_spacing and (has_arc(sail, seam.first) or has_arc(sail, seam.second)))
+
   if curve_spacing is some(closer) and (sail.is_curved(seam.first) or sail.is_curved(seam.second)) {
     min(closer, sail.design.mark_spacing)
   } else {
     sail.design.mark_spacing
   }
+}
+
+spec fn has_arc(sail: Sail, id: EdgeId) -> Bool {
+  panel = sail.design.panels.get(id.panel) else return false
+  edge = panel.edges.get(id.edge) else return false
+  any segment in edge.segments { segment.bow != 0 }
 }
 
 pub fn of_seam(sail: Sail, seam: Seam, curve_spacing: Spacing?) -> List<Pair> {
@@ -92,8 +132,26 @@ pub fn of_seam(sail: Sail, seam: Seam, curve_spacing: Spacing?) -> List<Pair> {
     runs_opposite(sail, seam),
   )
 
+  // A curved edge never has further than was asked for to creep, whatever it's sewn to.
+  claim if curve_spacing is some(most) {
+    every at in 1..result.size {
+      (if has_arc(sail, seam.first) { (result[at].first - result[at - 1].first).abs() <= most })
+        and if has_arc(sail, seam.second) {
+          (result[at].second - result[at - 1].second).abs() <= most
+        }
+    }
+  }
+
   (first, second) = (sail.length(seam.first), sail.length(seam.second))
   pairs(first, second, spacing_of(sail, seam, curve_spacing), runs_opposite(sail, seam))
+}
+
+// Asking for closer marks never leaves a seam with fewer.
+pub proof fn no_marks_are_lost(sail: Sail, seam: Seam, curve_spacing: Spacing) {
+  claim if of_seam(sail, seam, curve_spacing) returns closer
+      and of_seam(sail, seam, none) returns usual {
+    closer.size >= usual.size
+  }
 }
 
 // The mark at position `pair` of the seam at position `seam`, on one of its sides.

@@ -50,6 +50,20 @@ pub fn Piece.new(panel: Panel, outline: Outline, allowances: [Allowance], marks:
   }
 }
 
+// A panel is cut the same, and takes the same room, whatever marks it has.
+pub proof fn marks_change_no_cut(
+  panel: Panel,
+  outline: Outline,
+  allowances: [Allowance],
+  marks: [Mark],
+  other_marks: [Mark],
+) {
+  claim if Piece(panel, outline, allowances, marks) returns one
+      and Piece(panel, outline, allowances, other_marks) returns other {
+    one.cut == other.cut and one.length == other.length and one.width == other.width
+  }
+}
+
 // Returns twice the area inside the cut, which is a whole number.
 pub fn Piece.double_area(self) -> i128 {
   var total = i128(0)
