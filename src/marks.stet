@@ -61,6 +61,8 @@ pub fn pairs(
       and is_next_within(second_length, part, count, spacing)
   } by {
     middles_are_close(first_length, part, count, spacing)
+
+    // The count is enough for the longer side, so the same holds on both.
     middles_are_close(second_length, part, count, spacing)
   }
 
