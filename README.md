@@ -27,7 +27,7 @@ Panels go end to end in the design's order, unless you ask for more. `check`, `c
 
 **Nesting finds a short layout, and not always the shortest.** It never takes more cloth than going end to end. The search stops after a fixed amount of work, and not at a time, so the same design and options always give the same layout. That's about 2 seconds for a sail of 20 to 200 panels, and 4 to 15 for 1,000. Larger designs nest less tightly. The radial mainsail in test/designs goes from 98.4 m of roll to 28.8 m, or 33.7 m with `--one-way`.
 
-The same panels are held back as without nesting, and take no cloth. A turned panel is turned whole, lettering and all, and no option changes what's drawn on a panel or where. A cut may touch either edge of the roll.
+The same panels are held back as without nesting, and take no cloth. A turned panel is turned whole, lettering and all, and none of these three options changes what's drawn on a panel or where. A cut may touch either edge of the roll.
 
 With `--nest`, the report ends with the saving against going end to end with the same gap, and with the share of the cloth that's inside the cuts, rounded down.
 
@@ -42,6 +42,10 @@ A corner is judged by the two segments that meet there, however short they are. 
 
 ## Marks
 A mark is a stroke that's square to its seam. Going in, it runs 10 mm, or halfway to where it would next meet the panel's sewing line, whichever is less. Going out, it runs across the allowance as far as the cut. But if it would meet the sewing line again on the way, as in a dart, it stops halfway there.
+
+**For closer marks on curved edges,** give `check`, `cut` or `draw` the option `--curve-marks MM`, in any mix with the others. MM may be from 10 to 1000000, with up to three places. A sewn edge that's curved is then marked as though the design's mark spacing were MM, unless the design's is less. An edge is curved if any of its segments is an arc, however slight. An edge of straight segments is straight, even if it bends.
+
+Straight edges keep the design's spacing, **except that a straight edge that's sewn to a curved one gets the closer marks too,** since every mark needs its mate. The option changes no cut, no panel's place and no flag. It's the only one that changes the pen's work on a panel, and with the same MM, that work is the same nested or not. Use the same MM for all of a sail's panels, including any that you cut again, or their marks won't pair up.
 
 ## Numbers and names
 A mark's number is usually 12 mm high, and 28 mm in from the sewing line. It stays there if it's wholly inside the cut, nearer to its own mark than to any other on its panel, and clear of the panel's name, of every other mark's stroke and of every other number's usual place. Each character is taken to be as wide as it's high, and boxes that only touch are clear.
@@ -58,6 +62,7 @@ Names aren't refused or shortened for DXF, whose limit is 255 characters to a li
 Except for the decoder's, these proofs are about runs that don't panic. Each covers one step of the work. That a command hands each step's answer to the next, and exits with the report's code, is only tested.
 
 - **Marks.** For any two lengths, marks come in pairs, at least two of them, each at the same share of both sides. They're in matching order, whether the edges run the same way or opposite ways. Each panel gets its own side of each pair exactly once, and no other marks. A panel's drawing has one stroke for each, followed by that mark's number. The stroke goes 10 mm in, or half of the measured way across the panel if that's less. Finding which way the edges run, finding the point that's so far along an edge, measuring across the panel, a stroke's outer end, and a number's digits and place are only tested.
+- **Closer marks.** With `--curve-marks`, neighboring marks on an edge that has an arc are never more than MM apart along it, and no seam has fewer marks than without. A seam with no arc keeps the design's spacing, and none has more marks than its spacing takes, or else two. A panel's cut, length and width are the same whatever marks it has, so its flags are too. That its place on the roll is the same, and that the report counts the marks that are drawn, are only tested.
 - **Allowances.** Each edge is assigned exactly one: its side of its seam's kind, or else its hem. Links are refused exactly when they name something that doesn't exist, sew an edge twice or sew a hemmed edge. The checked sail keeps that table, and each panel's cut is made once, from its own sewing line and its own row. Moving the outline out by that much, and shaping its corners, is only tested.
 - **Grain.** A panel's cut, sewing line and marks are turned by its own grain angle and slid together, and nothing else is done to them, whatever the roll's width or the options. Laying it on the roll only slides it, or turns it by exactly 180°, and with `--one-way` only slides it. `--roll` changes nothing in the design but that width. The proof gives the turn as a formula in floats, and its accuracy is only tested.
 - **Flags.** A panel is held back exactly when its cutting outline is wider than the roll, or the measured sides of one of its seams differ by more than the tolerance. Once the report is printed, its exit code is 1 if any panel is held back, and 0 if none is. Measuring lines and arcs, and the words that flag a seam or a panel, are only tested.
@@ -69,6 +74,7 @@ Except for the decoder's, these proofs are about runs that don't panic. Each cov
 - The geometry is tested on hand-worked and generated panels: arcs, crossings, allowances, mitres and grain.
 - That a panel is cut the same, to the micrometre, whichever edge is listed first and whichever way round it's drawn, is tested on generated panels. A few mirror images are tested too.
 - That paired marks land together is tested on generated seams of lines and arcs.
+- That `--curve-marks` moves no panel is tested on generated designs, nested and not, and on the mainsail's DXF. test/curve_marks.py checks that it writes the same files as packing 1,000 curved panels again with that spacing, and measures marks 10 mm apart on panels of 100,000 segments.
 - That a stroke stays on its panel and stops short of any other sewing line is tested on generated panels with darts and slots. It's measured on gores in the DXF and the SVG.
 - Where the marks' numbers go, and that they keep clear of each other, of other marks and of the name, is tested on generated panels, and measured in the DXF and the SVG. That a name is inside the cut is tested on generated panels.
 - That the search's layouts pass the check, start at 0 and are short is tested on hand-worked and generated panels. So is that everything on a turned panel turns with it. test/nesting.py measures the gaps, the pieces and the report's figures from the DXF, compares the SVG with it, and holds the time limits: 10 seconds for 200 curved panels, and a minute for 1,000 with one of 100,000 segments.
