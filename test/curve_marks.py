@@ -9,6 +9,7 @@ import sys
 
 sys.dont_write_bytecode = True
 from cutting import read_pieces, write_design
+from nesting import HERE, check_same_piece
 
 
 # Returns the report and the file that the command wrote.
@@ -52,7 +53,26 @@ def check_traced_seams(count):
         assert all(9.99 < abs(one - other) < 10.003 for one, other in zip(sewn, sewn[1:]))
 
 
+# Closer marks move no cut, and a panel has the same ones nested or not.
+def check_nested_mainsail(spacing):
+    def pieces(*options):
+        run("cut", *options)
+        return read_pieces("out")
+
+    pack = [os.environ["PROGRAM"], "pack", f"{HERE}/designs/mainsail.json", "-o", "test.sail"]
+    subprocess.run(pack, check=True)
+    usual, closer = pieces("--nest"), pieces("--nest", "--curve-marks", spacing)
+    for key in ("name", "CUT", "SEW"):
+        assert [piece[key] for piece in closer] == [piece[key] for piece in usual]
+    assert all(set(piece["marks"]) >= set(other["marks"]) for piece, other in zip(closer, usual))
+    assert any(len(piece["marks"]) > len(other["marks"]) for piece, other in zip(closer, usual))
+
+    plain = {piece["name"][0]: piece for piece in pieces("--curve-marks", spacing)}
+    assert any([check_same_piece(piece, plain[piece["name"][0]]) for piece in closer])
+
+
 random.seed(1)
 check_same_as_packed(1000, spacing=150.5)
 check_same_as_packed(3, spacing=10)
 check_traced_seams(100_000)
+check_nested_mainsail("60")

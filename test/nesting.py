@@ -145,33 +145,17 @@ def traced_panel(count):
     return 0, [(40, [(point, 0) for point in points])]
 
 
-# Closer marks move no cut, and a panel has the same ones nested or not.
-def check_closer_marks(spacing):
-    def pieces(*options):
-        run("cut", "test.sail", "-o", "marked.dxf", *options)
-        return read_pieces("marked.dxf")
+if __name__ == "__main__":
+    random.seed(1)
+    run("pack", f"{HERE}/designs/mainsail.json", "-o", "test.sail")
+    assert check_nesting(1370) <= 32_000
+    assert check_nesting(1370, one_way=True) <= 38_000
 
-    usual, closer = pieces("--nest"), pieces("--nest", "--curve-marks", spacing)
-    for key in ("name", "CUT", "SEW"):
-        assert [piece[key] for piece in closer] == [piece[key] for piece in usual]
-    assert all(set(piece["marks"]) >= set(other["marks"]) for piece, other in zip(closer, usual))
-    assert any(len(piece["marks"]) > len(other["marks"]) for piece, other in zip(closer, usual))
+    run("pack", f"{HERE}/../examples/jib.json", "-o", "test.sail")
+    assert check_nesting(914) <= 6500
+    check_nesting(914, gap=1)
 
-    plain = {piece["name"][0]: piece for piece in pieces("--curve-marks", spacing)}
-    assert any([check_same_piece(piece, plain[piece["name"][0]]) for piece in closer])
-
-
-random.seed(1)
-run("pack", f"{HERE}/designs/mainsail.json", "-o", "test.sail")
-assert check_nesting(1370) <= 32_000
-assert check_nesting(1370, one_way=True) <= 38_000
-check_closer_marks("60")
-
-run("pack", f"{HERE}/../examples/jib.json", "-o", "test.sail")
-assert check_nesting(914) <= 6500
-check_nesting(914, gap=1)
-
-write_design(curved_panels(200), [], roll=1370)
-check_nesting(1370)
-write_design([traced_panel(100_000)] + curved_panels(999), [], roll=50_000)
-check_nesting(50_000, gap=5.5, seconds=60)
+    write_design(curved_panels(200), [], roll=1370)
+    check_nesting(1370)
+    write_design([traced_panel(100_000)] + curved_panels(999), [], roll=50_000)
+    check_nesting(50_000, gap=5.5, seconds=60)
