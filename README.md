@@ -59,16 +59,16 @@ A panel's name stands above its grain line, halfway across the panel. It's up to
 Names aren't refused or shortened for DXF, whose limit is 255 characters to a line. There, each character outside ASCII, and each `\`, `%` or `^`, takes seven. So 37 of them are over the limit, and an old reader may refuse the file. A character past U+FFFF, as most emoji are, becomes `?`.
 
 ## What's proved
-Except for the decoder's, these proofs are about runs that don't panic. Each covers one step of the work. That a command hands each step's answer to the next, and exits with the report's code, is only tested.
+Each proof covers one step of the work, and all but the last are about runs that don't panic. Three things that they rely on are only tested: that a command passes on its options and each step's answer, that lines and arcs are measured rightly, and that the shapes are written rightly as DXF. Nothing is proved of the SVG.
 
-- **Marks.** For any two lengths, marks come in pairs, at least two of them, each at the same share of both sides. They're in matching order, whether the edges run the same way or opposite ways. Each panel gets its own side of each pair exactly once, and no other marks. A panel's drawing has one stroke for each, followed by that mark's number. The stroke goes 10 mm in, or half of the measured way across the panel if that's less. Finding which way the edges run, finding the point that's so far along an edge, measuring across the panel, a stroke's outer end, and a number's digits and place are only tested.
-- **Closer marks.** With `--curve-marks`, neighboring marks on an edge that has an arc are never more than MM apart along it, and no seam has fewer marks than without. A seam with no arc keeps the design's spacing, and none has more marks than its spacing takes, or else two. A panel's cut, length and width are the same whatever marks it has, so its flags are too. That its place on the roll is the same, and that the report counts the marks that are drawn, are only tested.
-- **Allowances.** Each edge is assigned exactly one: its side of its seam's kind, or else its hem. Links are refused exactly when they name something that doesn't exist, sew an edge twice or sew a hemmed edge. The checked sail keeps that table, and each panel's cut is made once, from its own sewing line and its own row. Moving the outline out by that much, and shaping its corners, is only tested.
-- **Grain.** A panel's cut, sewing line and marks are turned by its own grain angle and slid together, and nothing else is done to them, whatever the roll's width or the options. Laying it on the roll only slides it, or turns it by exactly 180°, and with `--one-way` only slides it. `--roll` changes nothing in the design but that width. The proof gives the turn as a formula in floats, and its accuracy is only tested.
-- **Flags.** A panel is held back exactly when its cutting outline is wider than the roll, or the measured sides of one of its seams differ by more than the tolerance. Once the report is printed, its exit code is 1 if any panel is held back, and 0 if none is. Measuring lines and arcs, and the words that flag a seam or a panel, are only tested.
-- **The roll.** In the layout, no cut leaves the side of the roll or starts before 0, no two are closer than the gap or one inside the other, and none ends further along than going end to end would take. For a nested layout, that's because **the search's answer is checked on every run,** in whole numbers, and the panels go end to end if it fails. The check is proved to miss no pair of panels, and no pair of their sides. Its measuring of two sides, and its test for a point inside a cut, are only tested.
-- **The cutting file.** Its writer draws each panel that isn't held back once, at its place in the layout, and draws no others. They come in the order in which they start, and in the design's order on a tie. The knife's path is the panel's outline at that place, and comes after its pen work. A mark's number is turned just when its panel is. Writing those shapes as DXF is only tested.
-- **Files.** No bytes can make the design file's decoder panic, and it accepts nothing with a wrong checksum.
+- **Marks.** Both sides of a seam get the same number of marks, at least two. Paired marks are the same share of the way along each side, and in matching order, whether the edges run the same way or opposite ways. Each panel gets its own mark of each pair exactly once, and no others. Each mark is drawn as one stroke and one number. The stroke goes 10 mm in, or halfway across the panel if that's less. Only tested: finding which way the edges run, finding the point that's so far along an edge, measuring across the panel, where a stroke's outer end is, and a number's digits and place.
+- **Closer marks.** With `--curve-marks`, neighboring marks on an edge that has an arc are never more than MM apart along it, and no seam has fewer marks than without. A seam with no arc keeps the design's spacing. Beyond its first two marks, a seam has no more than its spacing needs. Marks change no panel's cut, size or flags. Only tested: that they move no panel on the roll, and that the report counts the marks that are drawn.
+- **Allowances.** Each edge is given exactly one allowance: the one for its side of its seam, or else its hem. Each panel's cut is worked out once, from its own sewing line and its own allowances. A seam is refused exactly when it names something that doesn't exist, sews an edge twice or sews a hemmed edge. Only tested: that the cut really is that far from the sewing line, and the shape of its corners.
+- **Grain.** A panel's cut, sewing line and marks are turned together by its own grain angle, whatever the roll's width or the options. Laying the cut on the roll then only slides it, or turns it by exactly 180°, and with `--one-way` only slides it. `--roll` changes nothing in the design but the roll's width. Only tested: how accurate the turn to the grain is, since it's worked in floating point.
+- **Flags.** A panel is held back exactly when its cut is wider than the roll, or the sides of one of its seams differ by more than the tolerance. The report's exit code is 1 if any panel is held back, and 0 if none is. Only tested: that the command exits with that code, and the words that flag a seam or a panel.
+- **The roll.** No cut leaves the side of the roll or starts before 0, no two are closer than the gap or one inside the other, and the layout is no longer than going end to end. With `--nest`, that's because **the search's answer is checked on every run,** and the panels go end to end if it fails. The check is proved to miss no pair of panels. Only tested: how it lists a cut's sides, measures between two of them, and tells whether one cut is inside another.
+- **The cutting file.** Each panel that isn't held back is drawn once, and no others are. They come in the order in which they start along the roll, and in the design's order on a tie. The knife follows the panel's cut, at its place in the layout, after the pen's work on that panel. A mark's number is turned exactly when its panel is. Only tested: that the sewing line, the grain line and the name are drawn, and are moved and turned with their panel.
+- **Files.** No bytes can make the reading of a design file panic, and no file with a wrong checksum is accepted. The checks of outlines and seams come after that, and aren't proved never to panic.
 
 ## What's only tested, or checked at run time
 - The geometry is tested on hand-worked and generated panels: arcs, crossings, allowances, mitres and grain.
@@ -80,4 +80,4 @@ Except for the decoder's, these proofs are about runs that don't panic. Each cov
 - That the search's layouts pass the check, start at 0 and are short is tested on hand-worked and generated panels. So is that everything on a turned panel turns with it. test/nesting.py measures the gaps, the pieces and the report's figures from the DXF, compares the SVG with it, and holds the time limits: 10 seconds for 200 curved panels, and a minute for 1,000 with one of 100,000 segments.
 - The report, the DXF and the SVG are tested, and so is every flag in them, on generated designs. test/cutting.py writes its own designs and measures the DXF, with 1,000 panels, with 100,000 segments in one panel, with 80,000 marks 10 mm apart, and at the format's largest coordinates. No real cutter or CAD program has read the DXF.
 - A design reads back as it was written, and an output is whole or absent after a crash. Both are tested.
-- Every save first checks that the output isn't the input. Arithmetic outside the decoder is checked for overflow as it runs.
+- Every save first checks that the output isn't the input. Arithmetic after the design file has been read is checked for overflow as it runs.
