@@ -41,3 +41,46 @@ README.md, NOTES.md or FORMAT.md names each of these, and each could hurt a user
 - 1,000 nested designs, for gaps and the roll's edges. In 240 more, `check` agreed with `cut`, and `--curve-marks` moved no cut.
 - Up to 10,000 nested panels, and panels of 100,000 segments with marks 10 mm apart. The slowest took 14 seconds.
 - The jib cut short at every byte, and 4,000 altered copies with right checksums. The design as its own output, through a hard link, standard input and standard output. Pipes, a full standard output, odd names, and odd values of MM.
+
+## 2027-01-09, a second review, at 7cabcf8
+This one looks where the first didn't. The code is the same, so the two bugs above are still open. Both new bugs are small, and neither changes a cut.
+
+### Bugs
+**1. A long name on a narrow panel is drawn below the smallest size, though there's room for more.** This is a 20 mm strip that lies across the roll, with a 12 mm hem:
+
+    {"name": "t", "roll_width": 914, "tolerance": 1, "mark_spacing": 500, "panels": [
+      {"name": "Mainsail batten pocket 3, port side, closing strip", "grain": 0, "edges": [
+        {"name": "all", "hem": 12, "segments": [
+          {"x": 0, "y": 0}, {"x": 20, "y": 0}, {"x": 20, "y": 800}, {"x": 0, "y": 800}]}]}]}
+
+- Right: the name is at least 0.5 mm high. README.md says that a name is made smaller until it's inside the cut, down to that size. The cut is 44 mm long, so these 50 characters fit at over 0.8 mm.
+- Seen: exit code 0, and a name 0.384 mm high. A 10 mm strip with 30 characters gets 0.312 mm. On a 0.2 mm sliver with the same hem and 255 characters, the DXF has a text height of 0.
+
+**2. At the point of a dart that tapers smoothly to nothing, a pair's numbers are 0.5 mm high and on top of each other.** This dart is 1 m long and 10 mm wide at its mouth. Cut it with `--curve-marks 20`:
+
+    {"name": "t", "roll_width": 914, "tolerance": 1, "mark_spacing": 500,
+     "kinds": [{"name": "dart", "first": 12, "second": 12}],
+     "panels": [{"name": "foot", "grain": 0, "edges": [
+       {"name": "rest", "hem": 12, "segments": [{"x": 2000, "y": 405}, {"x": 2000, "y": 800},
+         {"x": 0, "y": 800}, {"x": 0, "y": 0}, {"x": 2000, "y": 0}]},
+       {"name": "in", "segments": [{"x": 2000, "y": 395, "bow": -1.25}]},
+       {"name": "out", "segments": [{"x": 1000, "y": 400, "bow": -1.25}]}]}],
+     "seams": [{"kind": "dart", "first": ["foot", "in"], "second": ["foot", "out"]}]}
+
+- Right: the two numbers `1-51` can be read, and are clear of each other. NOTES.md's rule 11 says so wherever there's room, and there's bare cloth all around the point. With bows of -1.2, they're 12 mm high and apart.
+- Seen: exit code 0, and both are 0.5 mm high at (1021.805, 412), under their marks' strokes. It's the same for the last pair with `--curve-marks 10` and 15, but not with 25. The dart's two sides are under a micrometre apart there.
+
+### For the owner to decide
+The documents allow each of these, or can be read that way, and each could hurt a user. I saw them all.
+- **A rounded corner can lose most of its own wider hem, with no flag.** Take a 1,000 by 600 mm panel with a 12 mm hem. Round one corner to a radius of 50 as an edge of its own, from (950, 0) to (1000, 50) with a bow of -14.645, and give that edge a hem of 40. The cut is a plain rectangle, and that hem is 12 mm at its ends, 22 a third of the way along and 38 at most. The outline is smooth there, but it's mitred. With a radius of 90, or 1 mm of straight at each end of that edge, the cut steps and the hem is whole. An 80 mm hem is lost in the same way at a radius of 140. README.md says that edges nearly in line step "however short the wider edge is", so a reader may expect a step.
+- **A slot's hem can pass through the panel, stand out on its far side, and hold it back.** A 2,000 by 890 mm panel with a 12 mm hem fits a 914 roll. Give it a slot from x = 1700 to its end, between y = 865 and 875, with a hem of 40 on the slot's lower side and its end. It's then too wide by 3 mm, for cloth that lies beyond the top edge's hem and can't be folded into the slot. Rule 7 could be read against this.
+- **A fine, curved dart can be refused as crossing itself, though its arcs don't cross.** One side runs from (1000, 399) to (500, 400) with a bow of 19.75, and the other goes on to (1000, 401) with a bow of -20.25. They're only 0.02 mm apart 50 mm from the point, and the message gives no hint of that.
+- **Only the input is protected from `-o`.** `cut jib.sail -o jib.json` replaces the JSON source with a DXF, and `-o other.sail` replaces another design, both with exit code 0. `pack` also exits with 0 when it replaces a good design with one whose outline crosses itself.
+
+### Tried, with nothing else found
+- About 12,000 generated panels, notched, stepped or spiky, with hems from 0 to 150 mm and slots as wide as their hems. Each was also drawn backward, mirrored and turned. No cut differed, crossed itself or entered its panel, and no straight edge was short of its allowance away from its corners.
+- 8,000 such panels sewn to their mirror images along edges that bend, for marks' strokes and numbers, and 4,000 darts of arcs with `--curve-marks`.
+- About 2,500 nested designs of such panels, many on a roll exactly as wide as the widest. The search's answer never failed its check, which would have sent them end to end without a word.
+- 1,000 nested discs, combs, crescents or bias strips, and staircase or noisy edges of up to 80,000 segments with hems of up to 300 mm. The slowest took 18 seconds, with four running at once.
+- Twelve runs at once, from two builds, wrote the same nested file, and left a shared output whole. Links as input and output, a write that hits the file size limit, and one design appended to another.
+- Names that look like XML or DXF codes, the SVG's bounds with panels held back, and JSON with repeated or misspelled fields, or odd numbers.
