@@ -191,6 +191,20 @@ test "a panel that fills the cloth is held back from a roll that's any narrower"
   })
 }
 
+test "a rounded corner keeps its wider hem" with scenarios {
+  with_design("rounded", () => {
+    row = run_command("cut design.sail -o a.dxf").stdout.lines()[3].words().list()
+    expect [row[2], row[3]].map(size => size.to_float()?.round()) == [some(1052.0), some(652.0)]
+  })
+}
+
+test "a tab's hem steps out, and a small fillet's is mitred" with scenarios {
+  with_design("oddments", () => {
+    expect run_command("cut design.sail --curve-marks 20 -o a.dxf")
+      == CommandResult { stdout: design_file("oddments.out") }
+  })
+}
+
 test "cut numbers every mark of panels that come to a point" with scenarios {
   with_design("gores", () => {
     expect run_command("cut design.sail -o a.dxf")
