@@ -1,3 +1,4 @@
+import math { pi }
 import vectors { vec2 }
 import ./design { Edge, Panel, Segment }
 import ./samples { at_mm, encloses, mm, panel_of, rectangle }
@@ -258,6 +259,41 @@ test "at any outside corner, the wider allowance ends on the narrower one's line
   } else if run_on > F64(2 * wide) + slack {
     expect corners.has(Point { x: 0, y: -narrow })
     expect corners.any(corner => (corner.vector() - edge.at(0.0, F64(wide))).length() < slack)
+  }
+}
+
+type Tilt = Int where 0 <= it <= 30
+type Reach = Int where 2 <= it <= 150
+
+// The wider edge leaves the origin, and has turned to go straight up by the time it's `reach` long.
+// It does so along an arc, or at a corner of its own.
+test "however the wider edge goes on, its first 10 mm decide whether its allowance is kept" (
+  tilt: Tilt,
+  reach: Reach,
+  is_rounded: Bool,
+  narrow_mm: Millimetres,
+  extra_mm: Millimetres,
+  is_mirrored: Bool,
+) {
+  (narrow, wide) = (F64(narrow_mm * mm), F64((narrow_mm + 4 + 4 * extra_mm) * mm))
+  (angle, length) = ((F64(tilt) + 0.5).to_radians(), F64(reach * mm))
+  edge = TrueEdge { angle, bend: if is_rounded { (pi / 2.0 - angle) / length } else { 0.0 } }
+  end = edge.at(length, 0.0)
+  var panel = traced_panel([[vec2(-500_000.0, 0.0)], [vec2(0.0, 0.0), end], [vec2(end.x, 5e5)]])
+  panel.edges[1].segments[0].bow = -point.nearest((edge.at(length / 2.0, 0.0) - end / 2.0).length())
+  outline = Outline(if is_mirrored { mirrored(panel) } else { panel })
+  corners = cutting_line(outline, [point.nearest(narrow), point.nearest(wide), 0])
+    .map(corner => if is_mirrored { Point { ..corner, x: -corner.x } } else { corner })
+
+  lead = edge.at(min(length, 10_000.0), 0.0) + vec2(0.0, max(0.0, 10_000.0 - length))
+  run_on = (wide * lead.length() - narrow * lead.x) / lead.y
+  if run_on > 2.005 * wide {
+    for share in [0.1, 0.5, 0.9] {
+      probe = edge.at(share * length, wide - 100.0)
+      expect encloses(corners, probe.x, probe.y)
+    }
+  } else if run_on < 1.995 * wide {
+    expect corners.map(corner => corner.y).min() == -point.nearest(narrow)
   }
 }
 
