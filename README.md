@@ -38,7 +38,9 @@ Outside corners are mitred: the two cutting lines meet where they cross, and a w
 
 Where the allowance changes along a straight side, the cut steps, at whatever angle that side is drawn.
 
-A corner is judged by the two segments that meet there, however short they are. **So a wide hem that starts just before a corner of its own edge can lose that stretch to a mitre,** if the outline turns at all where the hem starts. To keep the stretch, make it an edge of its own.
+A corner is judged by the two segments that meet there, however short they are. But **an outside corner also steps if it would step were the wider edge a long straight line,** from that corner through its own point 10 mm along, or its end if it's shorter. So a corner that's rounded with a 40 mm hem, between hems of 12, steps at a radius of 14 mm or more, and is mitred at 13.
+
+**That's the limit: a wide hem that turns away within its first 10 mm can still lose that stretch to a mitre, with no flag.** To keep a straight stretch that's so short, make it an edge of its own.
 
 ## Marks
 A mark is a stroke that's square to its seam. Going in, it runs 10 mm, or halfway to where it would next meet the panel's sewing line, whichever is less. Going out, it runs across the allowance as far as the cut. But if it would meet the sewing line again on the way, as in a dart, it stops halfway there.

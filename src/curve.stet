@@ -21,6 +21,8 @@ pub fn Curve.new(from: Point, to: Point, bow: Int) -> Curve fails Flaw {
   Curve { from, to, bow }
 }
 
+pub fn Curve.reversed(self) -> Curve { Curve { from: @to, to: @from, bow: -@bow } }
+
 fn Curve.chord(self) -> F64 { @to.minus(@from).vector().length() }
 
 // The angle from the chord to the curve at its start, which is half of the angle that it spans.
@@ -31,10 +33,13 @@ pub fn Curve.length(self) -> F64 {
 }
 
 // Returns the point that's this fraction of the way along the curve.
-pub fn Curve.point_at(self, fraction: F64) -> Point {
+pub fn Curve.point_at(self, fraction: F64) -> Point { @from.moved(@step_to(fraction)) }
+
+// Returns the way from the curve's start to that point, before it's rounded.
+pub fn Curve.step_to(self, fraction: F64) -> Vector {
   angle = @half_angle()
   share = if @bow == 0 { fraction } else { (angle * fraction).sin() / angle.sin() }
-  @from.moved(rotated(@to.minus(@from).vector(), angle * (1.0 - fraction)) * share)
+  rotated(@to.minus(@from).vector(), angle * (1.0 - fraction)) * share
 }
 
 // Returns the unit tangent that's this fraction of the way along the curve.
@@ -46,7 +51,7 @@ pub fn Curve.heading_at(self, fraction: F64) -> Vector {
 pub fn Curve.flattened(self) -> List<Point> {
   // An arc is always worked from the same end, so that it's rounded alike however it was drawn.
   if @bow != 0 and (@to.x, @to.y) < (@from.x, @from.y) {
-    backward = Curve { from: @to, to: @from, bow: -@bow }.flattened()
+    backward = @reversed().flattened()
     return [@from] + backward[1..].reversed()
   }
 

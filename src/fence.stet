@@ -33,6 +33,14 @@ pub fn Fence.is_approached_by(self, from: Point, to: Point) -> Bool {
   @excess(to) < @excess(from) and @reaches(@run_to_line(from, to))
 }
 
+// Whether a straight edge that left the corner along `lead`, with this allowance, would start out
+// beyond the fence and not get back to it within its limit.
+pub fn Fence.is_missed_by(self, lead: Vector, allowance: F64) -> Bool {
+  unit = lead / lead.length()
+  (sine, cosine) = (-unit.dot(@outward), unit.dot(@heading))
+  allowance * cosine > @width and allowance - @width * cosine > (@limit + rounding) * sine
+}
+
 // Returns two positions in a path, between which its ears can be cut off. The second is before the
 // first ear that goes past the limit, or doesn't come back.
 pub fn Fence.ears_in(self, path: [Point]) -> (Int, Int) {

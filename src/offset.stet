@@ -12,6 +12,9 @@ import ./point { Point, Vector, direction, right_of, rounding }
 // A corner's patch runs on past each strip by at most this many times the wider allowance.
 const miter_limit = 2.0
 
+// How far along the wider edge a corner looks, to tell whether it's nearly in line. In micrometres.
+const lead_length = 10_000.0
+
 type Strip { line: Line, edge: Int, heading: Vector, width: F64 }
 
 // `rim` is the way from one strip's outer side to the next one's. At an inside corner, `wedge` is a
@@ -30,7 +33,7 @@ pub fn cutting_line(outline: Outline, allowances: [Allowance]) -> List<Point> {
 
   var joints =
     List.filled_by(strips.size, at => joint_between(strips[at], strips[(at + 1) % strips.size]))
-  for at in unequal_corners(strips) { cut_off_ears(edit joints, strips, at) }
+  for at in unequal_corners(strips) { cut_off_ears(edit joints, outline, strips, at) }
 
   rim = ring_through(joints.flat_map(joint => joint.rim))
   boundary.around(rim + joints.flat_map(joint => ring_through(joint.wedge)))
@@ -122,9 +125,14 @@ fn unequal_corners(strips: [Strip]) -> List<Int> {
 
 // Ends the wider allowance on the narrower one's line, at the outside corner after strip `at`. An
 // ear that's too long to cut off is left as a step.
-fn cut_off_ears(edit joints: [Joint], strips: [Strip], at: Int) {
+fn cut_off_ears(edit joints: [Joint], outline: Outline, strips: [Strip], at: Int) {
   (before, after) = (strips[at], strips[(at + 1) % strips.size])
-  (narrow, way) = if before.width < after.width { (before, 1) } else { (after, -1) }
+  (narrow, wide, way) = if before.width < after.width {
+    (before, after, 1)
+  } else {
+    (after, before, -1)
+  }
+
   fence = Fence {
     corner: before.line.to,
     heading: narrow.heading * F64(way),
@@ -132,6 +140,9 @@ fn cut_off_ears(edit joints: [Joint], strips: [Strip], at: Int) {
     width: narrow.width,
     limit: miter_limit * max(before.width, after.width),
   }
+
+  // An edge that sets out nearly in line steps, however soon it turns away.
+  if fence.is_missed_by(outline.lead(wide.edge, fence.corner, lead_length), wide.width) { return }
 
   // The path follows the rim away from the corner. `owners` has each point's position in `near`.
   near = joints_near(fence, joints, strips, at, way)

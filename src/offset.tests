@@ -213,6 +213,20 @@ fn TrueEdge.at(self, along: F64, out: F64) -> Vector {
   vec2(middle.cos(), middle.sin()) * chord + vec2(end.sin(), -end.cos()) * out
 }
 
+// This follows the edge's true cutting line to the narrower one's. It starts a little before the
+// corner, which is where the crossing is if the turn is nearly square. Past `length`, the edge is
+// taken to go straight up.
+fn TrueEdge.run_to_crossing(self, length: F64, narrow: F64, wide: F64) -> F64 {
+  var along = -wide
+  while along < length and @at(along, wide).y < -narrow { along += 20.0 }
+  if along < length { @at(along, wide).x } else { @at(length, 0.0).x + wide }
+}
+
+// Returns the same for a long straight edge through `lead`.
+fn run_to_straight(lead: Vector, narrow: F64, wide: F64) -> F64 {
+  (wide * lead.length() - narrow * lead.x) / lead.y
+}
+
 type Degrees = Int where 8 <= it <= 85
 type Millimetres = Int where 0 <= it <= 20
 
@@ -244,22 +258,27 @@ test "at any outside corner, the wider allowance ends on the narrower one's line
   corners = cutting_line(outline, [narrow, wide, wide, narrow])
     .map(corner => if is_mirrored { Point { ..corner, x: -corner.x } } else { corner })
 
-  // This follows the wider edge's true cutting line to the crossing. It starts a little before the
-  // corner, which is where the crossing is if the turn is nearly square.
-  var along = -F64(wide)
-  while along < length and edge.at(along, F64(wide)).y < -F64(narrow) { along += 20.0 }
-  run_on = edge.at(along, F64(wide)).x
+  run_on = edge.run_to_crossing(length, F64(narrow), F64(wide))
+  longer_run = max(run_on, run_to_straight(edge.at(10_000.0, 0.0), F64(narrow), F64(wide)))
 
   // The program follows short lines in place of an arc, which moves the crossing a little.
   slack = 600.0
   lowest = corners.map(corner => corner.y).min() else panic("it has corners")
-  if run_on < F64(2 * wide) - slack {
+  if longer_run < F64(2 * wide) - slack {
     expect lowest == -narrow
     expect corners.any(corner => corner.y == -narrow and F64(corner.x).is_near(run_on, slack))
-  } else if run_on > F64(2 * wide) + slack {
+  } else if longer_run > F64(2 * wide) + slack {
     expect corners.has(Point { x: 0, y: -narrow })
     expect corners.any(corner => (corner.vector() - edge.at(0.0, F64(wide))).length() < slack)
   }
+}
+
+test "a rounded corner steps from a radius of 14 mm, as README.md says" {
+  (radius, bow, lowest) = each((13, -3808, -12), (14, -4101, -40))
+  var panel = panel_of("p", [(0, 0, 0), (500 - radius, 0, 0), (500, radius, 0), (500, 500, 0)])
+  panel.edges[1].segments[0].bow = bow
+  depth = cut(panel, [12, 40, 12, 12]).map(corner => corner.y).min() else panic("it has corners")
+  expect (depth - lowest * mm).abs() < 100
 }
 
 type Tilt = Int where 0 <= it <= 30
@@ -286,13 +305,14 @@ test "however the wider edge goes on, its first 10 mm decide whether its allowan
     .map(corner => if is_mirrored { Point { ..corner, x: -corner.x } } else { corner })
 
   lead = edge.at(min(length, 10_000.0), 0.0) + vec2(0.0, max(0.0, 10_000.0 - length))
-  run_on = (wide * lead.length() - narrow * lead.x) / lead.y
+  run_on = run_to_straight(lead, narrow, wide)
   if run_on > 2.005 * wide {
     for share in [0.1, 0.5, 0.9] {
       probe = edge.at(share * length, wide - 100.0)
       expect encloses(corners, probe.x, probe.y)
     }
-  } else if run_on < 1.995 * wide {
+  } else if run_on < 1.995 * wide
+      and edge.run_to_crossing(length, narrow, wide) < 2.0 * wide - 600.0 {
     expect corners.map(corner => corner.y).min() == -point.nearest(narrow)
   }
 }

@@ -85,6 +85,23 @@ pub fn Outline.length(self, edge: Int) -> Size {
   nearest(ends[ends.size - 1])
 }
 
+// Returns the way from one end of an edge to its point that's this far along, or to its other end
+// if it's shorter. It's worked from that end, so that it's the same however the edge was drawn.
+pub fn Outline.lead(self, edge: Int, corner: Point, distance: F64) -> Vector {
+  drawn = @edges[edge].curves
+  curves = if drawn[0].from == corner { drawn } else { drawn.reversed().map(Curve.reversed) }
+  var left = distance
+  for curve in curves {
+    if left < curve.length() {
+      return curve.from.minus(corner).vector() + curve.step_to(left / curve.length())
+    }
+
+    left -= curve.length()
+  }
+
+  curves[curves.size - 1].to.minus(corner).vector()
+}
+
 // A point on the sewing line, and the unit vector that leaves the panel there.
 pub data Spot { point: Point, outward: Vector }
 

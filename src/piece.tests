@@ -136,7 +136,7 @@ test "a hem that starts partway along a straight side is kept when that side is 
 }
 
 // The outline turns by 0.1 degrees where the hem starts, 60 mm before the corner.
-test "a hem's short first stretch is lost to a mitre, unless it's an edge of its own" {
+test "a hem's short first stretch is kept, whether or not it's an edge of its own" {
   (start, corner) = (Segment { x: 940 * mm, y: 0 }, Segment { x: 1000 * mm, y: 105 })
   foot = Edge { name: "foot", hem: 12 * mm, segments: [drawn_at(0, 0, 0)] }
   rest = Edge {
@@ -146,7 +146,7 @@ test "a hem's short first stretch is lost to a mitre, unless it's an edge of its
   }
 
   hem = Edge { name: "leech", hem: 80 * mm, segments: [start, corner] }
-  expect hemmed_piece(Panel { name: "p", grain: 0, edges: [foot, hem, rest] }).width == 424 * mm
+  expect hemmed_piece(Panel { name: "p", grain: 0, edges: [foot, hem, rest] }).width == 492 * mm
 
   (stretch, leech) = (Edge { ..hem, segments: [start] }, Edge { ..hem, segments: [corner] })
   expect hemmed_piece(Panel { name: "p", grain: 0, edges: [foot, stretch, leech, rest] }).width
