@@ -1,7 +1,7 @@
 # Notes
 
 ## Open questions
-- **With `--curve-marks`, what does a straight edge get when it's sewn to a curved one?** The ticket gives the curved edge closer marks and the straight edge the design's, but rule 1 gives both sides the same number. Taken as closer marks on both, which keeps rules 1 and 15. So that straight edge has more marks than the ticket says. The other way to keep rule 1 is the design's spacing on both, which would break rule 15.
+None.
 
 ## Rules that must always hold
 1. Both sides of a seam get the same number of marks, in matching order, even when the edges run opposite ways.
@@ -27,7 +27,7 @@
 - Every panel is drawn as seen from the same side of the sail, clockwise or not. That decides which ends of two joined edges meet.
 - A panel that's too wide, and both panels of a seam that doesn't match, are left out of the cutting file. The others are written.
 - A seam is divided into the fewest equal parts, at least two, that are no longer than the mark spacing on its longer side. Each part is marked at its middle, and marks are numbered from the start of the seam's first edge.
-- With `--curve-marks MM`, a seam with an arc in either of its edges, however slight, is marked as though the mark spacing were MM, if that's less than the design's. An edge of straight segments is straight, even if it bends.
+- With `--curve-marks MM`, a seam with an arc in either of its edges, however slight, is marked as though the mark spacing were MM, if that's less than the design's. An edge of straight segments is straight, even if it bends. So a straight edge that's sewn to a curved one gets the closer marks too.
 - A seam that differs by exactly the tolerance matches, and a panel that's exactly as wide as the roll fits.
 - Lengths follow the true arcs. The cutting file has short lines in their place, and a panel's width is measured on those. The sewing line strays by at most about 0.01 mm. The cut can stray by some tenths of a millimetre, at an arc's mitre or around a tight arc with a wide allowance.
 - A sharp tip is cut off where it would run on for more than twice the wider allowance.
