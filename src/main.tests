@@ -490,6 +490,22 @@ test "an output never replaces the input" with scenarios {
   })
 }
 
+test "a slip after -o destroys no source and no design" with scenarios {
+  with_jib(() => {
+    write_file("other.json", "\n  " + design_file("rounded.json"))
+    expect run_command("pack other.json -o other.sail") == CommandResult {}
+    (command, out) = each(
+      ("cut jib.sail", "other.json"),
+      ("pack jib.json", "other.json"),
+      ("draw jib.sail", "other.sail"),
+    )
+    before = read_file_bytes(out)
+    outcome = run_command("{command} -o {out}")
+    expect outcome.exit_code == 2 and outcome.stdout == "" and outcome.stderr.contains("overwrite")
+    expect read_file_bytes(out) == before
+  })
+}
+
 test "whatever fails, an output is whole or absent" with scenarios {
   with_jib(() => check_all_or_nothing(each("pack jib.json -o new", "cut jib.sail -o new")))
 }
