@@ -506,6 +506,76 @@ test "a slip after -o destroys no source and no design" with scenarios {
   })
 }
 
+table Writer | line: Str {
+  pack       | "pack small.json"
+  cut        | "cut small.sail"
+  draw       | "draw small.sail"
+}
+
+// `template` is how an ASCII character is written, with `?` in its place.
+table Writing | mark: [u8]         | template: [u8] {
+  plain       | []                 | ['?']
+  utf8        | [0xEF, 0xBB, 0xBF] | ['?']
+  utf16_le    | [0xFF, 0xFE]       | ['?', 0]
+  utf16_be    | [0xFE, 0xFF]       | [0, '?']
+  utf32_le    | [0xFF, 0xFE, 0, 0] | ['?', 0, 0, 0]
+  utf32_be    | [0, 0, 0xFE, 0xFF] | [0, 0, 0, '?']
+}
+
+table Start | text: Str {
+  brace     | "\{"
+  object    | "\{\"name\": "
+  magic     | "SAIL"
+  design    | "SAILS \{"
+  near      | "SAI"
+  list      | "[\{"
+  dxf       | "999\n\{"
+  nothing   | ""
+}
+
+// Runs a command whose output is already there, and checks that it's either kept or replaced.
+fn check_overwrite(writer: Writer, out: Str, older: [u8], is_kept: Bool) {
+  scenarios.run(main, autostart: false, () => {
+    write_file("small.json", design_file("rounded.json"))
+    expect run_command("pack small.json -o small.sail") == CommandResult {}
+    fresh = run_command("{writer.line} -o fresh")
+    write_file(out, older)
+    outcome = run_command("{writer.line} -o {out}")
+    if is_kept {
+      expect outcome.exit_code == 2 and outcome.stdout == ""
+      expect outcome.stderr.contains("overwrite") and read_file_bytes(out) == older
+    } else {
+      expect outcome == fresh and read_file_bytes(out) == read_file_bytes("fresh")
+    }
+  })
+}
+
+type Blank = Int where 0 <= it <= 3
+type Ending = Int where 0 <= it <= 2
+
+test "whatever its name, a source is never replaced, and a design only by pack" (
+  writer: Writer,
+  writing: Writing?,
+  blanks: List<Blank>,
+  start: Start,
+  ending: Ending,
+) with scenarios {
+  text = blanks.map(blank => [" ", "\t", "\n", "\r"][blank]).join("") + start.text
+  form = writing else Writing.plain
+  older = concat([form.mark, text.bytes.flat_map(byte => form.template.replace("?", [byte]))])
+  is_kept = start is :brace | :object or (older.starts_with("SAIL") and writer != :pack)
+  check_overwrite(writer, ["a.json", "a.sail", "a.dxf"][ending], older, is_kept)
+}
+
+test "a design, or a source after any amount of white space, is known by how it begins"
+    with scenarios {
+  writer = each(Writer.all)
+  check_overwrite(writer, "a", "SAIL", writer != :pack)
+  check_overwrite(writer, "a", " SAIL", false)
+  check_overwrite(writer, "a", " ".repeat(100_000) + "\{", true)
+  check_overwrite(writer, "a", " ".repeat(100_000) + "x\{", false)
+}
+
 test "whatever fails, an output is whole or absent" with scenarios {
   with_jib(() => check_all_or_nothing(each("pack jib.json -o new", "cut jib.sail -o new")))
 }
