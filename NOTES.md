@@ -9,7 +9,7 @@ None.
 3. A panel is never turned off its grain to make it fit. Nesting may turn it end for end, but not with `--one-way`, and never flips it over.
 4. No two cuts are closer than the gap, none leaves the roll or is inside another, and each panel that isn't held back is cut exactly once. A panel that's left out is always flagged.
 5. A seam whose sides differ by more than the tolerance is always flagged.
-6. A damaged design is refused, and a design is never overwritten by its own output.
+6. A damaged design is refused. No command replaces its own input or a JSON source, and only `pack` replaces a design.
 7. A panel is never held back for cloth beyond its mitred allowances.
 8. Once a panel is cut out, its name is on it, and so is each mark's number, by that mark, wherever there's room for the smallest size.
 9. A panel is cut the same whichever edge is listed first, and whichever way round it's drawn.
@@ -44,3 +44,4 @@ None.
 - The strokes of two marks that face each other each stop halfway, and leave no gap. Across a gore's point or a dart, they look like one line through both sewing lines.
 - A design is refused if it has no panels, two panels with one name, an outline that crosses or touches itself, a segment with no length, or an arc of more than a half circle.
 - `pack` checks only ranges and names. Outlines and links are checked by the other commands.
+- A source's byte order mark may be that of UTF-8, UTF-16 or UTF-32, though `pack` reads only UTF-8. An output file that exists and can't be read is refused, since it might be a source.

@@ -14,6 +14,8 @@ Lengths are in millimetres, and `--roll` replaces the design's roll width. The e
 
 **A refused design writes nothing, and leaves any older output of that name as it was,** so check the exit code before you cut from that file. Otherwise the output is replaced, even if every panel is held back.
 
+**No command replaces a JSON source, and only `pack` replaces a design.** That goes by a file's contents, and not its name: a source begins with `{`, after any byte order mark and white space, and a design begins with `SAIL`. The command then exits with 2, prints no report and leaves the file as it was.
+
 [FORMAT.md](FORMAT.md) describes the design file and the DXF, and [NOTES.md](NOTES.md) has the open questions and the smaller rules.
 
 ## Nesting

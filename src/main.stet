@@ -6,13 +6,14 @@ import ./design { Design }
 import ./design_reader
 import ./design_writer
 import ./dxf
+import ./file_kind { Kind }
 import ./plan { Entry, Rules }
 import ./report
 import ./sail { Invalid, Sail }
 import ./source
 import ./svg
 
-// Every file is written by the one function that protects the input.
+// Every file is written by the one function that protects the input, sources and designs.
 claim never uses files except [files.read, save_output]
 
 // Checks the seams of a sail design, and writes its cutting file.
@@ -76,6 +77,12 @@ fn main() -> u8 {
 }
 
 fn run(command: Command) -> u8 {
+  // No command replaces a JSON source, and only pack replaces a design.
+  claim before io.save(saved, _, _) {
+    last kind_at(saved) returned Kind.other
+      or (command is :pack(_, _) and last kind_at(saved) returned Kind.design)
+  }
+
   match command {
     :check(file, options) => {
       sail = load(file, options.roll)
@@ -111,7 +118,7 @@ fn write_plan(
   sail = load(file, options.roll)
   rules = rules_of(options.gap, options.nest, options.one_way, options.curve_marks)
   entries = plan.make(sail, rules)
-  save_output(file.path(), out.path(), render(sail, entries))
+  save_output(file.path(), out.path(), render(sail, entries), may_replace_design: false)
   print_report(sail, entries, rules)
 }
 
@@ -151,16 +158,36 @@ fn pack(file: cli.File, out: cli.File) -> u8 {
     fail refusal(file, bad.message)
   }
 
-  save_output(file.path(), out.path(), design_writer.encode(design))
+  save_output(file.path(), out.path(), design_writer.encode(design), may_replace_design: true)
   0
 }
 
-fn save_output(input: Path, out: Path, contents: [u8]) {
+fn save_output(input: Path, out: Path, contents: [u8], may_replace_design: Bool) {
   claim before io.save(saved, _, _) { io.is_same_file(input, saved) returned false }
 
   if io.is_same_file(input, out) {
     fail Refusal { message: "the output would overwrite the input" }
   }
 
-  io.save(out, contents)
+  match kind_at(out) {
+    :source => fail Refusal { message: "the output would overwrite a JSON source" }
+    :design if not may_replace_design => {
+      fail Refusal { message: "the output would overwrite a design" }
+    }
+    :design | :other => io.save(out, contents)
+  }
+}
+
+fn kind_at(path: Path) -> Kind {
+  // Reading a pipe or a device could wait for ever, and neither holds anyone's work.
+  if io.stat(path)?.kind != :file { return :other }
+
+  file = io.open(path)
+  var start = List.filled(4096, u8(0))
+  loop {
+    size = file.read_at(0, edit start)
+    if file_kind.of(start[..size]) is some(kind) { return kind }
+    if size < start.size { return :other }
+    start.grow_by(start.size, 0)
+  }
 }

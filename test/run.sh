@@ -36,6 +36,13 @@ expect_exit 2 "$PROGRAM" cut jib.sail -o link.dxf
 expect_text err 'would overwrite the input'
 expect_exit 0 "$PROGRAM" check jib.sail
 
+# Nor is a source that's reached through a link. A device is written without being read.
+ln -s jib.json source.dxf
+expect_exit 2 "$PROGRAM" cut jib.sail -o source.dxf
+expect_text err 'would overwrite a JSON source'
+cmp jib.json "$examples/jib.json"
+expect_exit 0 "$PROGRAM" cut jib.sail -o /dev/null
+
 expect_exit 2 "$PROGRAM" pack missing -o x.sail
 expect_text err 'no such file or folder'
 
