@@ -205,6 +205,15 @@ test "a tab's hem steps out, and a small fillet's is mitred" with scenarios {
   })
 }
 
+test "the collar's opening is cut, and shows in the picture" with scenarios {
+  with_design("oddments", () => {
+    expect run_command("cut design.sail -o a.dxf").exit_code == 0
+    expect run_command("draw design.sail -o a.svg").exit_code == 0
+    expect read_file("a.dxf")?.count("POLYLINE\n8\nCUT\n") == 5 + 1
+    expect read_file("a.svg")?.count("<polygon") == 2 * 5 + 1
+  })
+}
+
 test "cut numbers every mark of panels that come to a point" with scenarios {
   with_design("gores", () => {
     expect run_command("cut design.sail -o a.dxf")
