@@ -4,7 +4,9 @@ import ./outline { Outline }
 import ./plan
 import ./sail { Sail }
 import ./source
-import ./samples { at_mm, edge_id, encloses, mm, panel_of, plain_piece, rectangle }
+import ./samples {
+  Collar, at_mm, distance_to, edge_id, encloses, mm, panel_of, plain_piece, rectangle,
+}
 
 const at_start = Place { start: 0 }
 
@@ -592,4 +594,39 @@ test "however a strip lies, its name is as easy to read as its breadth allows" (
 ) {
   piece = plain_piece(Panel { ..rectangle("p".repeat(letters), 3000, 10 * breadth), grain })
   expect name_of(piece).height >= 9 * mm * breadth / (letters + 6)
+}
+
+fn knife_rings(piece: Piece) -> List<List<Point>> {
+  on_layer(of_piece(piece, at_start), :cut).map(figure => {
+    :ring(corners) = figure else panic("the knife cuts only rings")
+    corners
+  })
+}
+
+// Whether a point is still part of the panel once the knife has been around these rings.
+fn is_kept(rings: [List<Point>], point: Point) -> Bool {
+  rings.count(corners => encloses(corners, F64(point.x), F64(point.y))) == 1
+}
+
+// A mitre reaches less than twice the widest allowance, at corners like these.
+test "the knife leaves all of a panel and its allowances, and no cloth that's far from them" (
+  collar: Collar,
+) {
+  panel = collar.panel()
+  piece = plain_piece(panel)
+  (rings, sides) = (knife_rings(piece), ring_through(piece.sewing))
+  hems = panel.edges.map(edge => edge.hem)
+  (narrowest, widest) = (F64(hems.min() else 0), F64(hems.max() else 0))
+  for x in 0..piece.length by 19_007 {
+    for y in 0..piece.width by 19_007 {
+      probe = Point { x, y }
+      distance = sides.map(side => distance_to(probe, side.from, side.to)).min() else 0.0
+      if distance < 5.0 { continue }
+      if encloses(piece.sewing, F64(x), F64(y)) or distance < narrowest - 50.0 {
+        expect is_kept(rings, probe)
+      } else if distance > 2.0 * widest {
+        expect not is_kept(rings, probe)
+      }
+    }
+  }
 }

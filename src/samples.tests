@@ -1,6 +1,6 @@
 // Small designs for the tests, given in whole millimetres.
 import math { tau }
-import ./design { Design, Edge, EdgeId, Panel, Seam, SeamKind, Segment }
+import ./design { Angle, Design, Edge, EdgeId, Panel, Seam, SeamKind, Segment }
 import ./outline { Outline }
 import ./piece { Piece }
 import ./point { Point, nearest }
@@ -35,6 +35,40 @@ pub fn star(name: Str, shape: Star) -> Panel {
     (ray, angle) = (F64(rays[at]), tau * F64(at) / F64(rays.size))
     (nearest(ray * angle.cos()), nearest(ray * angle.sin()), 0)
   }))
+}
+
+// A collar is a 600 mm square. A slot in its top leads to a chamber, and a second slot to another.
+// Each chamber's sides may lean or be curved.
+pub data Collar { slots: [Slot; 2], chambers: [Chamber; 2], hems: [Hem; 4], grain: Angle }
+pub data Chamber { half_width: HalfWidth, lean: Lean, bow: Lean }
+pub type Slot = Int where 1 <= it <= 20
+pub type HalfWidth = Int where 4 <= it <= 20
+pub type Lean = Int where -1 <= it <= 1
+pub type Hem = Int where 0 <= it <= 4
+
+// The slots' left sides, their right sides and the chambers' may all have different hems.
+pub fn Collar.panel(self) -> Panel {
+  var down = List<(Int, Int, Int, Hem)>()
+  for at, chamber in @chambers {
+    (top, slot, wall) = (600 - 250 * at, @slots[at], 10 * chamber.half_width)
+    down.push((slot, top, 0, @hems[0]))
+    down.push((slot, top - 100, 0, @hems[2]))
+    down.push((wall, top - 100, 10 * chamber.bow, @hems[3]))
+    down.push((wall + 15 * chamber.lean, top - 250, 0, @hems[2]))
+  }
+
+  var starts: List<(Int, Int, Int, Hem)> = [(-300, 600, 0, 1), (-300, 0, 0, 1), (300, 0, 0, 1)]
+  starts.push((300, 600, 0, 1))
+  starts.extend(down)
+  for at in reverse 1..down.size {
+    (_, _, bow, hem) = down[at - 1]
+    starts.push((-down[at].0, down[at].1, bow, if at % 4 == 1 { @hems[1] } else { hem }))
+  }
+
+  starts.push((-down[0].0, 600, 0, 1))
+  var panel = panel_of("collar", starts.map(((x, y, bow, _)) => (x, y, bow)))
+  for at, start in starts { panel.edges[at].hem = [0, 12, 12, 20, 40][start.3] * mm }
+  Panel { ..panel, grain: @grain }
 }
 
 pub fn plain_piece(panel: Panel) -> Piece {
@@ -97,7 +131,7 @@ fn is_between(from: Point, to: Point, one: Point, other: Point) -> Bool {
   step.cross(one.minus(from).vector()) * step.cross(other.minus(from).vector()) < 0.0
 }
 
-fn distance_to(point: Point, from: Point, to: Point) -> F64 {
+pub fn distance_to(point: Point, from: Point, to: Point) -> F64 {
   (step, offset) = (to.minus(from).vector(), point.minus(from).vector())
   share = if from == to { 0.0 } else { (offset.dot(step) / step.dot(step)).clamp(0.0, 1.0) }
   (offset - step * share).length()
