@@ -31,11 +31,11 @@ Numbers are little-endian. A length is an `i32` in micrometres, and the y axis p
 `sailcheck pack` makes a design file from JSON with the same fields, as in examples/jib.json. Lengths there are in millimetres and angles in degrees, with up to three places. A seam names its kind, and each side as `["panel", "edge"]`. `hem` and `bow` are 0 if they're left out.
 
 ## The cutting file
-It's ASCII DXF R12, in millimetres. The x axis runs along the roll, and y runs across it from 0 to the roll's width. Comments (code 999) at the top name the design and any panels that were held back. Panels come in the order in which they start along the roll, and in the design's order on a tie. Each one's pen work comes before its cut. The text on a panel that's turned end for end has a rotation (code 50) of 180.
+It's ASCII DXF R12, in millimetres. The x axis runs along the roll, and y runs across it from 0 to the roll's width. Comments (code 999) at the top name the design and any panels that were held back. Panels come in the order in which they start along the roll, and in the design's order on a tie. Each one's pen work comes first, then any openings, and then its outer cut. The text on a panel that's turned end for end has a rotation (code 50) of 180.
 
 | Layer | Tool | What's on it |
 |-|-|-|
-| CUT | knife | a closed polyline for each panel, with its allowances |
+| CUT | knife | a closed polyline for each panel, with its allowances, and one for each opening in it |
 | SEW | pen | the sewing line |
 | MARK | pen | a stroke for each alignment mark, across the sewing line and the allowance, as README.md describes |
 | GRAIN | pen | a line along the grain |

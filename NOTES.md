@@ -20,6 +20,7 @@ None.
 14. The same design and options always give the same layout, in all three commands, however fast or busy the computer is.
 15. With `--curve-marks MM`, neighboring marks on a curved edge are never more than MM apart along it, and no edge has fewer marks than without.
 16. `--curve-marks` changes no cut, no panel's place on the roll, and no flag.
+17. Every opening that a panel's allowances leave is cut, and no ink is on the scrap where the panel has room for it.
 
 ## Other rules
 - The file layout is this project's own, as FORMAT.md gives it.
@@ -34,7 +35,7 @@ None.
 - Past a corner, an arc's cutting line runs straight on.
 - Where two numbers' usual places overlap, both move. A number may cross the grain line, the sewing line and its own mark. A mark may cross the panel's name.
 - A number doesn't keep clear of the marks on the panel that's nested beside it, since nesting moves nothing on a panel. So while the panels are still on the roll, it can be nearer to a neighbor's mark than to its own. It's always inside its own cut.
-- At an inside corner, a dart or a narrow slot, the allowances share the cloth, and no slit is cut between them.
+- At an inside corner, a dart or a narrow slot, the allowances share the cloth, and no slit is cut between them. A gap of about 0.01 mm or less, which rounding can leave there, isn't an opening.
 - Without `--nest`, panels go end to end in the design's order, the gap apart, against the roll's lower edge, and none is turned.
 - In a nested layout, straight sides that run along or across the roll can be exactly the gap apart. Slanting sides, corners and curves are left a little further apart, and shallow hollows aren't used.
 - `--gap` and `--curve-marks` are read as `--roll` is, by their value, so `5.0000` and `1e1` are accepted.

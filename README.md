@@ -31,7 +31,7 @@ Panels go end to end in the design's order, unless you ask for more. `check`, `c
 
 The same panels are held back as without nesting, and take no cloth. A turned panel is turned whole, lettering and all, and none of these three options changes what's drawn on a panel or where. A cut may touch either edge of the roll.
 
-With `--nest`, the report ends with the saving against going end to end with the same gap, and with the share of the cloth that's inside the cuts, rounded down.
+With `--nest`, the report ends with the saving against going end to end with the same gap, and with the share of the cloth that's inside the cuts, less their openings, rounded down.
 
 ## Corners
 Outside corners are mitred: the two cutting lines meet where they cross, and a wider allowance ends there, on the narrower one's line. If the edges are so nearly in line that the narrower line would run on past the corner for more than twice the wider allowance, the cut steps from one to the other. That holds however short the wider edge is, and whatever is at its other end.
@@ -43,6 +43,9 @@ Where the allowance changes along a straight side, the cut steps, at whatever an
 A corner is judged by the two segments that meet there, however short they are. But **an outside corner also steps if it would step were the wider edge a long straight line,** from that corner through its own point 10 mm along, or its end if it's shorter. So a corner that's rounded with a 40 mm hem, between hems of 12, steps at a radius of 14 mm or more, and is mitred at 13.
 
 **That's the limit: a wide hem that turns away within its first 10 mm can still lose that stretch to a mitre, with no flag.** To keep a straight stretch that's so short, make it an edge of its own.
+
+## Openings
+Where allowances meet across a narrow slot, no slit is cut between them. **Each opening that they leave behind it gets its own closed cut,** after its panel's pen work and before its outer cut. An opening moves and turns with its panel, and shows in the picture. It's scrap, so "inside the cut" below means outside every opening. Nothing is nested in one, and it changes no size, flag or place.
 
 ## Marks
 A mark is a stroke that's square to its seam. Going in, it runs 10 mm, or halfway to where it would next meet the panel's sewing line, whichever is less. Going out, it runs across the allowance as far as the cut. But if it would meet the sewing line again on the way, as in a dart, it stops halfway there.

@@ -1,6 +1,6 @@
-// Finds the outside of a tangle of lines, by walking around it and always taking the turn that's
-// furthest to the right. Crossings are kept as exact fractions, so the walk can't lose its way
-// where lines overlap or several meet at a point.
+// Finds the outside of a tangle of lines, and its holes, by walking around each and always taking
+// the turn that's furthest to the right. Crossings are kept as exact fractions, so the walk can't
+// lose its way where lines overlap or several meet at a point.
 import ./lines { Line, LineIndex }
 import ./point { Point }
 
@@ -35,20 +35,118 @@ fn Place.is_back_at(self, start: Place) -> Bool {
 // A place to go on from, which is at `along` on the line that's being walked.
 type Turning { along: Fraction, onto: Place }
 
-// Returns the corners of the outer boundary, counterclockwise. The lines have to be connected.
-pub fn around(take lines: List<Line>) -> List<Point> {
-  index = LineIndex(lines)
-  start = first_place(index.lines)
+// The outer corners run counterclockwise, and those of each hole clockwise.
+pub data Boundary { outer: List<Point>, holes: List<List<Point>> }
+
+// A line has this many more `layers` of cloth on its left than on its right. One that's known to be
+// buried in cloth isn't searched for holes, which saves time.
+pub data Cloth { layers: Int, is_buried: Bool = false }
+
+// `cloth` has an item for each line. `turns` has every corner that a walk has taken so far, with
+// its position in that order.
+type Tangle { index: LineIndex, cloth: [Cloth], turns: Map<Place, Int> = Map() }
+
+// The lines have to be connected, and to make closed rings. A hole is where there are no layers.
+pub fn of(take lines: List<Line>, cloth: [Cloth]) -> Boundary {
+  var tangle = Tangle { index: LineIndex(lines), cloth }
+  outer = tangle.walk_outside()
+  floors = tangle.bare_floors(outer[0])
+  Boundary { outer, holes: floors.filter_map(floor => tangle.walk_hole(floor)) }
+}
+
+fn Tangle.walk_outside(edit self) -> List<Point> {
+  start = first_place(@index.lines)
   var corners: List<Point> = [start.line.from], place = start
   loop {
-    next = next_place(index, place)
+    next = next_place(@index, place)
     if next.is_back_at(start) { break }
-    if turn(place.line.step(), next.line.step()) != :straight { corners.push(next.point()) }
+    if turn(place.line.step(), next.line.step()) != :straight {
+      corners.push(next.point())
+      @turns[next] = @turns.size
+    }
+
     place = next
   }
 
   corners.dedup()
   corners
+}
+
+// Returns the corners of the space on the right of `start`, unless it's been walked around already.
+fn Tangle.walk_hole(edit self, start: Place) -> List<Point>? {
+  first = @turns.size
+  var corners = List<Point>(), place = start
+  loop {
+    next = next_place(@index, place)
+    if turn(place.line.step(), next.line.step()) != :straight {
+      if @turns.get(next) is some(earlier) {
+        return if earlier < first { none } else { corners[earlier - first..] }
+      }
+
+      corners.push(next.point())
+      @turns[next] = @turns.size
+    }
+
+    place = next
+  }
+}
+
+// A floor is a line with more cloth below it than above, and every hole has one. This goes along
+// each floor, a hair above it, and counts the layers. It returns the places where they run out.
+fn Tangle.bare_floors(self, leftmost: Point) -> List<Place> {
+  var found = List<Place>(), here = leftmost.minus(Point { x: 1, y: 0 }), layers = 0
+  var is_found = false  // Whether a place has been found since a line was last crossed.
+  for at, drawn in @index.lines {
+    floor = if @cloth[at].layers > 0 { drawn } else { drawn.reversed() }
+    if floor.step().x >= 0 or @cloth[at].is_buried { continue }
+    if here != floor.from {
+      layers += @crossings(Line { from: here, to: floor.from }).sum(crossing => crossing.layers)
+      is_found = false
+    }
+
+    var crossings = @crossings(floor), passed = beginning
+    crossings.sort_with((one, other) => one.along.is_below(other.along))
+    for crossing in crossings + [Crossing { along: end, layers: 0 }] {
+      if layers == 0 and not is_found and passed.is_below(crossing.along) {
+        found.push(Place { line: floor, along: passed })
+        is_found = true
+      }
+
+      if crossing.layers != 0 { is_found = false }
+      layers += crossing.layers
+      passed = crossing.along
+    }
+
+    here = floor.to
+  }
+
+  found
+}
+
+type Crossing { along: Fraction, layers: Int }
+
+// Returns where a path gains or loses layers. It's taken to be a hair higher than it is, and far
+// less than that to the right, so that it never runs along a line or through the end of one.
+fn Tangle.crossings(self, path: Line) -> List<Crossing> {
+  @index.touching(path).filter_map(at => {
+    line = @index.lines[at]
+    arrival = nudged_side(line, path.to, 1)
+    if arrival == nudged_side(line, path.from, 1)
+        or nudged_side(path, line.from, -1) == nudged_side(path, line.to, -1) {
+      return none
+    }
+
+    Crossing {
+      along: ratio(line.from.minus(path.from).cross(line.step()), path.step().cross(line.step())),
+      layers: arrival * @cloth[at].layers,
+    }
+  })
+}
+
+// Returns the side of a line that a point is on, once it's been moved by that hair, or back by it.
+fn nudged_side(line: Line, point: Point, way: Int) -> Int {
+  (side, step) = (line.side_of(point), line.step())
+  if side != 0 { side } else if step.x != 0 { way * step.x.sign() } else { -way * step.y.sign() }
 }
 
 // The leftmost point is sure to be on the outside, and a counterclockwise walk heads down there.

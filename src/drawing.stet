@@ -24,16 +24,16 @@ const tick_reach = 10_000  // How far a mark goes on inside the sewing line, if 
 const tick_overrun = 100   // How far a mark may go past the cut, which only roughly follows an arc.
 const max_name_height = 50_000
 
-// Returns the shapes of a piece at its place on the roll. The cut comes last, since cloth that's
-// loose would slip under the pen.
+// Returns the shapes of a piece at its place on the roll. Cloth that's loose would slip, so the
+// openings are cut after the pen's work, and the outer cut comes last.
 pub fn of_piece(piece: Piece, place: Place) -> List<Shape> {
-  // The knife follows the piece's outline, at its place, and cuts nothing else.
-  claim result.count(shape => shape.layer == :cut) == 1
-  claim result.last() is some(last)
-    and last.layer == :cut
-    and last.figure is :ring(corners)
-    and corners.size == piece.cut.size
-    and every at, corner in corners { corner == place.of(piece, piece.cut[at]) }
+  // The knife follows each opening and then the outer cut, at their place, and cuts nothing else.
+  claim result.count(shape => shape.layer == :cut) == piece.openings.size + 1
+  claim result.size > piece.openings.size and every at, opening in piece.openings {
+    is_cut_of(result[result.size - 1 - piece.openings.size + at], opening, piece, place)
+  }
+
+  claim result.last() is some(last) and is_cut_of(last, piece.cut, piece, place)
 
   // Each mark is drawn once, in its place, and is followed by its own number.
   claim result.count(shape => shape.layer == :mark) == piece.ticks.size
@@ -42,8 +42,20 @@ pub fn of_piece(piece: Piece, place: Place) -> List<Shape> {
 
   var shapes: List<Shape> = [Shape { layer: :sewing, figure: ring(piece.sewing, piece, place) }]
   shapes.extend(pen_shapes(piece, place))
+  shapes.extend(piece.openings.map(opening => Shape {
+    layer: :cut,
+    figure: ring(opening, piece, place),
+  }))
+
   shapes.push(Shape { layer: :cut, figure: ring(piece.cut, piece, place) })
   shapes
+}
+
+spec fn is_cut_of(shape: Shape, path: [Point], piece: Piece, place: Place) -> Bool {
+  shape.layer == :cut
+    and shape.figure is :ring(corners)
+    and corners.size == path.size
+    and every at, corner in corners { corner == place.of(piece, path[at]) }
 }
 
 // Whether the shapes begin with a stroke and a number for each tick.
@@ -81,7 +93,10 @@ fn pen_shapes(piece: Piece, place: Place) -> List<Shape> {
   claim result.count(shape => shape.layer == :label) == piece.ticks.size + 1
   claim has_marks(result, piece.ticks, piece, place)
 
-  (sewing, cut) = (LineIndex(ring_through(piece.sewing)), LineIndex(ring_through(piece.cut)))
+  sewing = LineIndex(ring_through(piece.sewing))
+  cut = LineIndex(
+    ring_through(piece.cut) + piece.openings.flat_map(opening => ring_through(opening))
+  )
   strokes = piece.ticks.map(tick => tick_stroke(tick, sewing, cut))
   (grain, name) = grain_and_name(piece, cut)
   var shapes = List<Shape>()

@@ -5,7 +5,8 @@ import ./plan
 import ./sail { Sail }
 import ./source
 import ./samples {
-  Collar, at_mm, distance_to, edge_id, encloses, mm, panel_of, plain_piece, rectangle,
+  Collar, square_collar, at_mm, distance_to, edge_id, encloses, mm, panel_of, plain_piece,
+  rectangle,
 }
 
 const at_start = Place { start: 0 }
@@ -41,7 +42,7 @@ fn pieces_of(design: [u8]) -> List<Piece> {
 
 test "a piece is moved and turned whole, with its lettering" {
   place = Place { start: 70 * mm, across: 3 * mm, is_turned: each(false, true) }
-  for piece in pieces_of(radial_json) {
+  for piece in pieces_of(radial_json) + [plain_piece(square_collar(20))] {
     far = Point { x: 70 * mm + piece.length, y: 3 * mm + piece.width }
     upright = of_piece(piece, at_start)
     expect of_piece(piece, place) == upright.map(shape => Shape {
@@ -133,10 +134,11 @@ fn is_on_cloth(label: Words, piece: Piece, slack: Int = 1) -> Bool {
     y: up,
   }))
 
-  cuts = ring_through(piece.cut)
-  encloses(piece.cut, F64(label.center.x), F64(label.center.y))
+  rings = piece.openings + [piece.cut]
+  cuts = rings.flat_map(corners => ring_through(corners))
+  is_kept(rings, label.center)
     and not ring_through(box).any(side => cuts.any(cut => cut.touches(side)))
-    and not piece.cut.any(corner => encloses(box, F64(corner.x), F64(corner.y)))
+    and not cuts.any(cut => encloses(box, F64(cut.from.x), F64(cut.from.y)))
 }
 
 fn is_by_its_mark(label: Words, own: Tick, piece: Piece) -> Bool {
@@ -628,5 +630,44 @@ test "the knife leaves all of a panel and its allowances, and no cloth that's fa
         expect not is_kept(rings, probe)
       }
     }
+  }
+}
+
+test "an opening is cut after the pen's work, and before the outer cut" {
+  piece = plain_piece(square_collar(20))
+  expect of_piece(piece, at_start).map(shape => shape.layer)
+    == [:sewing, :grain, :label, :cut, :cut]
+  expect knife_rings(piece) == [piece.openings[0], piece.cut]
+}
+
+// The frame is 10 mm wide, so its outer marks' numbers would usually stand in the opening. A wide
+// allowance in there ends in a mitre, which its marks' strokes would usually run past.
+test "no number or stroke goes into an opening" {
+  frame = panel_of("p", [
+    (0, 0, 0),
+    (400, 0, 0),
+    (400, 400, 0),
+    (201, 400, 0),
+    (201, 390, 0),
+    (390, 390, 0),
+    (390, 10, 0),
+    (300, 10, 0),
+    (260, 40, 0),
+    (200, 40, 0),
+    (200, 10, 0),
+    (10, 10, 0),
+    (10, 390, 0),
+    (199, 390, 0),
+    (199, 400, 0),
+    (0, 400, 0),
+  ])
+  var allowances: List<Allowance> = List.filled(16, 2 * mm)
+  allowances[7] = 40 * mm
+  piece =
+    marked_piece(Panel { ..frame, grain: each(0, 33_333) }, allowances, [5, 5, 0, 0, 0, 0, 0, 2])
+  expect piece.openings.size == 1
+  expect labels_of(piece).all(label => is_on_cloth(label, piece))
+  for at, (out, _) in reaches_of(piece) {
+    expect is_kept(knife_rings(piece), along(piece.ticks[at], out - 120.0))
   }
 }

@@ -26,6 +26,16 @@ pub fn ring_through(points: [Point]) -> List<Line> {
   ring
 }
 
+// Returns twice the area inside a ring, which is a whole number. It's negative if that's clockwise.
+pub fn double_area(corners: [Point]) -> i128 {
+  var total = i128(0)
+  for at, corner in corners {
+    total += i128(corner.cross(corners[(at + 1) % corners.size]))
+  }
+
+  total
+}
+
 pub data Bounds { low: Point, high: Point }
 
 pub fn Bounds.at(point: Point) -> Bounds { Bounds { low: point, high: point } }
@@ -87,7 +97,7 @@ pub fn LineIndex.near(self, wanted: Bounds) -> List<Int> {
   found
 }
 
-// Whether the lines, which have to make a ring, go around a point that's on none of them.
+// Whether a point that's on none of the lines is inside an odd number of the rings that they make.
 pub fn LineIndex.encloses(self, point: Point) -> Bool {
   top = covering(@levels[@levels.size - 1]).high.y
   if point.y >= top { return false }

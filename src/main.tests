@@ -3,7 +3,7 @@ import server/scenarios {
   CommandResult, check_all_or_nothing, read_file, read_file_bytes, run_command, write_file,
 }
 import ./design { Panel, Seam, SeamKind }
-import ./samples { design_of, mm, rectangle, seam_of }
+import ./samples { design_of, mm, rectangle, seam_of, square_collar }
 
 const jib_json: [u8] = embed "../examples/jib.json"
 
@@ -278,6 +278,17 @@ test "patches nest in each other's hollows, and the one that's held back takes n
           {saving}
           """,
       }
+  })
+}
+
+// The collar's cloth is 624 mm square, less a 276 mm square, and the scrap would fit in that.
+test "nothing is nested in an opening, and the share of the cloth leaves it out" with scenarios {
+  scenarios.run(main, autostart: false, () => {
+    design = design_of([square_collar(20), rectangle("scrap", 76, 100)], [])
+    write_file("a.sail", design_writer.encode(design))
+    expect run_command("check a.sail --nest --roll 624").stdout.ends_with(
+      "from 720 mm of cloth.\nNesting saves 0 mm, and the panels take 71% of the cloth.\n"
+    )
   })
 }
 

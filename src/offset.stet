@@ -1,11 +1,13 @@
 // Adds allowances to a sewing line. Each side gets a strip of cloth as wide as its allowance, each
 // outside corner gets a patch between its two strips, and the cut goes around the lot. Where strips
 // overlap, as at an inside corner, they share the cloth. At an outside corner between unequal
-// allowances, the wider one is cut back to the narrower one's line.
-import ./boundary
+// allowances, the wider one is cut back to the narrower one's line. Where the strips close a slot,
+// they may leave an opening behind it.
+import ./boundary { Cloth }
 import ./design { Allowance }
 import ./fence { Fence }
 import ./lines { Line, ring_through }
+import ./opening
 import ./outline { Outline, Side }
 import ./point { Point, Vector, direction, right_of, rounding }
 
@@ -21,9 +23,13 @@ type Strip { line: Line, edge: Int, heading: Vector, width: F64 }
 // ring that closes the ends of both strips.
 type Joint { rim: List<Point>, wedge: List<Point> = [] }
 
-// Returns the corners of the cutting line, counterclockwise. `allowances` has one for each edge.
-// Only a design's sewing line can be an Outline, so what this returns can't be given to it again.
-pub fn cutting_line(outline: Outline, allowances: [Allowance]) -> List<Point> {
+// The corners of a panel's outer cut, counterclockwise, and of each opening in it, clockwise. So
+// the cloth is always on the left.
+pub data CuttingLines { outer: List<Point>, openings: List<List<Point>> }
+
+// `allowances` has one for each edge. Only a design's sewing line can be an Outline, so what this
+// returns can't be given to it again.
+pub fn cutting_lines(outline: Outline, allowances: [Allowance]) -> CuttingLines {
   strips = from_leftmost(outline.sides).map(side => Strip {
     line: side.line,
     edge: side.edge,
@@ -35,8 +41,34 @@ pub fn cutting_line(outline: Outline, allowances: [Allowance]) -> List<Point> {
     List.filled_by(strips.size, at => joint_between(strips[at], strips[(at + 1) % strips.size]))
   for at in unequal_corners(strips) { cut_off_ears(edit joints, outline, strips, at) }
 
-  rim = ring_through(joints.flat_map(joint => joint.rim))
-  boundary.around(rim + joints.flat_map(joint => ring_through(joint.wedge)))
+  var lines = ring_through(joints.flat_map(joint => joint.rim))
+  var cloth = List.filled(lines.size, Cloth { layers: 1 })
+  for at, is_buried in are_wedges_buried(strips) {
+    lines.append(ring_through(joints[at].wedge))
+
+    // A wedge runs clockwise. It's a layer of cloth, and gives back another that the rim takes from
+    // the strips by cutting straight across it.
+    cloth.grow_to(lines.size, Cloth { layers: -2, is_buried })
+  }
+
+  found = boundary.of(lines, cloth)
+  CuttingLines { outer: found.outer, openings: found.holes.filter_map(hole => opening.of(hole)) }
+}
+
+// A run of equal strips covers all that's within their width of a corner, unless the corner is near
+// an end of the run, where the strips stop and a mitre may cut them back.
+fn are_wedges_buried(strips: [Strip]) -> List<Bool> {
+  widest = strips.max_by(strip => strip.width)?.width else panic("an outline has sides")
+  ends = List
+    .filled_by(strips.size, at => at)
+    .filter(at => strips[at].width != strips[(at + 1) % strips.size].width)
+  List.filled_by(strips.size, at => {
+    next = ends.partition_point(end => end < at)
+    ends.is_empty() or [next - 1, next].all(end => {
+      apart = strips[ends[end.floor_mod(ends.size)]].line.to.minus(strips[at].line.to)
+      apart.vector().length() > (miter_limit + 2.0) * widest
+    })
+  })
 }
 
 // Where mitres meet, their order can change the cut. So the work starts at a corner that the shape

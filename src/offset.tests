@@ -3,6 +3,10 @@ import vectors { vec2 }
 import ./design { Edge, Panel, Segment }
 import ./samples { at_mm, encloses, mm, panel_of, rectangle }
 
+fn cutting_line(outline: Outline, allowances: [Allowance]) -> List<Point> {
+  cutting_lines(outline, allowances).outer
+}
+
 fn cut(panel: Panel, allowances: [Int]) -> List<Point> {
   cutting_line(Outline(panel), allowances.map(allowance => allowance * mm))
 }

@@ -2,6 +2,7 @@
 // axis, which is the length of the roll. Nothing here knows how wide the roll is.
 import vectors { vec2 }
 import ./design { Allowance, Angle, Name, Panel }
+import ./lines
 import ./marks { Mark }
 import ./offset
 import ./outline { Outline }
@@ -11,6 +12,7 @@ import ./point { Point, Vector, nearest, rotated }
 pub type Piece {
   pub readonly name: Name,
   pub readonly cut: List<Point>,
+  pub readonly openings: List<List<Point>>,  // These are scrap, and run clockwise.
   pub readonly sewing: List<Point>,
   pub readonly ticks: List<Tick>,
   pub readonly length: Size,
@@ -27,7 +29,8 @@ pub data Tick { label: Text, point: Point, outward: Vector, allowance: Allowance
 pub fn Piece.new(panel: Panel, outline: Outline, allowances: [Allowance], marks: [Mark]) -> Piece {
   claim is_made_from(result, panel, outline, allowances, marks)
 
-  cut = offset.cutting_line(outline, allowances).map(corner => onto_grain(corner, panel.grain))
+  drawn = offset.cutting_lines(outline, allowances)
+  cut = drawn.outer.map(corner => onto_grain(corner, panel.grain))
   (low, high) = extremes(cut)
   ticks = marks.map(mark => {
     spot = outline.spot(mark.edge.edge, mark.distance)
@@ -42,6 +45,9 @@ pub fn Piece.new(panel: Panel, outline: Outline, allowances: [Allowance], marks:
   Piece {
     name: panel.name,
     cut: cut.map(corner => corner.minus(low)),
+    openings: drawn.openings.map(opening => {
+      opening.map(corner => onto_grain(corner, panel.grain).minus(low))
+    }),
     sewing: outline.sides.map(side => onto_grain(side.line.from, panel.grain).minus(low)),
     ticks,
     length: high.x - low.x,
@@ -60,19 +66,21 @@ pub proof fn marks_change_no_cut(
 ) {
   claim if Piece(panel, outline, allowances, marks) returns one
       and Piece(panel, outline, allowances, other_marks) returns other {
-    one.cut == other.cut and one.length == other.length and one.width == other.width
+    one.cut == other.cut
+      and one.openings == other.openings
+      and one.length == other.length
+      and one.width == other.width
   }
 }
 
-// Returns twice the area inside the cut, which is a whole number.
+// Returns twice the area inside the cut, without its openings.
 pub fn Piece.double_area(self) -> i128 {
-  var total = i128(0)
-  for at, corner in @cut { total += i128(corner.cross(@cut[(at + 1) % @cut.size])) }
-  total
+  lines.double_area(@cut) + @openings.sum(opening => lines.double_area(opening))
 }
 
-// The cut, the sewing line and the marks are all turned by the panel's grain and slid together, and
-// nothing else is done to them. The allowances are added once, and there's one tick for each mark.
+// The cut, its openings, the sewing line and the marks are all turned by the panel's grain and slid
+// together, and nothing else is done to them. The allowances are added once, and there's one tick
+// for each mark.
 pub spec fn is_made_from(
   piece: Piece,
   panel: Panel,
@@ -82,12 +90,15 @@ pub spec fn is_made_from(
 ) -> Bool {
   opaque
 
-  cut = offset.cutting_line(outline, allowances)
+  drawn = offset.cutting_lines(outline, allowances)
   piece.name == panel.name
-    and piece.cut.size == cut.size
+    and piece.openings.size == drawn.openings.size
     and piece.sewing.size == outline.sides.size
     and piece.ticks.size == marks.size
-    and (every at, corner in cut { is_laid(piece.cut[at], corner, panel.grain, piece.origin) })
+    and is_ring_laid(piece.cut, drawn.outer, panel.grain, piece.origin)
+    and (every at, opening in drawn.openings {
+      is_ring_laid(piece.openings[at], opening, panel.grain, piece.origin)
+    })
     and (every at, side in outline.sides {
       is_laid(piece.sewing[at], side.line.from, panel.grain, piece.origin)
     })
@@ -98,6 +109,10 @@ pub spec fn is_made_from(
         and identical(tick.outward, turned_back(spot.outward, panel.grain))
         and tick.allowance == allowances[mark.edge.edge]
     }
+}
+
+spec fn is_ring_laid(laid: [Point], drawn: [Point], grain: Angle, origin: Point) -> Bool {
+  laid.size == drawn.size and every at, corner in drawn { is_laid(laid[at], corner, grain, origin) }
 }
 
 spec fn is_laid(laid: Point, drawn: Point, grain: Angle, origin: Point) -> Bool {

@@ -2,7 +2,9 @@ import vectors { vec2 }
 import ./design { Edge, Segment }
 import ./lines { ring_through }
 import ./point { direction, right_of }
-import ./samples { at_mm, edge_id, encloses, mm, panel_of, rectangle, relisted, reversed }
+import ./samples {
+  Collar, square_collar, at_mm, edge_id, encloses, mm, panel_of, rectangle, relisted, reversed,
+}
 
 fn piece_of(panel: Panel, grain: Angle, allowances: [Allowance], marks: [Mark]) -> Piece {
   Piece(Panel { ..panel, grain }, Outline(panel), allowances, marks)
@@ -54,8 +56,8 @@ fn check_every_listing(panel: Panel) {
   for first in 0..panel.edges.size {
     for listing in [relisted(panel, first), reversed(relisted(panel, first))] {
       piece = hemmed_piece(listing)
-      expect (piece.cut, piece.length, piece.width)
-        == (expected.cut, expected.length, expected.width)
+      expect (piece.cut, piece.openings, piece.length, piece.width)
+        == (expected.cut, expected.openings, expected.length, expected.width)
       start = piece.sewing.find(expected.sewing[0]) else panic("it has the same corners")
       expect piece.sewing[start..] + piece.sewing[..start] == expected.sewing
     }
@@ -193,4 +195,39 @@ test "at whatever angle a rectangle is drawn, each stretch of its sides gets jus
       (middle + outward * F64(widths[at] - 100), middle + outward * F64(widths[at] + 100))
     expect encloses(piece.cut, within.x, within.y) and not encloses(piece.cut, beyond.x, beyond.y)
   }
+}
+
+test "an opening is cut at its allowance once the slot has closed, and isn't counted as cloth" {
+  piece = hemmed_piece(square_collar(each(1, 20, 24)))
+  [opening] = piece.openings else panic("there's one opening")
+  expect opening.sorted_by(corner => (corner.x, corner.y))
+    == [at_mm(174, 174), at_mm(174, 450), at_mm(450, 174), at_mm(450, 450)]
+  expect piece.cut.size == 4 and piece.double_area() == i128(2 * (624 * 624 - 276 * 276) * mm * mm)
+  expect hemmed_piece(square_collar(25)).openings.is_empty()
+}
+
+test "a collar's openings are cut exactly the same however it's listed" (collar: Collar) {
+  panel = collar.panel()
+  expect hemmed_piece(reversed(relisted(panel, 7))).openings == hemmed_piece(panel).openings
+}
+
+// The slot's mouth is narrower. Behind that, its allowances just meet, give or take some rounding.
+test "no slit is cut where allowances meet, along a slot that's drawn aslant or curved" (
+  grain: Angle,
+  bow: Bow,
+  has_chamber: Bool,
+) {
+  wall = if has_chamber { 100 } else { 12 }
+  down = [(5, 600), (5, 550), (12, 550), (12, 500), (12, 300), (wall, 299), (wall, 100)]
+  corners = [(-300, 600), (-300, 0), (300, 0), (300, 600)][..]
+    + down
+    + down.reversed().map(((x, y)) => (-x, y))
+  var segments = corners.map(((x, y)) => drawn_at(grain, x, y))
+
+  // These arcs are as far apart at their middles as at their ends, so they leave no room between.
+  (segments[7].bow, segments[13].bow) = (bow * 2 * mm, -bow * 2 * mm)
+  piece =
+    hemmed_piece(Panel { name: "p", grain, edges: [Edge { name: "e", hem: 12 * mm, segments }] })
+  expect piece.openings.size == if has_chamber { 1 } else { 0 }
+  for opening in piece.openings { expect opening.all(corner => corner.y < 301 * mm) }
 }

@@ -71,6 +71,16 @@ pub fn Collar.panel(self) -> Panel {
   Panel { ..panel, grain: @grain }
 }
 
+// The ticket's collar, with a 300 mm opening behind a slot of this width, and a 12 mm hem.
+pub fn square_collar(slot: Int) -> Panel {
+  (left, right) = (300 - slot / 2, 300 - slot / 2 + slot)
+  inside = [(right, 450), (450, 450), (450, 150), (150, 150), (150, 450), (left, 450)]
+  corners = [(0, 0), (600, 0), (600, 600), (right, 600)][..] + inside + [(left, 600), (0, 600)]
+  var panel = panel_of("collar", corners.map(((x, y)) => (x, y, 0)))
+  for edit edge in panel.edges { edge.hem = 12 * mm }
+  panel
+}
+
 pub fn plain_piece(panel: Panel) -> Piece {
   Piece(panel, Outline(panel), panel.edges.map(edge => edge.hem), [])
 }

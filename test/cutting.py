@@ -48,7 +48,7 @@ def cut(panels, seams, roll, spacing=300):
 
 
 # Returns each piece's rings by layer, and its marks' strokes and labels by their text. A label is
-# its centre and its height. A CUT ring ends a piece.
+# its centre and its height. A SEW ring starts a piece, and its last CUT ring is the outer one.
 def read_pieces(path):
     with open(path) as file:
         lines = file.read().splitlines()
@@ -63,9 +63,14 @@ def read_pieces(path):
     def point(entity, code):
         return complex(float(entity[code]), float(entity[code + 10]))
 
-    pieces, piece = [], {"SEW": [], "CUT": [], "marks": {}, "labels": {}}
+    pieces = []
     for before, entity in zip(entities, entities[1:]):
-        if entity[0] == "VERTEX":
+        if entity[0] == "POLYLINE" and entity[8] == "SEW":
+            piece = {"SEW": [], "openings": [], "marks": {}, "labels": {}}
+            pieces.append(piece)
+        elif entity[0] == "POLYLINE":
+            start_cut(piece, [])
+        elif entity[0] == "VERTEX":
             piece[entity[8]].append(point(entity, 10))
         elif before.get(8) == "MARK":
             assert entity[1] not in piece["marks"]
@@ -73,10 +78,13 @@ def read_pieces(path):
             piece["labels"][entity[1]] = (point(entity, 11), float(entity[40]))
         elif before.get(8) == "GRAIN":
             piece["name"] = (entity[1], (point(entity, 11), float(entity[40])))
-        elif entity[0] == "SEQEND" and entity[8] == "CUT":
-            pieces.append(piece)
-            piece = {"SEW": [], "CUT": [], "marks": {}, "labels": {}}
     return pieces
+
+
+def start_cut(piece, ring):
+    if "CUT" in piece:
+        piece["openings"].append(piece["CUT"])
+    piece["CUT"] = ring
 
 
 # Returns the same from the picture, where y points down and a font is 1.4 times its digits' height.
@@ -91,9 +99,9 @@ def read_picture(path):
     pieces, elements = [], list(ElementTree.parse(path).getroot())
     for before, element in zip(elements, elements[1:]):
         if element.get("stroke") == "#8090a0":
-            pieces.append({"SEW": points(element), "marks": {}, "labels": {}})
+            pieces.append({"SEW": points(element), "openings": [], "marks": {}, "labels": {}})
         elif element.tag.endswith("polygon"):
-            pieces[-1]["CUT"] = points(element)
+            start_cut(pieces[-1], points(element))
         elif before.get("stroke") == "#0060d0":
             pieces[-1]["marks"][element.text] = points(before)
             pieces[-1]["labels"][element.text] = words(element)
@@ -150,7 +158,25 @@ def check_traced_outline(count):
     points = [complex(math.cos(t), math.sin(t)) * (20_000 + random.uniform(0, 0.1)) for t in turns]
     [piece] = cut([(0, [(40, [(point, 0) for point in points])])], [], roll=50_000)
     center = sum(box(piece["SEW"])) / 2
+    assert piece["openings"] == []
     assert all(20_039.5 < abs(point - center) < 20_041 for point in piece["CUT"])
+
+
+# Each keyhole is a 20 mm square behind a 2 mm slot, which the 2 mm hem closes.
+def check_keyholes(count):
+    keyhole = [14, 14 + 10j, 5 + 10j, 5 + 30j, 25 + 30j, 25 + 10j, 16 + 10j, 16]
+    left, right = -15 * count, 15 * count
+    points = [left] + [left + 30 * at + point for at in range(count) for point in keyhole]
+    points += [right, right + 100j, left + 100j]
+    [piece] = cut([(0, [(2, [(point, 0) for point in points])])], [], roll=200)
+    assert len(piece["CUT"]) == 4 and all(len(opening) == 4 for opening in piece["openings"])
+    boxes = sorted((box(opening) for opening in piece["openings"]), key=lambda each: each[0].real)
+    assert boxes == [(30 * at + 9 + 14j, 30 * at + 25 + 30j) for at in range(count)]
+
+    # The roll's lower edge is 400 mm down the picture.
+    [pictured] = read_picture("test.svg")
+    shown = [[(point - 400j).conjugate() for point in opening] for opening in pictured["openings"]]
+    assert shown == piece["openings"]
 
 
 # Half circles on the sides of the largest square, with the widest hems and the closest marks.
@@ -236,6 +262,7 @@ if __name__ == "__main__":
     random.seed(1)
     check_sheet(1000)
     check_traced_outline(100_000)
+    check_keyholes(12_500)
     check_largest_panel()
     check_gores(200, spacing=300, marks=11)
     check_gores(200, spacing=400, marks=8)
