@@ -568,6 +568,20 @@ test "the name of a strip that lies aslant on the roll is on the strip" {
   expect name_of(piece).text == "jib 12" and is_on_cloth(name_of(piece), piece)
 }
 
+const oddments_json: [u8] = embed "../test/designs/oddments.json"
+
+// Halfway across the patch is 0.1 mm from the end of its long arm's cloth.
+test "the name of an L-shaped patch is on one of its arms" {
+  patch = pieces_of(oddments_json)[3]
+  expect is_on_cloth(name_of(patch), patch) and name_of(patch).height >= 12 * mm
+}
+
+test "a long name on a narrow strip is no smaller than the smallest size" {
+  strip = rectangle("Mainsail batten pocket 3, port side, closing strip", 20, 800)
+  piece = Piece(strip, Outline(strip), [12 * mm; 4], [])
+  expect is_on_cloth(name_of(piece), piece) and name_of(piece).height >= 500
+}
+
 type Letters = Int where 1 <= it <= 30
 
 test "on any panel, the name is on the cloth unless it's at the smallest size" (
