@@ -599,7 +599,42 @@ test "on any panel, the name is on the cloth unless it's at the smallest size" (
   outline = Outline(panel) catch _ { return }
   piece = Piece(panel, outline, widths.map(width => 6 * mm * width), [])
   expect name_of(piece).text == panel.name
-  expect is_on_cloth(name_of(piece), piece) or name_of(piece).height <= 500
+  expect is_on_cloth(name_of(piece), piece) or name_of(piece).height == 500
+}
+
+type Thickness = Int where 1 <= it <= 600
+type Share = Int where 0 <= it <= 100
+
+// A frame that's 0.2 mm thick has no room for a name, except on one pad, which may be anywhere up
+// its left side. The pad is given in tenths of a millimetre.
+test "wherever a panel has room for its name, the name is there, and as easy to read" (
+  letters: Letters,
+  pad: (Thickness, Thickness),
+  share: Share,
+  quarter_turns: Count,
+  tilt: Lean,
+) {
+  (length, low) = (100 * (2 + letters * pad.0), 1000 + 5000 * share)
+  high = low + 100 * pad.1
+  corners = [(0, 0), (900_000, 0), (900_000, 200), (200, 200), (200, low), (length, low)][..]
+    + [(length, high), (200, high), (200, 600_000), (0, 600_000)]
+  var panel = panel_of("p".repeat(letters), corners.map(_ => (0, 0, 0)))
+  for at, (x, y) in corners { panel.edges[at].segments[0] = Segment { x, y } }
+  panel.grain = 90_000 * (quarter_turns % 4) + 500 * tilt
+  piece = plain_piece(panel)
+
+  // A name of this height fits on the middle of the pad, however that's turned.
+  angle = (F64(panel.grain) / 1000.0).to_radians()
+  (cosine, sine, count) = (angle.cos().abs(), angle.sin().abs(), F64(letters))
+  fits = min(F64(length) / (count * cosine + sine), F64(high - low) / (count * sine + cosine))
+  name = name_of(piece)
+  expect name.height >= 500 and F64(name.height) >= min(4000.0, 0.6 * fits)
+  expect is_on_cloth(name, piece) or fits < 520.0
+}
+
+test "a collar's name is on its cloth, and never on an opening" (collar: Collar, letters: Letters) {
+  piece = plain_piece(Panel { ..collar.panel(), name: "p".repeat(letters) })
+  expect is_on_cloth(name_of(piece), piece) and name_of(piece).height >= 4 * mm
 }
 
 // At this height, the name would fit across the strip with a few letters to spare.
