@@ -33,7 +33,7 @@ None.
 - Lengths follow the true arcs. The cutting file has short lines in their place, and a panel's width is measured on those. The sewing line strays by at most about 0.01 mm. The cut can stray by some tenths of a millimetre, at an arc's mitre or around a tight arc with a wide allowance.
 - A sharp tip is cut off where it would run on for more than twice the wider allowance.
 - Past a corner, an arc's cutting line runs straight on.
-- Where two numbers' usual places overlap, both move. A number may cross the grain line, the sewing line and its own mark. A mark may cross the panel's name.
+- Where two numbers' usual places overlap, both move. A number may cross the grain line, the sewing line and its own mark. A mark may cross the panel's name, and a name that has moved may cross the grain line and the sewing line.
 - A number doesn't keep clear of the marks on the panel that's nested beside it, since nesting moves nothing on a panel. So while the panels are still on the roll, it can be nearer to a neighbor's mark than to its own. It's always inside its own cut.
 - At an inside corner, a dart or a narrow slot, the allowances share the cloth, and no slit is cut between them. A gap of about 0.01 mm or less, which rounding can leave there, isn't an opening.
 - Without `--nest`, panels go end to end in the design's order, the gap apart, against the roll's lower edge, and none is turned.

@@ -2,6 +2,7 @@
 import ./clearance
 import ./labels
 import ./lines { Line, LineIndex, ring_through }
+import ./names
 import ./piece { Piece, Tick }
 import ./place { Place }
 import ./point { Point, nearest }
@@ -173,8 +174,9 @@ fn grain_and_name(piece: Piece, cut: LineIndex) -> ((Point, Point), Words) {
   (left, right) = widest_span(piece.sewing, y) else (0, piece.length)
   (middle, span) = (Point { x: (left + right) / 2, y }, right - left)
   reach = Point { x: span / 4, y: 0 }
-  height = min(max_name_height, min(span / (piece.name.char_count() + 2), (top - bottom) / 6))
-  ((middle.minus(reach), middle.plus(reach)), labels.above(middle, piece.name, height, cut))
+  largest = min(max_name_height, (top - bottom) / 6)
+  usual = min(largest, span / (piece.name.char_count() + 2))
+  ((middle.minus(reach), middle.plus(reach)), names.place(piece.name, middle, usual, largest, cut))
 }
 
 // Returns the ends of the longest stretch of this height that's inside the outline.

@@ -637,6 +637,21 @@ test "a collar's name is on its cloth, and never on an opening" (collar: Collar,
   expect is_on_cloth(name_of(piece), piece) and name_of(piece).height >= 4 * mm
 }
 
+test "a name that's inside the cut and 4 mm high stays, however much room there is elsewhere" {
+  (arm, height) = each((307, 4428), (303, 50 * mm))
+  patch = panel_of("patch", [
+    (0, 0, 0),
+    (1000, 0, 0),
+    (1000, arm, 0),
+    (300, arm, 0),
+    (300, 600, 0),
+    (0, 600, 0),
+  ])
+  name = name_of(plain_piece(patch))
+  expect name.height == height
+  expect (name.center == Point { x: 500 * mm, y: 300 * mm + height }) == (arm == 307)
+}
+
 // At this height, the name would fit across the strip with a few letters to spare.
 test "however a strip lies, its name is as easy to read as its breadth allows" (
   letters: Letters,

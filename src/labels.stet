@@ -1,5 +1,5 @@
-// Keeps a piece's words on its cloth, and apart. For each mark's label, a search proposes places,
-// and `is_right` and `is_clear` have the last word.
+// Keeps the marks' labels on their piece's cloth, and apart. For each one, a search proposes
+// places, and `is_right` and `is_clear` have the last word.
 import ./drawing { Words }
 import ./fence { Fence }
 import ./lines { Bounds, Line, LineIndex, covering, ring_through }
@@ -11,10 +11,13 @@ import ./point { Point, Vector, direction, nearest, right_of }
 // In micrometres.
 const usual_inset = 28_000
 const usual_height = 12_000
+pub const smallest_height = 500
 
-const heights: List<Int> = [500, 1000, 1500] + List.filled_by(11, step => 2000 + 1000 * step)
+const heights: List<Int> =
+  [smallest_height, 1000, 1500] + List.filled_by(11, step => 2000 + 1000 * step)
 
-const legible_height = 4000  // Up to this, a label would rather cross other ink than be smaller.
+// Up to this, a label would rather cross other ink than be smaller.
+pub const legible_height = 4000
 
 // How far a label's center may be from its mark, along the seam or across.
 const max_move = 100_000
@@ -68,7 +71,7 @@ pub fn place(piece: Piece, cut: LineIndex, strokes: [Line], name: Words) -> List
   var rooms = List<Room>()
   for mark, tick in piece.ticks {
     if stays[mark] { continue }
-    sheet.labels[mark] = Words { text: tick.label, center: tick.point, height: heights[0] }
+    sheet.labels[mark] = Words { text: tick.label, center: tick.point, height: smallest_height }
     if sheet.room_for(mark) is some(room) { rooms.push(room) }
   }
 
@@ -99,23 +102,13 @@ spec fn are_of_ticks(labels: [Words], ticks: [Tick]) -> Bool {
   labels.size == ticks.size and every at, label in labels { label.text == ticks[at].label }
 }
 
-// Returns words that stand just above `base`, made smaller in steps until they're inside the cut.
-pub fn above(base: Point, text: Str, largest: Int, cut: LineIndex) -> Words {
-  var height = largest
-  loop {
-    words = Words { text, center: base.plus(Point { x: 0, y: height }), height }
-    if height <= heights[0] or is_on_cloth(words, cut) { return words }
-    height = max(heights[0], height * 9 / 10)
-  }
-}
-
 fn usual_label(tick: Tick) -> Words {
   center = tick.point.moved(tick.outward * F64(-usual_inset))
   Words { text: tick.label, center, height: usual_height }
 }
 
 // Each character is taken to be as wide as it's high.
-fn half_size(text: Str, height: Int) -> Point {
+pub fn half_size(text: Str, height: Int) -> Point {
   Point { x: text.char_count() * height / 2, y: height / 2 }
 }
 
@@ -130,7 +123,7 @@ fn Sheet.is_right(self, mark: Int, label: Words) -> Bool {
   is_on_cloth(label, @cut) and @is_nearest(mark, label.center)
 }
 
-fn is_on_cloth(label: Words, cut: LineIndex) -> Bool {
+pub fn is_on_cloth(label: Words, cut: LineIndex) -> Bool {
   lines_through(label, cut).is_empty() and cut.encloses(label.center)
 }
 
@@ -251,7 +244,7 @@ fn Sheet.obstacles(self, room: Room, height: Int, care: Care) -> (List<Obstacle>
   (limits, ink)
 }
 
-fn beside_line(line: Line, half: Point) -> Obstacle {
+pub fn beside_line(line: Line, half: Point) -> Obstacle {
   obstacle.near_line(line.from.vector(), line.to.vector(), half.vector())
 }
 

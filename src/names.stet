@@ -1,0 +1,103 @@
+// Keeps a piece's name on its cloth, and large enough to read.
+import vectors { vec2 }
+import ./drawing { Words }
+import ./labels { beside_line, half_size, is_on_cloth, legible_height, smallest_height }
+import ./lines { Bounds, Line, LineIndex }
+import ./obstacle
+import ./point { Point, direction, nearest }
+
+// A name that moves looks for room this many times its size, so as to stand back from the cut.
+const elbow_room = 3
+
+// Only so many of the longest sides are searched for more room, which bounds the time.
+const max_sides = 256
+
+// The name usually stands above `base`, and is `usual` high or less. If that leaves it on the scrap
+// or hard to read, it moves to where there's most room, and may then be up to `largest` high.
+pub fn place(text: Str, base: Point, usual: Int, largest: Int, cut: LineIndex) -> Words {
+  // However narrow the piece, its name is never dropped or too small to draw.
+  claim result.text == text and result.height >= smallest_height
+
+  standing = above(base, text, usual, cut)
+  is_inside = is_on_cloth(standing, cut)
+  if is_inside and standing.height >= min(legible_height, largest) { return standing }
+
+  // A name that's on the cloth only leaves its place to be half as high again.
+  sides = cut.lines.sorted_by(side => -side.step().dot(side.step()))
+  first = if is_inside {
+    fit(text, standing.height * 3 / 2, sides.first_items(max_sides), cut)
+  } else {
+    fit(text, smallest_height, sides, cut)
+  }
+
+  room =
+    roomiest(first else return standing, elbow_room * largest, sides.first_items(max_sides), cut)
+
+  // Even where it's tight, it keeps off the knife's path.
+  Words {
+    text,
+    center: room.center,
+    height: max(smallest_height, min(largest, room.height * 19 / 20)),
+  }
+}
+
+// Returns words that stand just above `base`, made smaller in steps until they're inside the cut.
+fn above(base: Point, text: Str, largest: Int, cut: LineIndex) -> Words {
+  var height = max(smallest_height, largest)
+  loop {
+    words = Words { text, center: base.plus(Point { x: 0, y: height }), height }
+    if height == smallest_height or is_on_cloth(words, cut) { return words }
+    height = max(smallest_height, height * 9 / 10)
+  }
+}
+
+// Words that fit on the cloth, beside this side of the cut.
+type Fit { words: Words, side: Line }
+
+// Closes in on the largest size under `limit` that fits, to within 3%.
+fn roomiest(first: Fit, limit: Int, longest: [Line], cut: LineIndex) -> Words {
+  sides = [first.side] + longest
+  var best = first.words, too_high = limit
+  while 100 * too_high > 103 * best.height {
+    height = (best.height * too_high).isqrt()
+    if fit(best.text, height, sides, cut) is some(found) {
+      best = found.words
+    } else {
+      too_high = height
+    }
+  }
+
+  best
+}
+
+// Words that fit anywhere can sink until they rest against a side of the cut, or on top of a
+// corner. So this slides their box along each side, and over its upper end.
+fn fit(text: Str, height: Int, sides: [Line], cut: LineIndex) -> Fit? {
+  // Of these margins, one allows for rounding, and the other keeps the box off the side itself.
+  half = half_size(text, height).plus(Point { x: 2, y: 2 })
+  reach = half.plus(Point { x: 1, y: 1 })
+  for side in sides {
+    inward = Point { x: -side.step().y.sign() * reach.x, y: side.step().x.sign() * reach.y }
+    top = if side.from.y > side.to.y { side.from } else { side.to }
+    along = Line { from: side.from.plus(inward), to: side.to.plus(inward) }
+    over = Line { from: top.plus(Point { ..reach, x: -reach.x }), to: top.plus(reach) }
+    for track in [along, over] {
+      for center in clear_points(track, half, cut) {
+        words = Words { text, center, height }
+        if is_on_cloth(words, cut) { return Fit { words, side } }
+      }
+    }
+  }
+
+  none
+}
+
+// Returns a point in each stretch of a track where a box is clear of the cut, on either side of it.
+fn clear_points(track: Line, half: Point, cut: LineIndex) -> List<Point> {
+  (from, to) = (track.from.vector(), track.to.vector())
+  ends = [from, to].map(end => obstacle.near_line(end, end, vec2(0.5, 0.5)))
+  near = cut.near(track.bounds().grown(half)).map(at => beside_line(cut.lines[at], half))
+  obstacle.gaps(near + ends, from.mix(to, 0.5), direction(track.from, track.to))
+    .map(spot => Point { x: nearest(spot.x), y: nearest(spot.y) })
+    .filter(center => track.bounds().overlaps(Bounds.at(center)))
+}
