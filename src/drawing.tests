@@ -557,6 +557,14 @@ test "marks that fall on one point both keep their numbers" {
   expect labels_of(marked_piece(panel, [0; 4], [2])).map(label => label.height) == [500, 500]
 }
 
+// The dart's two sides are under a micrometre apart at its last pair of marks.
+test "the numbers at a dart's point are clear of each other, and can be read" {
+  sail = Sail(source.parse(oddments_json))
+  foot = plan.make(sail, plan.Rules { curve_spacing: 20 * mm })[4].piece
+  [one, other] = labels_of(foot).filter(label => label.text == "1-51") else panic("it's a pair")
+  expect not overlap(one, other) and min(one.height, other.height) >= 4 * mm
+}
+
 fn name_of(piece: Piece) -> Words {
   :words(name) =
     on_layer(of_piece(piece, at_start), :label).last() else panic("the name comes last")
