@@ -565,6 +565,49 @@ test "the numbers at a dart's point are clear of each other, and can be read" {
   expect not overlap(one, other) and min(one.height, other.height) >= 4 * mm
 }
 
+type Micrometres = Int where 1 <= it <= 12
+
+// Two edges meet at a point so fine that their marks are a few micrometres apart, or not at all.
+// It's either a slit in the cloth, or a spike of it that has only its allowances.
+test "however close two marks are, their numbers can be read, each on its own stroke's side" (
+  mouth: Micrometres,
+  is_slit: Bool,
+  count: Crowd,
+  grain: Angle,
+) {
+  tip = if is_slit { 100 } else { 1900 }
+  var panel = panel_of("p", [
+    (1000, 200, 0),
+    (tip, 200, 0),
+    (1000, 200, 0),
+    (1000, 900, 0),
+    (0, 900, 0),
+    (0, 0, 0),
+    (1000, 0, 0),
+  ])
+  panel.edges[2].segments[0].y += mouth
+  piece = marked_piece(Panel { ..panel, grain }, [40 * mm; 7], [count, count])
+  drawn = Ink {
+    strokes: on_layer(of_piece(piece, at_start), :mark),
+    labels: labels_of(piece),
+    name: name_of(piece),
+  }
+
+  for at, label in drawn.labels {
+    expect label.height >= 4 * mm and is_on_cloth(label, piece) and drawn.is_clear(at, label)
+    tick = piece.ticks[at]
+    offset = label.center.minus(tick.point).vector()
+    expect piece.ticks.all(other => {
+      other.point == tick.point
+        or offset.length() < label.center.minus(other.point).vector().length()
+    })
+
+    if piece.ticks.count(other => other.point == tick.point) > 1 {
+      expect (offset.dot(tick.outward) < 0.0) == is_slit
+    }
+  }
+}
+
 fn name_of(piece: Piece) -> Words {
   :words(name) =
     on_layer(of_piece(piece, at_start), :label).last() else panic("the name comes last")
