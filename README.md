@@ -59,6 +59,8 @@ A mark's number is usually 12 mm high, and 28 mm in from the sewing line. It sta
 
 Any other number moves to a place that's inside the cut and nearest to its own mark, up to 100 mm from that mark along the seam or across it. It's made smaller, in steps, only as far as it takes to fit and to keep clear of other numbers, marks and the panel's name. Below 4 mm it shrinks only to fit. At 4 mm or less it may cross them, if there's no clear place at its size.
 
+Where two marks fall on one point, as at the point of a fine dart, each number goes on the side of its own mark's stroke.
+
 **The smallest size is 0.5 mm.** If no place is found even for that, as on a sliver with no allowance, the number is drawn 0.5 mm high and centred on its mark, and may cross the cut.
 
 A panel's name stands above its grain line, halfway across the panel. It's up to 50 mm high, or a sixth of the panel's width, and is made smaller until it's inside the cut. If that leaves it on the scrap, it moves to where there's most room. So does a name that's been made smaller than 4 mm, if there's room for one half as high again. It's never below the smallest size. If there's no room anywhere even for that, it stays above the grain line, and may cross the cut.

@@ -554,7 +554,10 @@ test "with no room at all, a number is drawn at the smallest size, on its mark" 
 test "marks that fall on one point both keep their numbers" {
   var panel = panel_of("p", [(0, 0, 0), (0, 0, 0), (900, 0, 0), (0, 500, 0)])
   panel.edges[1].segments[0].x = 1
-  expect labels_of(marked_piece(panel, [0; 4], [2])).map(label => label.height) == [500, 500]
+  piece = marked_piece(panel, [0; 4], [2])
+  [one, other] = labels_of(piece) else panic("there are two marks")
+  expect not overlap(one, other) and min(one.height, other.height) >= 4 * mm
+  expect is_on_cloth(one, piece) and is_on_cloth(other, piece)
 }
 
 // The dart's two sides are under a micrometre apart at its last pair of marks.
@@ -593,6 +596,7 @@ test "however close two marks are, their numbers can be read, each on its own st
     name: name_of(piece),
   }
 
+  reaches = reaches_of(piece)
   for at, label in drawn.labels {
     expect label.height >= 4 * mm and is_on_cloth(label, piece) and drawn.is_clear(at, label)
     tick = piece.ticks[at]
@@ -603,7 +607,12 @@ test "however close two marks are, their numbers can be read, each on its own st
     })
 
     if piece.ticks.count(other => other.point == tick.point) > 1 {
-      expect (offset.dot(tick.outward) < 0.0) == is_slit
+      is_inward = offset.dot(tick.outward) < 0.0
+      (out, back) = reaches[at]
+      expect is_inward == (back > out)
+
+      // Turning a 1 micrometre mouth onto its grain can close it, and then a spike is like a slit.
+      expect is_inward == is_slit or mouth == 1
     }
   }
 }

@@ -154,14 +154,33 @@ fn overlap(one: Words, other: Words) -> Bool {
 }
 
 fn Sheet.is_nearest(self, mark: Int, center: Point) -> Bool {
-  distance = distance_between(center, @piece.ticks[mark].point)
+  own = @piece.ticks[mark].point
+  distance = distance_between(center, own)
 
   // The marks of other pieces are at least this far away when they go end to end as usual. The
   // layout that was asked for has no say, since nesting may not move a label on its piece.
   elsewhere = min(center.x, @piece.length - center.x) + plan.usual_gap
   distance < F64(elsewhere) and @marks_near(Bounds.at(center), nearest(distance) + 1).all(other => {
-    other == mark or distance < distance_between(center, @piece.ticks[other].point)
+    rival = @piece.ticks[other].point
+    if rival != own { return distance < distance_between(center, rival) }
+    @toward(mark, other) is not some(way) or center.minus(own).vector().dot(way) < 0.0
   })
+}
+
+// Returns the way from one mark to another. Marks that fall on one point, as at the point of a fine
+// dart, are told apart by their strokes. If those go the same way, neither has a side of its own.
+fn Sheet.toward(self, mark: Int, other: Int) -> Vector? {
+  (own, rival) = (@piece.ticks[mark].point, @piece.ticks[other].point)
+  if own != rival { return direction(own, rival) }
+
+  leaning = @leaning(mark)
+  if leaning.dot(@leaning(other)) < 0 { direction(leaning, Point { x: 0, y: 0 }) } else { none }
+}
+
+// Returns twice the way from a mark to the middle of its stroke.
+fn Sheet.leaning(self, mark: Int) -> Point {
+  (stroke, point) = (@strokes.lines[mark], @piece.ticks[mark].point)
+  stroke.from.minus(point).plus(stroke.to.minus(point))
 }
 
 // Returns the marks that are within `reach` of a box, and perhaps some others.
@@ -178,11 +197,8 @@ fn Sheet.room_for(self, mark: Int) -> Room? {
   )
   var inset = F64(usual_height)
   for other in @marks_near(Bounds.at(tick.point), 3 * max_move) {
-    if other == mark { continue }
-    rival = @piece.ticks[other].point
-    if rival == tick.point { return none }
-
-    (outward, apart) = (direction(tick.point, rival), distance_between(tick.point, rival))
+    outward = @toward(mark, other) else continue
+    apart = distance_between(tick.point, @piece.ticks[other].point)
     halfway = Fence {
       corner: tick.point,
       heading: right_of(outward),
