@@ -163,7 +163,10 @@ fn Sheet.is_nearest(self, mark: Int, center: Point) -> Bool {
   distance < F64(elsewhere) and @marks_near(Bounds.at(center), nearest(distance) + 1).all(other => {
     rival = @piece.ticks[other].point
     if rival != own { return distance < distance_between(center, rival) }
-    @toward(mark, other) is not some(way) or center.minus(own).vector().dot(way) < 0.0
+
+    // A stroke's ends are rounded, so it takes a margin to be sure of its side.
+    way = @toward(mark, other) else return true
+    center.minus(own).vector().dot(way) < -halfway_margin / 2.0
   })
 }
 
