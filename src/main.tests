@@ -292,6 +292,13 @@ test "nothing is nested in an opening, and the share of the cloth leaves it out"
   })
 }
 
+test "offcuts take no more cloth for being free to turn" with scenarios {
+  with_design("offcuts", () => {
+    expect run_command("check design.sail --nest {each("", "--one-way")}")
+      == CommandResult { stdout: design_file("offcuts.out") }
+  })
+}
+
 test "nesting saves nothing if nothing is cut" with scenarios {
   with_design("patches", () => {
     outcome = run_command("cut design.sail --nest --roll 49 -o a")
