@@ -64,6 +64,14 @@ pub fn make(sail: Sail, rules: Rules = Rules {}) -> List<Entry> {
   if is_allowed(proposal, sail.design.roll_width, rules) { proposal } else { entries }
 }
 
+// Letting panels turn end for end never takes more cloth.
+pub proof fn turning_costs_no_cloth(sail: Sail, rules: Rules) {
+  claim if make(sail, rules) returns free
+      and make(sail, Rules { ..rules, is_one_way: true }) returns one_way {
+    cloth_length(free) <= cloth_length(one_way)
+  }
+}
+
 // Lays the pieces in the design's order, each against the roll's lower edge.
 fn end_to_end(sail: Sail, take pieces: List<Piece>, gap: Gap) -> List<Entry> {
   claim result.size == (old pieces).size
