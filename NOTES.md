@@ -16,7 +16,7 @@ None.
 10. A mark's stroke stays on its own panel, and meets the sewing line only at its own mark.
 11. Where there's room, no number is drawn over another number, another mark or the panel's name.
 12. Once cut out, a nested panel is the same piece as without nesting. No option but `--curve-marks` changes what's drawn on it, or where.
-13. Nesting never takes more cloth than going end to end with the same gap.
+13. Nesting never takes more cloth than going end to end with the same gap, and letting panels turn end for end never takes more cloth.
 14. The same design and options always give the same layout, in all three commands, however fast or busy the computer is.
 15. With `--curve-marks MM`, neighboring marks on a curved edge are never more than MM apart along it, and no edge has fewer marks than without.
 16. `--curve-marks` changes no cut, no panel's place on the roll, and no flag.

@@ -27,7 +27,7 @@ Panels go end to end in the design's order, unless you ask for more. `check`, `c
 | `--one-way` | Turns no panel end for end, for cloth that has a direction. Without `--nest`, it changes nothing. |
 | `--gap MM` | The least distance between two cuts, measured the shortest way, nested or not. It's 20 unless given, and may be from 1 to 1000, with up to three places. |
 
-**Nesting finds a short layout, and not always the shortest.** It never takes more cloth than going end to end. The search stops after a fixed amount of work, and not at a time, so the same design and options always give the same layout. That's about 2 seconds for a sail of 20 to 200 panels, and 4 to 15 for 1,000. Larger designs nest less tightly. The radial mainsail in test/designs goes from 98.4 m of roll to 28.8 m, or 33.7 m with `--one-way`.
+**Nesting finds a short layout, and not always the shortest.** It never takes more cloth than going end to end, or than it would with `--one-way` added, since that layout is looked for too, on a second core. The search stops after a fixed amount of work, and not at a time, so the same design and options always give the same layout. That's about 2 seconds for a sail of 20 to 200 panels, and 4 to 15 for 1,000. Larger designs nest less tightly. The radial mainsail in test/designs goes from 98.4 m of roll to 28.8 m, or 33.7 m with `--one-way`.
 
 The same panels are held back as without nesting, and take no cloth. A turned panel is turned whole, lettering and all, and none of these three options changes what's drawn on a panel or where. A cut may touch either edge of the roll.
 

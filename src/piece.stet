@@ -29,6 +29,14 @@ pub data Tick { label: Text, point: Point, outward: Vector, allowance: Allowance
 pub fn Piece.new(panel: Panel, outline: Outline, allowances: [Allowance], marks: [Mark]) -> Piece {
   claim is_made_from(result, panel, outline, allowances, marks)
 
+  // It has every opening that those allowances leave, turned and slid with the rest.
+  claim result.openings.size == offset.cutting_lines(outline, allowances).openings.size
+  claim every at, opening in offset.cutting_lines(outline, allowances).openings {
+    result.openings[at].size == opening.size and every step, corner in opening {
+      is_laid(result.openings[at][step], corner, panel.grain, result.origin)
+    }
+  }
+
   drawn = offset.cutting_lines(outline, allowances)
   cut = drawn.outer.map(corner => onto_grain(corner, panel.grain))
   (low, high) = extremes(cut)
@@ -78,9 +86,8 @@ pub fn Piece.double_area(self) -> i128 {
   lines.double_area(@cut) + @openings.sum(opening => lines.double_area(opening))
 }
 
-// The cut, its openings, the sewing line and the marks are all turned by the panel's grain and slid
-// together, and nothing else is done to them. The allowances are added once, and there's one tick
-// for each mark.
+// The cut, the sewing line and the marks are all turned by the panel's grain and slid together, and
+// nothing else is done to them. The allowances are added once, and there's one tick for each mark.
 pub spec fn is_made_from(
   piece: Piece,
   panel: Panel,
@@ -90,15 +97,12 @@ pub spec fn is_made_from(
 ) -> Bool {
   opaque
 
-  drawn = offset.cutting_lines(outline, allowances)
+  cut = offset.cutting_lines(outline, allowances).outer
   piece.name == panel.name
-    and piece.openings.size == drawn.openings.size
+    and piece.cut.size == cut.size
     and piece.sewing.size == outline.sides.size
     and piece.ticks.size == marks.size
-    and is_ring_laid(piece.cut, drawn.outer, panel.grain, piece.origin)
-    and (every at, opening in drawn.openings {
-      is_ring_laid(piece.openings[at], opening, panel.grain, piece.origin)
-    })
+    and (every at, corner in cut { is_laid(piece.cut[at], corner, panel.grain, piece.origin) })
     and (every at, side in outline.sides {
       is_laid(piece.sewing[at], side.line.from, panel.grain, piece.origin)
     })
@@ -109,10 +113,6 @@ pub spec fn is_made_from(
         and identical(tick.outward, turned_back(spot.outward, panel.grain))
         and tick.allowance == allowances[mark.edge.edge]
     }
-}
-
-spec fn is_ring_laid(laid: [Point], drawn: [Point], grain: Angle, origin: Point) -> Bool {
-  laid.size == drawn.size and every at, corner in drawn { is_laid(laid[at], corner, grain, origin) }
 }
 
 spec fn is_laid(laid: Point, drawn: Point, grain: Angle, origin: Point) -> Bool {

@@ -1,4 +1,5 @@
 // Decides which panels are cut, and where on the roll. They go end to end, or are nested.
+import parallel
 import ./design { Seam, Spacing }
 import ./marks
 import ./nest
@@ -50,18 +51,75 @@ pub fn make(sail: Sail, rules: Rules = Rules {}) -> List<Entry> {
     }
   }
 
+  // It's no longer than the layout in which nothing may turn, and with `is_one_way` it's as long.
+  claim {
+    plain = end_to_end(sail, pieces_of(sail, rules.curve_spacing), rules.gap)
+    if rules.is_nested {
+      one_way = checked_nesting(plain, sail.design.roll_width, Rules { ..rules, is_one_way: true })
+      is_as_short(result, one_way, rules)
+    } else {
+      identical(result, plain)
+    }
+  }
+
   entries = end_to_end(sail, pieces_of(sail, rules.curve_spacing), rules.gap)
-  prove every panel, entry in entries { is_piece_of(entry.piece, sail, rules.curve_spacing, panel) }
+  prove every panel, entry in entries {
+    is_piece_of(entry.piece, sail, rules.curve_spacing, panel)
+  } by {
+    prove identical(entry.piece, pieces_of(sail, rules.curve_spacing)[panel])
+    prove is_piece_of(pieces_of(sail, rules.curve_spacing)[panel], sail, rules.curve_spacing, panel)
+  }
+
   prove are_spaced(entries, rules.gap)
   if not rules.is_nested { return entries }
 
-  // The search works in floats, on simpler outlines, so an exact check has the last word.
-  proposal = nested(entries, sail.design.roll_width, rules, nest.usual_effort)
-  prove every panel, entry in proposal {
+  layout = shortest_nesting(entries, sail.design.roll_width, rules)
+  prove every panel, entry in layout {
     is_piece_of(entry.piece, sail, rules.curve_spacing, panel)
+  } by {
+    prove identical(entry.piece, entries[panel].piece)
   }
 
-  if is_allowed(proposal, sail.design.roll_width, rules) { proposal } else { entries }
+  layout
+}
+
+// With more to choose from, the search may miss a layout that it finds when nothing may turn. So
+// that one is always looked for too, at the same time.
+fn shortest_nesting(entries: [Entry], roll_width: Int, rules: Rules) -> List<Entry> {
+  claim is_nesting_of(result, entries, roll_width, rules)
+  claim is_as_short(
+    result,
+    checked_nesting(entries, roll_width, Rules { ..rules, is_one_way: true }),
+    rules,
+  )
+
+  if rules.is_one_way { return checked_nesting(entries, roll_width, rules) }
+
+  (free, one_way) = parallel.both_complete(
+    () => checked_nesting(entries, roll_width, rules),
+    () => checked_nesting(entries, roll_width, Rules { ..rules, is_one_way: true }),
+  )
+  if cloth_length(one_way) < cloth_length(free) { one_way } else { free }
+}
+
+// The search works in floats, on simpler outlines, so an exact check has the last word.
+fn checked_nesting(entries: [Entry], roll_width: Int, rules: Rules) -> List<Entry> {
+  claim is_nesting_of(result, entries, roll_width, rules)
+
+  proposal = nested(entries, roll_width, rules, nest.usual_effort)
+  if is_allowed(proposal, roll_width, rules) { proposal } else { entries }
+}
+
+// Either nothing has moved, or the same pieces are in places that keep the rules.
+spec fn is_nesting_of(layout: [Entry], entries: [Entry], roll_width: Int, rules: Rules) -> Bool {
+  layout.size == entries.size
+    and (every at, entry in layout { is_only_moved(entry, entries[at]) })
+    and (identical(layout, entries) or keeps_the_rules(layout, roll_width, rules))
+}
+
+spec fn is_as_short(layout: [Entry], one_way: [Entry], rules: Rules) -> Bool {
+  identical(layout, one_way)
+    or (not rules.is_one_way and cloth_length(layout) <= cloth_length(one_way))
 }
 
 // Letting panels turn end for end never takes more cloth.
@@ -137,16 +195,7 @@ spec fn is_only_moved(entry: Entry, before: Entry) -> Bool {
 }
 
 fn is_allowed(entries: [Entry], roll_width: Int, rules: Rules) -> Bool {
-  claim if result { are_spaced(entries, rules.gap) }
-  claim if result {
-    every entry in entries {
-      if entry.place is some(place) {
-        0 <= place.start <= with_gaps(entries, rules.gap) - rules.gap - entry.piece.length
-          and 0 <= place.across <= roll_width - entry.piece.width
-          and not (place.is_turned and rules.is_one_way)
-      }
-    }
-  }
+  claim if result { keeps_the_rules(entries, roll_width, rules) }
 
   longest = end_to_end_length(entries, rules.gap)
   for at, entry in entries {
@@ -160,6 +209,16 @@ fn is_allowed(entries: [Entry], roll_width: Int, rules: Rules) -> Bool {
   }
 
   true
+}
+
+spec fn keeps_the_rules(entries: [Entry], roll_width: Int, rules: Rules) -> Bool {
+  are_spaced(entries, rules.gap) and every entry in entries {
+    if entry.place is some(place) {
+      0 <= place.start <= with_gaps(entries, rules.gap) - rules.gap - entry.piece.length
+        and 0 <= place.across <= roll_width - entry.piece.width
+        and not (place.is_turned and rules.is_one_way)
+    }
+  }
 }
 
 fn keep_gap(one: Entry, other: Entry, gap: Gap) -> Bool {
