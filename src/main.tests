@@ -160,6 +160,21 @@ test "every output flags just the seams and panels that it should" (strips: [Str
   })
 }
 
+// Each panel's length differs from the next one's by 3 mm, so no seam between them matches.
+test "a report writes all of its counts without commas" with scenarios {
+  panels = List.filled_by(1001, at => rectangle("p{at}", 100 + 3 * (at % 2), 10))
+  seams = List.filled_by(1000, at => seam_of((u32(at), 2), (u32(at + 1), 0)))
+  scenarios.run(main, autostart: false, () => {
+    write_file("loose.sail", design_writer.encode(design_of(panels, [])))
+    expect run_command("check loose.sail").stdout
+      .ends_with("\n1001 of 1001 panels can be cut, from 121600 mm of cloth.\n")
+    write_file("sewn.sail", design_writer.encode(design_of(panels, seams)))
+    expect run_command("check sewn.sail --roll 9").stdout.ends_with(
+      "\n1000 seams mismatched, 1001 panels too wide.\n0 of 1001 panels can be cut, from 0 mm of cloth.\n"
+    )
+  })
+}
+
 const designs = embed "../test/designs/"
 
 fn design_file(name: Str) -> Text {
