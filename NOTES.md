@@ -46,3 +46,4 @@ None.
 - A design is refused if it has no panels, two panels with one name, an outline that crosses or touches itself, a segment with no length, or an arc of more than a half circle.
 - `pack` checks only ranges and names. Outlines and links are checked by the other commands.
 - A source's byte order mark may be that of UTF-8, UTF-16 or UTF-32, though `pack` reads only UTF-8. An output file that exists and can't be read is refused, since it might be a source.
+- The report writes its counts and lengths without commas.

@@ -11,6 +11,9 @@ pub fn millimetres(length: Int) -> Text { Thousandths.units(length).text() }
 
 fn short(length: Int) -> Text { "{millimetres(length).without_trailing_zeros()} mm" }
 
+// Unlike `with_noun`, this puts no commas in the count.
+fn counted(count: Int, noun: Str) -> Text { "{count} {noun}{if count == 1 { "" } else { "s" }}" }
+
 pub fn describe(sail: Sail, entries: [Entry], rules: Rules) -> Text {
   design = sail.design
   var text = "{design.name}: roll {short(design.roll_width)} wide, "
@@ -20,11 +23,11 @@ pub fn describe(sail: Sail, entries: [Entry], rules: Rules) -> Text {
 
   mismatched = design.seams.count(seam => sail.is_mismatched(seam))
   too_wide = entries.count(entry => entry.is_too_wide)
-  text.add("{mismatched.with_noun("seam", "seams")} mismatched, ")
-  text.add("{too_wide.with_noun("panel", "panels")} too wide.\n")
+  text.add("{counted(mismatched, "seam")} mismatched, ")
+  text.add("{counted(too_wide, "panel")} too wide.\n")
 
   ready = entries.count(entry => entry.place is not none)
-  text.add("{ready} of {entries.size.with_noun("panel", "panels")} can be cut, ")
+  text.add("{ready} of {counted(entries.size, "panel")} can be cut, ")
   text.add("from {short(plan.cloth_length(entries))} of cloth.\n")
   if rules.is_nested {
     saving = plan.end_to_end_length(entries, rules.gap) - plan.cloth_length(entries)
