@@ -712,6 +712,21 @@ test "a name that's inside the cut and 4 mm high stays, however much room there 
   expect (name.center == Point { x: 500 * mm, y: 300 * mm + height }) == (arm == 307)
 }
 
+// Teeth from above and below leave 0.6 mm between them, and the name is longer than any of them.
+test "a name finds room that's only between the points of teeth" {
+  lower = List.filled_by(21, at => Segment { x: 1000 * at, y: if at % 2 == 0 { -3000 } else { 0 } })
+  upper = lower.reversed().map(corner => Segment { ..corner, y: 600 - corner.y })
+  tail = [
+    Segment { x: 0, y: 90 * mm },
+    Segment { x: -100, y: 90 * mm },
+    Segment { x: -100, y: -3000 },
+  ]
+  var panel = panel_of("p".repeat(12), [(0, 0, 0)])
+  panel.edges[0].segments = lower + upper + tail
+  piece = plain_piece(panel)
+  expect is_on_cloth(name_of(piece), piece)
+}
+
 // At this height, the name would fit across the strip with a few letters to spare.
 test "however a strip lies, its name is as easy to read as its breadth allows" (
   letters: Letters,

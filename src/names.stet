@@ -70,18 +70,23 @@ fn roomiest(first: Fit, limit: Int, longest: [Line], cut: LineIndex) -> Words {
   best
 }
 
-// Words that fit anywhere can sink until they rest against a side of the cut, or on top of a
-// corner. So this slides their box along each side, and over its upper end.
+// Words that fit anywhere can sink until they rest against a side of the cut, or on a peak of the
+// scrap. So this slides their box along each side, and over each peak.
 fn fit(text: Str, height: Int, sides: [Line], cut: LineIndex) -> Fit? {
   // Of these margins, one allows for rounding, and the other keeps the box off the side itself.
   half = half_size(text, height).plus(Point { x: 2, y: 2 })
   reach = half.plus(Point { x: 1, y: 1 })
   for side in sides {
     inward = Point { x: -side.step().y.sign() * reach.x, y: side.step().x.sign() * reach.y }
-    top = if side.from.y > side.to.y { side.from } else { side.to }
-    along = Line { from: side.from.plus(inward), to: side.to.plus(inward) }
-    over = Line { from: top.plus(Point { ..reach, x: -reach.x }), to: top.plus(reach) }
-    for track in [along, over] {
+    var tracks: List<Line> = [Line { from: side.from.plus(inward), to: side.to.plus(inward) }]
+    if ends_at_peak(side, cut) {
+      tracks.push(Line {
+        from: side.to.plus(Point { ..reach, x: -reach.x }),
+        to: side.to.plus(reach),
+      })
+    }
+
+    for track in tracks {
       for center in clear_points(track, half, cut) {
         words = Words { text, center, height }
         if is_on_cloth(words, cut) { return Fit { words, side } }
@@ -90,6 +95,14 @@ fn fit(text: Str, height: Int, sides: [Line], cut: LineIndex) -> Fit? {
   }
 
   none
+}
+
+// The cloth is on the left, so the cut turns right as it goes over a peak of the scrap.
+fn ends_at_peak(side: Line, cut: LineIndex) -> Bool {
+  side.step().y >= 0 and cut.near(Bounds.at(side.to)).any(at => {
+    next = cut.lines[at]
+    next.from == side.to and next.step().y <= 0 and side.side_of(next.to) < 0
+  })
 }
 
 // Returns a point in each stretch of a track where a box is clear of the cut, on either side of it.

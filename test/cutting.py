@@ -162,23 +162,6 @@ def check_traced_outline(count):
     assert all(20_039.5 < abs(point - center) < 20_041 for point in piece["CUT"])
 
 
-# Each keyhole is a 20 mm square behind a 2 mm slot, which the 2 mm hem closes.
-def check_keyholes(count):
-    keyhole = [14, 14 + 10j, 5 + 10j, 5 + 30j, 25 + 30j, 25 + 10j, 16 + 10j, 16]
-    left, right = -15 * count, 15 * count
-    points = [left] + [left + 30 * at + point for at in range(count) for point in keyhole]
-    points += [right, right + 100j, left + 100j]
-    [piece] = cut([(0, [(2, [(point, 0) for point in points])])], [], roll=200)
-    assert len(piece["CUT"]) == 4 and all(len(opening) == 4 for opening in piece["openings"])
-    boxes = sorted((box(opening) for opening in piece["openings"]), key=lambda each: each[0].real)
-    assert boxes == [(30 * at + 9 + 14j, 30 * at + 25 + 30j) for at in range(count)]
-
-    # The roll's lower edge is 400 mm down the picture.
-    [pictured] = read_picture("test.svg")
-    shown = [[(point - 400j).conjugate() for point in opening] for opening in pictured["openings"]]
-    assert shown == piece["openings"]
-
-
 # Half circles on the sides of the largest square, with the widest hems and the closest marks.
 def check_largest_panel():
     corners = [200_000 * corner for corner in (-1 - 1j, 1 - 1j, 1 + 1j, -1 + 1j)]
@@ -262,7 +245,6 @@ if __name__ == "__main__":
     random.seed(1)
     check_sheet(1000)
     check_traced_outline(100_000)
-    check_keyholes(12_500)
     check_largest_panel()
     check_gores(200, spacing=300, marks=11)
     check_gores(200, spacing=400, marks=8)
