@@ -27,7 +27,7 @@ Panels go end to end in the design's order, unless you ask for more. `check`, `c
 | `--one-way` | Turns no panel end for end, for cloth that has a direction. Without `--nest`, it changes nothing. |
 | `--gap MM` | The least distance between two cuts, measured the shortest way, nested or not. It's 20 unless given, and may be from 1 to 1000, with up to three places. |
 
-**Nesting finds a short layout, and not always the shortest.** It never takes more cloth than going end to end, or than it would with `--one-way` added, since that layout is looked for too, on a second core. The search stops after a fixed amount of work, and not at a time, so the same design and options always give the same layout. That's about 2 seconds for a sail of 20 to 200 panels, and 4 to 15 for 1,000. Larger designs nest less tightly. The radial mainsail in test/designs goes from 98.4 m of roll to 28.8 m, or 33.7 m with `--one-way`.
+**Nesting finds a short layout, and not always the shortest.** It never takes more cloth than going end to end, or than it would with `--one-way` added, since that layout is looked for too, on a second core. The search stops after a fixed amount of work, and not at a time, so the same design and options always give the same layout. That's about 3 seconds for a sail of 20 to 200 panels, and 4 to 15 for 1,000. Larger designs nest less tightly. The radial mainsail in test/designs goes from 98.4 m of roll to 28.8 m, or 33.7 m with `--one-way`.
 
 The same panels are held back as without nesting, and take no cloth. A turned panel is turned whole, lettering and all, and none of these three options changes what's drawn on a panel or where. A cut may touch either edge of the roll.
 
@@ -71,21 +71,22 @@ Names aren't refused or shortened for DXF, whose limit is 255 characters to a li
 Each proof covers one step of the work, and all but the last are about runs that don't panic. Three things that they rely on are only tested: that a command passes on its options and each step's answer, that lines and arcs are measured rightly, and that the shapes are written rightly as DXF. Nothing is proved of the SVG.
 
 - **Marks.** Both sides of a seam get the same number of marks, at least two. Paired marks are the same share of the way along each side, and in matching order, whether the edges run the same way or opposite ways. Each panel gets its own mark of each pair exactly once, and no others. Each mark is drawn as one stroke and one number. The stroke goes 10 mm in, or halfway across the panel if that's less. Only tested: finding which way the edges run, finding the point that's so far along an edge, measuring across the panel, where a stroke's outer end is, and a number's digits and place.
-- **Closer marks.** With `--curve-marks`, neighboring marks on an edge that has an arc are never more than MM apart along it, and no seam has fewer marks than without. A seam with no arc keeps the design's spacing. Beyond its first two marks, a seam has no more than its spacing needs. Marks change no panel's cut, size or flags. Only tested: that they move no panel on the roll, and that the report counts the marks that are drawn.
-- **Allowances.** Each edge is given exactly one allowance: the one for its side of its seam, or else its hem. Each panel's cut is worked out once, from its own sewing line and its own allowances. A seam is refused exactly when it names something that doesn't exist, sews an edge twice or sews a hemmed edge. Only tested: that the cut really is that far from the sewing line, and the shape of its corners.
-- **Grain.** A panel's cut, sewing line and marks are turned together by its own grain angle, whatever the roll's width or the options. Laying the cut on the roll then only slides it, or turns it by exactly 180°, and with `--one-way` only slides it. `--roll` changes nothing in the design but the roll's width. Only tested: how accurate the turn to the grain is, since it's worked in floating point.
+- **Closer marks.** With `--curve-marks`, neighboring marks on an edge that has an arc are never more than MM apart along it, and no seam has fewer marks than without. A seam with no arc keeps the design's spacing. Beyond its first two marks, a seam has no more than its spacing needs. Marks change no panel's cut, openings, size or flags. Only tested: that they move no panel on the roll, and that the report counts the marks that are drawn.
+- **Allowances.** Each edge is given exactly one allowance: the one for its side of its seam, or else its hem. Each panel's cut is worked out once, from its own sewing line and its own allowances. A seam is refused exactly when it names something that doesn't exist, sews an edge twice or sews a hemmed edge. Only tested: that the cut really is that far from the sewing line, the shape of its corners, and finding its openings.
+- **Grain.** A panel's cut, openings, sewing line and marks are turned together by its own grain angle, whatever the roll's width or the options. Laying the cut on the roll then only slides it, or turns it by exactly 180°, and with `--one-way` only slides it. `--roll` changes nothing in the design but the roll's width. Only tested: how accurate the turn to the grain is, since it's worked in floating point.
 - **Flags.** A panel is held back exactly when its cut is wider than the roll, or the sides of one of its seams differ by more than the tolerance. The report's exit code is 1 if any panel is held back, and 0 if none is. Only tested: that the command exits with that code, and the words that flag a seam or a panel.
-- **The roll.** No cut leaves the side of the roll or starts before 0, no two are closer than the gap or one inside the other, and the layout is no longer than going end to end. With `--nest`, that's because **the search's answer is checked on every run,** and the panels go end to end if it fails. The check is proved to miss no pair of panels. Only tested: how it lists a cut's sides, measures between two of them, and tells whether one cut is inside another.
-- **The cutting file.** Each panel that isn't held back is drawn once, and no others are. They come in the order in which they start along the roll, and in the design's order on a tie. The knife follows the panel's cut, at its place in the layout, after the pen's work on that panel. A mark's number is turned exactly when its panel is. Only tested: that the sewing line, the grain line and the name are drawn, and are moved and turned with their panel.
-- **Files.** No bytes can make the reading of a design file panic, and no file with a wrong checksum is accepted. The checks of outlines and seams come after that, and aren't proved never to panic.
+- **The roll.** No cut leaves the side of the roll or starts before 0, no two are closer than the gap or one inside the other, and the layout is no longer than going end to end. With `--nest`, that's because **the search's answer is checked on every run,** and the panels go end to end if it fails. The check is proved to miss no pair of panels. Letting panels turn end for end never takes more cloth than `--one-way`. Only tested: how it lists a cut's sides, measures between two of them, and tells whether one cut is inside another.
+- **The cutting file.** Each panel that isn't held back is drawn once, and no others are. They come in the order in which they start along the roll, and in the design's order on a tie. After the pen's work on a panel, the knife follows each opening that was found and then the outer cut, at the panel's place in the layout, and cuts nothing else. A mark's number is turned exactly when its panel is. A panel's name is never made less than 0.5 mm high. Only tested: that the sewing line, the grain line and the name are drawn, and are moved and turned with their panel.
+- **Files.** No bytes can make the reading of a design file panic, and no file with a wrong checksum is accepted. The checks of outlines and seams come after that, and aren't proved never to panic. No command saves over a file that it has just found to be a JSON source, and only `pack` over one that it has found to be a design. Telling those from a file's bytes is only tested, and another program could still change the file between the look and the save.
 
 ## What's only tested, or checked at run time
-- The geometry is tested on hand-worked and generated panels: arcs, crossings, allowances, mitres and grain.
+- The geometry is tested on hand-worked and generated panels: arcs, crossings, allowances, mitres, steps and grain.
+- That every opening is cut, with no slit and no loss of cloth, is tested on generated collars and tangles of lines. test/scrap.py measures 12,500 openings in one panel, in the DXF and the SVG.
 - That a panel is cut the same, to the micrometre, whichever edge is listed first and whichever way round it's drawn, is tested on generated panels. A few mirror images are tested too.
 - That paired marks land together is tested on generated seams of lines and arcs.
 - That `--curve-marks` moves no panel is tested on generated designs, nested and not, and on the mainsail's DXF. test/curve_marks.py checks that it writes the same files as packing 1,000 curved panels again with that spacing, and measures marks 10 mm apart on panels of 100,000 segments.
 - That a stroke stays on its panel and stops short of any other sewing line is tested on generated panels with darts and slots. It's measured on gores in the DXF and the SVG.
-- Where the marks' numbers go, and that they keep clear of each other, of other marks and of the name, is tested on generated panels, and measured in the DXF and the SVG. That a name is inside the cut is tested on generated panels.
+- Where the marks' numbers go, and that they keep clear of each other, of other marks and of the name, is tested on generated panels, and measured in the DXF and the SVG. That a name is inside the cut wherever there's room, and off any opening, is tested on generated panels.
 - That the search's layouts pass the check, start at 0 and are short is tested on hand-worked and generated panels. So is that everything on a turned panel turns with it. test/nesting.py measures the gaps, the pieces and the report's figures from the DXF, compares the SVG with it, and holds the time limits: 10 seconds for 200 curved panels, and a minute for 1,000 with one of 100,000 segments.
 - The report, the DXF and the SVG are tested, and so is every flag in them, on generated designs. test/cutting.py writes its own designs and measures the DXF, with 1,000 panels, with 100,000 segments in one panel, with 80,000 marks 10 mm apart, and at the format's largest coordinates. No real cutter or CAD program has read the DXF.
 - A design reads back as it was written, and an output is whole or absent after a crash. Both are tested.
