@@ -63,7 +63,7 @@ Where two marks fall on one point, as at the point of a fine dart, each number g
 
 **The smallest size is 0.5 mm.** If no place is found even for that, as on a sliver with no allowance, the number is drawn 0.5 mm high and centred on its mark, and may cross the cut.
 
-A panel's name stands above its grain line, halfway across the panel. It's up to 50 mm high, or a sixth of the panel's width, and is made smaller until it's inside the cut. If that leaves it on the scrap, it moves to where there's most room. So does a name that's been made smaller than 4 mm, if there's room for one half as high again. It's never below the smallest size. If there's no room anywhere even for that, it stays above the grain line, and may cross the cut.
+A panel's name stands above its grain line, halfway across the panel. It's up to 50 mm high, or a sixth of the panel's width, and is made smaller until it's inside the cut. If that leaves it on the scrap, it moves to a place on the cloth, and is drawn about as large as the room allows. So does a name that's been made smaller than 4 mm, if there's room for one half as high again. It's never below the smallest size. If there's no room anywhere even for that, it stays above the grain line, and may cross the cut.
 
 Names aren't refused or shortened for DXF, whose limit is 255 characters to a line. There, each character outside ASCII, and each `\`, `%` or `^`, takes seven. So 37 of them are over the limit, and an old reader may refuse the file. A character past U+FFFF, as most emoji are, becomes `?`.
 

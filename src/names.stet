@@ -13,7 +13,7 @@ const elbow_room = 3
 const max_sides = 256
 
 // The name usually stands above `base`, and is `usual` high or less. If that leaves it on the scrap
-// or hard to read, it moves to where there's most room, and may then be up to `largest` high.
+// or hard to read, it moves to where there's more room, and may then be up to `largest` high.
 pub fn place(text: Str, base: Point, usual: Int, largest: Int, cut: LineIndex) -> Words {
   // However narrow the piece, its name is never dropped or too small to draw.
   claim result.text == text and result.height >= smallest_height
