@@ -1,6 +1,6 @@
 # sailcheck
 
-Checks a sail's binary design file before any cloth is cut. It compares the lengths of joined edges, adds each seam's allowances, and writes the cutting outlines with paired, numbered alignment marks. A panel that's too wide for the roll on its grain, or has a seam that doesn't match, is flagged and left out of the cutting file.
+Checks a sail's binary design file before any cloth is cut. It compares the lengths of joined edges, adds each seam's allowances, and writes the cutting outlines with paired, numbered alignment marks. A panel that's too wide for the roll on its grain, or has a seam that doesn't match, is flagged and left out of the cutting file. The others are written.
 
 Build it with `stet release -o out/sailcheck`, and then try the example:
 
@@ -16,7 +16,7 @@ Lengths are in millimetres, and `--roll` replaces the design's roll width. The e
 
 **No command replaces a JSON source, and only `pack` replaces a design.** That goes by a file's contents, and not its name: a source begins with `{`, after any byte order mark and white space, and a design begins with `SAIL`. The command then exits with 2, prints no report and leaves the file as it was.
 
-[FORMAT.md](FORMAT.md) describes the design file and the DXF, and [NOTES.md](NOTES.md) has the open questions and the smaller rules.
+[FORMAT.md](FORMAT.md) describes the design file and the DXF, and [NOTES.md](NOTES.md) has the rules that must always hold, and some smaller ones.
 
 ## Nesting
 Panels go end to end in the design's order, unless you ask for more. `check`, `cut` and `draw` all take these options, and use the same layout.
