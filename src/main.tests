@@ -206,6 +206,17 @@ test "a panel that fills the cloth is held back from a roll that's any narrower"
   })
 }
 
+// The first seam differs by exactly the tolerance, and the second by a micrometre more.
+test "cut writes only the panel that nothing holds back" with scenarios {
+  with_design("storm", () => {
+    expect run_command("cut design.sail -o a.dxf")
+      == CommandResult { exit_code: 1, stdout: design_file("storm.out") }
+    file = read_file("a.dxf") else panic("it was written")
+    expect file.count("POLYLINE\n8\nCUT\n") == 1 and file.contains("\n1\nfoot\n")
+    expect run_command("cut a.dxf -o b.dxf") == refused("a.dxf: it isn't a sail design file")
+  })
+}
+
 test "a rounded corner keeps its wider hem" with scenarios {
   with_design("rounded", () => {
     row = run_command("cut design.sail -o a.dxf").stdout.lines()[3].words().list()
@@ -307,6 +318,13 @@ test "nothing is nested in an opening, and the share of the cloth leaves it out"
   })
 }
 
+test "a patch isn't nested in a collar that fills the roll" with scenarios {
+  with_design("collar", () => {
+    expect run_command("check design.sail --nest")
+      == CommandResult { stdout: design_file("collar.out") }
+  })
+}
+
 test "offcuts take no more cloth for being free to turn" with scenarios {
   with_design("offcuts", () => {
     expect run_command("check design.sail --nest {each("", "--one-way")}")
@@ -321,6 +339,13 @@ test "nesting saves nothing if nothing is cut" with scenarios {
     expect outcome.stdout.ends_with(
       "from 0 mm of cloth.\nNesting saves 0 mm, and the panels take 0% of the cloth.\n"
     )
+  })
+}
+
+test "nesting lets in no panel that's a micrometre too wide" with scenarios {
+  with_design("storm", () => {
+    expect run_command("check design.sail --nest --roll 609.999")
+      == CommandResult { exit_code: 1, stdout: design_file("storm_narrow.out") }
   })
 }
 
@@ -474,6 +499,15 @@ test "a refused design leaves its older output alone" with scenarios {
     change_jib(`["jib 1", "upper"]`, `["jib 1", "foot"]`)
     expect run_command("{each("cut", "draw")} changed.sail -o out").exit_code == 2
     expect read_file("out") == "older"
+  })
+}
+
+test "an edge with both a hem and a seam can be packed, but not cut" with scenarios {
+  with_design("twice", () => {
+    write_file("a.dxf", "older")
+    expect run_command("cut design.sail -o a.dxf")
+      == refused("design.sail: seam 1: foot/top also has a hem, so it would get two allowances")
+    expect read_file("a.dxf") == "older"
   })
 }
 
