@@ -1,6 +1,8 @@
 import math { pi }
 import vectors { vec2 }
 import ./design { Edge, Panel, Segment }
+import ./lines { Line }
+import ./point { Vector, direction, right_of }
 import ./samples { at_mm, encloses, mm, panel_of, rectangle }
 
 fn cutting_line(outline: Outline, allowances: [Allowance]) -> List<Point> {

@@ -1,0 +1,45 @@
+// The strip of cloth that each short side of a sewing line gets, which is as wide as its allowance.
+import ./design { Allowance }
+import ./lines { Line }
+import ./outline { Outline, Side }
+import ./point { Point, Vector, direction, right_of, rounding }
+
+pub data Strip { line: Line, edge: Int, heading: Vector, width: F64 }
+
+// `allowances` has one for each edge. The strips run counterclockwise.
+pub fn of_outline(outline: Outline, allowances: [Allowance]) -> List<Strip> {
+  from_leftmost(outline.sides).map(side => Strip {
+    line: side.line,
+    edge: side.edge,
+    heading: direction(side.line.from, side.line.to),
+    width: F64(allowances[side.edge]),
+  })
+}
+
+// Where mitres meet, their order can change the cut. So the work starts at a corner that the shape
+// decides, and not at whichever edge was listed first.
+fn from_leftmost(sides: [Side]) -> List<Side> {
+  first = sides.find_min_by(side => (side.line.from.x, side.line.from.y))
+    else panic("an outline has sides")
+  sides[first..] + sides[..first]
+}
+
+// These return points in line with the strip's outer side.
+pub fn Strip.beyond_end(self, distance: F64) -> Point {
+  @line.to.moved(right_of(@heading) * @width + @heading * distance)
+}
+
+pub fn Strip.before_start(self, distance: F64) -> Point {
+  @line.from.moved(right_of(@heading) * @width - @heading * distance)
+}
+
+// This is positive at an outside corner, and negative at an inside one.
+pub fn turn(before: Strip, after: Strip) -> Int { before.line.step().cross(after.line.step()) }
+
+// Whether two strips are parts of one straight side. If that side is drawn aslant, rounding leaves
+// the point between them a little inside or outside it.
+pub fn is_in_line(before: Strip, after: Strip) -> Bool {
+  span = after.line.to.minus(before.line.from).vector().length()
+  before.heading.dot(after.heading) > 0.9
+    and F64(turn(before, after).abs()) <= 2.0 * rounding * span
+}
