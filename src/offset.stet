@@ -1,8 +1,6 @@
-// Adds allowances to a sewing line. Each side gets a strip of cloth as wide as its allowance, each
-// outside corner gets a patch between its two strips, and the cut goes around the lot. Where strips
-// overlap, as at an inside corner, they share the cloth. At an outside corner between unequal
-// allowances, the wider one is cut back to the narrower one's line. Where the strips close a slot,
-// they may leave an opening behind it.
+// Adds allowances to a sewing line. Each side gets a strip of cloth as wide as its allowance, the
+// strips are joined as corners.stet says, and the cut goes around the lot. Where strips overlap,
+// they share the cloth. Where they close a slot, they may leave an opening behind it.
 import ./boundary { Cloth }
 import ./corners { miter_limit }
 import ./design { Allowance }

@@ -33,6 +33,11 @@ pub fn Strip.before_start(self, distance: F64) -> Point {
   @line.from.moved(right_of(@heading) * @width - @heading * distance)
 }
 
+// Returns where one strip's outer side ends, and where the next one's starts.
+pub fn ends_of(before: Strip, after: Strip) -> List<Point> {
+  [before.beyond_end(0.0), after.before_start(0.0)]
+}
+
 // This is positive at an outside corner, and negative at an inside one.
 pub fn turn(before: Strip, after: Strip) -> Int { before.line.step().cross(after.line.step()) }
 
@@ -42,4 +47,17 @@ pub fn is_in_line(before: Strip, after: Strip) -> Bool {
   span = after.line.to.minus(before.line.from).vector().length()
   before.heading.dot(after.heading) > 0.9
     and F64(turn(before, after).abs()) <= 2.0 * rounding * span
+}
+
+// Whether two strips are as wide as each other and almost in line, as they are along an arc, so
+// that their outer sides meet at one point that's well within the length of both.
+pub fn is_gentle(before: Strip, after: Strip) -> Bool {
+  shorter = min(before.line.step().vector().length(), after.line.step().vector().length())
+  before.width == after.width
+    and before.heading.dot(after.heading) > 0.9
+    and before.width * before.heading.cross(after.heading).abs() <= shorter / 2.0
+}
+
+pub fn half_turn_tangent(before: Strip, after: Strip) -> F64 {
+  before.heading.cross(after.heading) / (1.0 + before.heading.dot(after.heading))
 }
