@@ -1,7 +1,8 @@
 import ./design { Panel }
 import ./piece { Piece }
+import ./rules { Gap }
 import ./samples { Star, mm, panel_of, plain_piece, rectangle, star }
-import ./spacing { Gap, Laid }
+import ./spacing { Laid }
 
 fn patterns_of(pieces: [Piece]) -> List<Pattern> {
   covers = cover.of_cuts(pieces.map(piece => piece.cut), 100.0, 20)

@@ -1,6 +1,7 @@
 // What the knife and the pen do for each piece, in no particular file format.
 import ./clearance
 import ./labels
+import ./lettering { Words }
 import ./lines { Line, LineIndex, ring_through }
 import ./names
 import ./piece { Piece, Tick }
@@ -17,7 +18,6 @@ pub table Layer | title: Str {
 }
 
 pub type Figure = ring(List<Point>) | stroke(from: Point, to: Point) | words(Words)
-pub data Words { text: Text, center: Point, height: Int, is_turned: Bool = false }
 pub data Shape { layer: Layer, figure: Figure }
 
 // In micrometres.

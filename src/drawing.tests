@@ -2,6 +2,7 @@ import ./design { Allowance, Angle, Panel, Segment }
 import ./marks { Mark }
 import ./outline { Outline }
 import ./plan
+import ./rules { Rules }
 import ./sail { Sail }
 import ./source
 import ./samples {
@@ -563,7 +564,7 @@ test "marks that fall on one point both keep their numbers" {
 // The dart's two sides are under a micrometre apart at its last pair of marks.
 test "the numbers at a dart's point are clear of each other, and can be read" {
   sail = Sail(source.parse(oddments_json))
-  foot = plan.make(sail, plan.Rules { curve_spacing: 20 * mm })[4].piece
+  foot = plan.make(sail, Rules { curve_spacing: 20 * mm })[4].piece
   [one, other] = labels_of(foot).filter(label => label.text == "1-51") else panic("it's a pair")
   expect not overlap(one, other) and min(one.height, other.height) >= 4 * mm
 }

@@ -1,23 +1,19 @@
 // Keeps the marks' labels on their piece's cloth, and apart. For each one, a search proposes
 // places, and `is_right` and `is_clear` have the last word.
-import ./drawing { Words }
 import ./fence { Fence }
+import ./lettering { Words, half_size, legible_height, smallest_height }
 import ./lines { Bounds, Line, LineIndex, covering, ring_through }
-import ./obstacle { Obstacle }
+import ./obstacle { Obstacle, beside_line }
 import ./piece { Piece, Tick }
-import ./plan
-import ./point { Point, Vector, direction, nearest, right_of }
+import ./point { Point, Vector, direction, nearest, right_of, square }
+import ./rules { usual_gap }
 
 // In micrometres.
 const usual_inset = 28_000
 const usual_height = 12_000
-pub const smallest_height = 500
 
 const heights: List<Int> =
   [smallest_height, 1000, 1500] + List.filled_by(11, step => 2000 + 1000 * step)
-
-// Up to this, a label would rather cross other ink than be smaller.
-pub const legible_height = 4000
 
 // How far a label's center may be from its mark, along the seam or across.
 const max_move = 100_000
@@ -78,6 +74,7 @@ pub fn place(piece: Piece, cut: LineIndex, strokes: [Line], name: Words) -> List
   // They grow a step at a time, so that none takes all the room from its neighbors.
   var growing = copy rooms
   for height in heights {
+    // Up to the legible height, a label would rather cross other ink than be smaller.
     last_resort: Care = if height <= legible_height { :cut_only } else { :with_margin }
     growing.retain(room => sheet.move(room, height, last_resort))
   }
@@ -107,50 +104,18 @@ fn usual_label(tick: Tick) -> Words {
   Words { text: tick.label, center, height: usual_height }
 }
 
-// Each character is taken to be as wide as it's high.
-pub fn half_size(text: Str, height: Int) -> Point {
-  Point { x: text.char_count() * height / 2, y: height / 2 }
-}
-
-fn box_of(words: Words) -> Bounds {
-  Bounds.at(words.center).grown(half_size(words.text, words.height))
-}
-
-fn square(half: Int) -> Point { Point { x: half, y: half } }
 fn distance_between(one: Point, other: Point) -> F64 { one.minus(other).vector().length() }
 
 fn Sheet.is_right(self, mark: Int, label: Words) -> Bool {
-  is_on_cloth(label, @cut) and @is_nearest(mark, label.center)
-}
-
-pub fn is_on_cloth(label: Words, cut: LineIndex) -> Bool {
-  lines_through(label, cut).is_empty() and cut.encloses(label.center)
+  label.is_on_cloth(@cut) and @is_nearest(mark, label.center)
 }
 
 // Whether a mark's label is off the panel's name, and every other mark's stroke and label.
 fn Sheet.is_clear(self, mark: Int, label: Words) -> Bool {
-  not overlap(label, @name)
-    and lines_through(label, @strokes).all(other => other == mark)
-    and @marks_near(box_of(label), @label_reach)
-      .all(other => other == mark or not overlap(label, @labels[other]))
-}
-
-// Returns the positions of the lines that pass through a label's box, and don't just touch it.
-fn lines_through(label: Words, index: LineIndex) -> List<Int> {
-  half = half_size(label.text, label.height)
-  index.near(box_of(label).grown(square(-1))).filter(at => {
-    (step, offset) = (index.lines[at].step(), label.center.minus(index.lines[at].from))
-    step.cross(offset).abs() < step.y.abs() * half.x + step.x.abs() * half.y
-  })
-}
-
-// Boxes that only touch don't overlap. This uses whole sizes, since half of a name's may be
-// rounded.
-fn overlap(one: Words, other: Words) -> Bool {
-  apart = one.center.minus(other.center)
-  2 * apart.y.abs() < one.height + other.height
-    and 2 * apart.x.abs()
-      < one.text.char_count() * one.height + other.text.char_count() * other.height
+  not label.overlaps(@name)
+    and label.lines_through(@strokes).all(other => other == mark)
+    and @marks_near(label.bounds(), @label_reach)
+      .all(other => other == mark or not label.overlaps(@labels[other]))
 }
 
 fn Sheet.is_nearest(self, mark: Int, center: Point) -> Bool {
@@ -159,7 +124,7 @@ fn Sheet.is_nearest(self, mark: Int, center: Point) -> Bool {
 
   // The marks of other pieces are at least this far away when they go end to end as usual. The
   // layout that was asked for has no say, since nesting may not move a label on its piece.
-  elsewhere = min(center.x, @piece.length - center.x) + plan.usual_gap
+  elsewhere = min(center.x, @piece.length - center.x) + usual_gap
   distance < F64(elsewhere) and @marks_near(Bounds.at(center), nearest(distance) + 1).all(other => {
     rival = @piece.ticks[other].point
     if rival != own { return distance < distance_between(center, rival) }
@@ -249,10 +214,10 @@ fn Sheet.obstacles(self, room: Room, height: Int, care: Care) -> (List<Obstacle>
   var ink = @strokes.near(area)
     .filter(at => at != room.mark or care != :others_only)
     .map(at => beside_line(@strokes.lines[at], to_ink))
-  ink.push(beside_words(@name, to_ink))
+  ink.push(@name.obstacle(to_ink))
   for other in @marks_near(area, @label_reach) {
-    if other != room.mark and box_of(@labels[other]).overlaps(area) {
-      ink.push(beside_words(@labels[other], to_ink))
+    if other != room.mark and @labels[other].bounds().overlaps(area) {
+      ink.push(@labels[other].obstacle(to_ink))
     }
   }
 
@@ -261,15 +226,6 @@ fn Sheet.obstacles(self, room: Room, height: Int, care: Care) -> (List<Obstacle>
   runs = room.cell.map(side => side.from.vector().dot(along)).sorted_by(run => run)
   ink.retain(each => each.reaches(along, runs[0], runs[runs.size - 1]))
   (limits, ink)
-}
-
-pub fn beside_line(line: Line, half: Point) -> Obstacle {
-  obstacle.near_line(line.from.vector(), line.to.vector(), half.vector())
-}
-
-fn beside_words(words: Words, half: Point) -> Obstacle {
-  center = words.center.vector()
-  obstacle.near_line(center, center, half.plus(half_size(words.text, words.height)).vector())
 }
 
 // Looks along straight lines, for the clear place that's nearest the best.

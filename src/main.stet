@@ -7,8 +7,9 @@ import ./design_reader
 import ./design_writer
 import ./dxf
 import ./file_kind { Kind }
-import ./plan { Entry, Rules }
+import ./plan { Entry }
 import ./report
+import ./rules { Rules, usual_gap }
 import ./sail { Invalid, Sail }
 import ./source
 import ./svg
@@ -101,12 +102,7 @@ fn rules_of(
   is_one_way: Bool,
   curve_marks: source.Spacing?,
 ) -> Rules {
-  Rules {
-    gap: gap?.units else plan.usual_gap,
-    is_nested,
-    is_one_way,
-    curve_spacing: curve_marks?.units,
-  }
+  Rules { gap: gap?.units else usual_gap, is_nested, is_one_way, curve_spacing: curve_marks?.units }
 }
 
 fn write_plan(

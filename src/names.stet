@@ -1,9 +1,8 @@
 // Keeps a piece's name on its cloth, and large enough to read.
 import vectors { vec2 }
-import ./drawing { Words }
-import ./labels { beside_line, half_size, is_on_cloth, legible_height, smallest_height }
+import ./lettering { Words, half_size, legible_height, smallest_height }
 import ./lines { Bounds, Line, LineIndex }
-import ./obstacle
+import ./obstacle { beside_line }
 import ./point { Point, direction, nearest }
 
 // A name that moves looks for room this many times its size, so as to stand back from the cut.
@@ -19,7 +18,7 @@ pub fn place(text: Str, base: Point, usual: Int, largest: Int, cut: LineIndex) -
   claim result.text == text and result.height >= smallest_height
 
   standing = above(base, text, usual, cut)
-  is_inside = is_on_cloth(standing, cut)
+  is_inside = standing.is_on_cloth(cut)
   if is_inside and standing.height >= min(legible_height, largest) { return standing }
 
   // A name that's on the cloth only leaves its place to be half as high again.
@@ -46,7 +45,7 @@ fn above(base: Point, text: Str, largest: Int, cut: LineIndex) -> Words {
   var height = max(smallest_height, largest)
   loop {
     words = Words { text, center: base.plus(Point { x: 0, y: height }), height }
-    if height == smallest_height or is_on_cloth(words, cut) { return words }
+    if height == smallest_height or words.is_on_cloth(cut) { return words }
     height = max(smallest_height, height * 9 / 10)
   }
 }
@@ -89,7 +88,7 @@ fn fit(text: Str, height: Int, sides: [Line], cut: LineIndex) -> Fit? {
     for track in tracks {
       for center in clear_points(track, half, cut) {
         words = Words { text, center, height }
-        if is_on_cloth(words, cut) { return Fit { words, side } }
+        if words.is_on_cloth(cut) { return Fit { words, side } }
       }
     }
   }

@@ -5,8 +5,8 @@ import ./board { Board, Pattern, Spot }
 import ./cover
 import ./piece { Piece }
 import ./place { Place }
-import ./plan { Rules }
 import ./point { Point }
+import ./rules { Rules }
 
 // This limits how often pieces are split into convex parts, since each part slows the search.
 const split_budget = 400

@@ -1,4 +1,5 @@
 import ./design { Panel }
+import ./plan
 import ./sail { Sail }
 import ./samples { mm, panel_of, plain_piece, rectangle }
 import ./source

@@ -1,6 +1,7 @@
 // Convex regions to keep a point out of, and the gaps that they leave along a straight line.
 import vectors { vec2 }
-import ./point { Vector, right_of }
+import ./lines { Line }
+import ./point { Point, Vector, right_of }
 
 // The points whose dot product with `axis` is between `low` and `high`.
 type Band { axis: Vector, low: F64, high: F64 }
@@ -21,6 +22,11 @@ pub fn near_line(from: Vector, to: Vector, half: Vector) -> Obstacle {
     to,
     half,
   }
+}
+
+// Returns the same for a line and a box that are on the grid.
+pub fn beside_line(line: Line, half: Point) -> Obstacle {
+  near_line(line.from.vector(), line.to.vector(), half.vector())
 }
 
 // Whether any of the obstacle's points has a dot product with `axis` between `low` and `high`.

@@ -5,17 +5,9 @@ import ./marks
 import ./nest
 import ./piece { Piece }
 import ./place { Place }
+import ./rules { Gap, Rules }
 import ./sail { Sail }
-import ./spacing { Gap, Laid }
-
-pub const usual_gap = 20_000  // In micrometres.
-
-pub data Rules {
-  gap: Gap = usual_gap,
-  is_nested: Bool = false,
-  is_one_way: Bool = false,
-  curve_spacing: Spacing? = none,  // The most that marks may be apart on a curved edge.
-}
+import ./spacing { Laid }
 
 // `place` is none if the piece is held back.
 pub data Entry { piece: Piece, is_too_wide: Bool, has_mismatched_seam: Bool, place: Place? }

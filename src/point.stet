@@ -5,6 +5,9 @@ import vectors { Vec2, vec2 }
 pub data Point { x: Int, y: Int }
 pub type Vector = Vec2<F64>
 
+// Returns the step that goes this far along both axes, such as a margin on every side of a box.
+pub fn square(side: Int) -> Point { Point { x: side, y: side } }
+
 pub fn Point.plus(self, other: Point) -> Point { Point { x: @x + other.x, y: @y + other.y } }
 pub fn Point.minus(self, other: Point) -> Point { Point { x: @x - other.x, y: @y - other.y } }
 pub fn Point.dot(self, other: Point) -> Int { @x * other.x + @y * other.y }

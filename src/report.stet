@@ -2,7 +2,8 @@
 import unicode
 import ./design { Seam }
 import ./marks
-import ./plan { Entry, Rules }
+import ./plan { Entry }
+import ./rules { Rules }
 import ./sail { Sail, edge_name }
 import ./source { Thousandths }
 

@@ -4,9 +4,7 @@ import ./lines { Bounds, Line, ring_through }
 import ./piece { Piece }
 import ./place { Place }
 import ./point { Point }
-
-// The least distance between two cuts, in micrometres.
-pub type Gap = Int where 1000 <= it <= 1_000_000
+import ./rules { Gap }
 
 pub data Laid { piece: read Piece, place: Place }
 

@@ -1,7 +1,8 @@
 // Draws the roll as a picture, for a person to look over. Unlike the cutting file, it also shows
 // the panels that were held back, in red, each on a strip of roll of its own.
 import markup
-import ./drawing { Layer, Shape, Words }
+import ./drawing { Layer, Shape }
+import ./lettering { Words }
 import ./place { Place }
 import ./plan { Entry }
 import ./point { Point }
