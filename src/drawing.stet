@@ -2,11 +2,13 @@
 import ./clearance
 import ./labels
 import ./lettering { Words }
-import ./lines { Line, LineIndex, ring_through }
+import ./lines { LineIndex, ring_through }
+import ./midline { Midline }
 import ./names
 import ./piece { Piece, Tick }
 import ./place { Place }
-import ./point { Point, nearest }
+import ./point { Point }
+import ./strokes { stroke_of }
 
 // Only the cut layer is for the knife.
 pub table Layer | title: Str {
@@ -19,11 +21,6 @@ pub table Layer | title: Str {
 
 pub type Figure = ring(List<Point>) | stroke(from: Point, to: Point) | words(Words)
 pub data Shape { layer: Layer, figure: Figure }
-
-// In micrometres.
-const tick_reach = 10_000  // How far a mark goes on inside the sewing line, if there's room.
-const tick_overrun = 100   // How far a mark may go past the cut, which only roughly follows an arc.
-const max_name_height = 50_000
 
 // Returns the shapes of a piece at its place on the roll. Cloth that's loose would slip, so the
 // openings are cut after the pen's work, and the outer cut comes last.
@@ -98,8 +95,9 @@ fn pen_shapes(piece: Piece, place: Place) -> List<Shape> {
   cut = LineIndex(
     ring_through(piece.cut) + piece.openings.flat_map(opening => ring_through(opening))
   )
-  strokes = piece.ticks.map(tick => tick_stroke(tick, sewing, cut))
-  (grain, name) = grain_and_name(piece, cut)
+  strokes = piece.ticks.map(tick => stroke_of(tick, sewing, cut))
+  midline = Midline(piece)
+  name = names.place(piece.name, midline, cut)
   var shapes = List<Shape>()
   for at, label in labels.place(piece, cut, strokes, name) {
     invariant shapes.size == 2 * at and has_marks(shapes, piece.ticks[..at], piece, place)
@@ -114,7 +112,8 @@ fn pen_shapes(piece: Piece, place: Place) -> List<Shape> {
     shapes.push(Shape { layer: :label, figure: words(label, piece, place) })
   }
 
-  shapes.push(Shape { layer: :grain, figure: stroke(grain.0, grain.1, piece, place) })
+  (from, to) = midline.grain_line()
+  shapes.push(Shape { layer: :grain, figure: stroke(from, to, piece, place) })
   shapes.push(Shape { layer: :label, figure: words(name, piece, place) })
   shapes
 }
@@ -126,64 +125,4 @@ fn stroke(from: Point, to: Point, piece: Piece, place: Place) -> Figure {
 // Lettering turns with its piece, so that 1-6 isn't read as 9-1 beside its mate.
 fn words(label: Words, piece: Piece, place: Place) -> Figure {
   :words(Words { ..label, center: place.of(piece, label.center), is_turned: place.is_turned })
-}
-
-// A mark crosses the allowance and the sewing line, so it shows however the seam is lapped. It
-// stops halfway to any other part of the sewing line, where it could be taken for another seam's.
-fn tick_stroke(tick: Tick, sewing: LineIndex, cut: LineIndex) -> Line {
-  clear = clearance.of_tick(tick, sewing, 2 * tick_reach)
-
-  // With no room either way, the mark is still drawn, as a dot.
-  depth = if clear.inside is some(gap) { (gap / 2).clamp(1, tick_reach) } else { tick_reach }
-  var height = cloth_outside(tick, cut)
-  if clear.outside is some(gap) and F64(gap) <= height + clearance.slack {
-    height = min(height, F64(gap) / 2.0)
-  }
-
-  Line {
-    from: tick.point.moved(tick.outward * height),
-    to: tick.point.moved(tick.outward * F64(-depth)),
-  }
-}
-
-// Returns how far it is from a mark to the cut, which beside a mitre is less than the allowance.
-fn cloth_outside(tick: Tick, cut: LineIndex) -> F64 {
-  var room = F64(tick.allowance)
-  if tick.allowance <= tick_overrun { return room }
-
-  end = tick.point.moved(tick.outward * F64(tick.allowance - tick_overrun))
-  for at in cut.touching(Line { from: tick.point, to: end }) {
-    line = cut.lines[at]
-    leaving = tick.outward.cross(line.step().vector())
-    if leaving > 0.0 {
-      room = min(room, F64(line.from.minus(tick.point).cross(line.step())) / leaving)
-    }
-  }
-
-  room
-}
-
-// Returns the ends of the grain line, and the panel's name.
-fn grain_and_name(piece: Piece, cut: LineIndex) -> ((Point, Point), Words) {
-  heights = piece.sewing.map(corner => corner.y)
-  (bottom, top) =
-    (heights.min() else panic("it has corners"), heights.max() else panic("it has corners"))
-  y = (bottom + top) / 2
-
-  // Only a sliver that's under a micrometre wide has no span.
-  (left, right) = widest_span(piece.sewing, y) else (0, piece.length)
-  (middle, span) = (Point { x: (left + right) / 2, y }, right - left)
-  reach = Point { x: span / 4, y: 0 }
-  largest = min(max_name_height, (top - bottom) / 6)
-  usual = min(largest, span / (piece.name.char_count() + 2))
-  ((middle.minus(reach), middle.plus(reach)), names.place(piece.name, middle, usual, largest, cut))
-}
-
-// Returns the ends of the longest stretch of this height that's inside the outline.
-fn widest_span(corners: [Point], y: Int) -> (Int, Int)? {
-  var crossings = ring_through(corners)
-    .filter(line => (line.from.y > y) != (line.to.y > y))
-    .map(line => line.from.x + nearest(F64((y - line.from.y) * line.step().x) / F64(line.step().y)))
-  crossings.sort()
-  crossings.chunks(2).map(ends => (ends[0], ends[1])).max_by(((left, right)) => right - left)
 }

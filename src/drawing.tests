@@ -196,7 +196,7 @@ fn runs_through(stroke: Figure, label: Words) -> Bool {
   if min(start.y, end.y) >= y or max(start.y, end.y) <= -y { return false }
 
   sides = [(-x, -y), (x, -y), (x, y), (-x, y)].map(((right, up)) => {
-    Line { from: start, to: end }.side_of(Point { x: right, y: up })
+    lines.Line { from: start, to: end }.side_of(Point { x: right, y: up })
   })
 
   sides.has(1) and sides.has(-1)

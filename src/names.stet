@@ -2,8 +2,11 @@
 import vectors { vec2 }
 import ./lettering { Words, half_size, legible_height, smallest_height }
 import ./lines { Bounds, Line, LineIndex }
+import ./midline { Midline }
 import ./obstacle { beside_line }
 import ./point { Point, direction, nearest }
+
+const max_height = 50_000  // In micrometres.
 
 // A name that moves looks for room this many times its size, so as to stand back from the cut.
 const elbow_room = 3
@@ -11,13 +14,15 @@ const elbow_room = 3
 // Only so many of the longest sides are searched for more room, which bounds the time.
 const max_sides = 256
 
-// The name usually stands above `base`, and is `usual` high or less. If that leaves it on the scrap
-// or hard to read, it moves to where there's more room, and may then be up to `largest` high.
-pub fn place(text: Str, base: Point, usual: Int, largest: Int, cut: LineIndex) -> Words {
+// The name usually stands above the midline, and is a little shorter than that. If that leaves it
+// on the scrap or hard to read, it moves to where there's more room.
+pub fn place(text: Str, midline: Midline, cut: LineIndex) -> Words {
   // However narrow the piece, its name is never dropped or too small to draw.
   claim result.text == text and result.height >= smallest_height
 
-  standing = above(base, text, usual, cut)
+  largest = min(max_height, midline.breadth / 6)
+  usual = min(largest, midline.length / (text.char_count() + 2))
+  standing = above(midline.middle, text, usual, cut)
   is_inside = standing.is_on_cloth(cut)
   if is_inside and standing.height >= min(legible_height, largest) { return standing }
 
