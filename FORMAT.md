@@ -39,4 +39,4 @@ It's ASCII DXF R12, in millimetres. The x axis runs along the roll, and y runs a
 | SEW | pen | the sewing line |
 | MARK | pen | a stroke for each alignment mark, across the sewing line and the allowance, as README.md describes |
 | GRAIN | pen | a line along the grain |
-| LABEL | pen | the panel's name, and each mark's label: `3-2` is seam 3, mark 2 |
+| LABEL | pen | the panel's name, and each mark's number: `3-2` is seam 3, mark 2 |

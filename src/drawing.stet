@@ -1,6 +1,6 @@
 // What the knife and the pen do for each piece, in no particular file format.
 import ./clearance
-import ./labels
+import ./numbers
 import ./lettering { Words }
 import ./lines { LineIndex, ring_through }
 import ./midline { Midline }
@@ -16,7 +16,7 @@ pub table Layer | title: Str {
   sewing        | "SEW"
   mark          | "MARK"
   grain         | "GRAIN"
-  label         | "LABEL"
+  lettering     | "LABEL"
 }
 
 pub type Figure = ring(List<Point>) | stroke(from: Point, to: Point) | words(Words)
@@ -35,7 +35,7 @@ pub fn of_piece(piece: Piece, place: Place) -> List<Shape> {
 
   // Each mark is drawn once, in its place, and is followed by its own number.
   claim result.count(shape => shape.layer == :mark) == piece.ticks.size
-  claim result.count(shape => shape.layer == :label) == piece.ticks.size + 1
+  claim result.count(shape => shape.layer == :lettering) == piece.ticks.size + 1
   claim has_marks(result[1..], piece.ticks, piece, place)
 
   var shapes: List<Shape> = [Shape { layer: :sewing, figure: ring(piece.sewing, piece, place) }]
@@ -74,21 +74,21 @@ spec fn is_stroke_of(shape: Shape, tick: Tick, piece: Piece, place: Place) -> Bo
 }
 
 spec fn is_number_of(shape: Shape, tick: Tick, place: Place) -> Bool {
-  shape.layer == :label
-    and shape.figure is :words(label)
-    and label.text == tick.label
-    and label.is_turned == place.is_turned
+  shape.layer == :lettering
+    and shape.figure is :words(number)
+    and number.text == tick.number
+    and number.is_turned == place.is_turned
 }
 
 fn ring(corners: [Point], piece: Piece, place: Place) -> Figure {
   :ring(corners.map(corner => place.of(piece, corner)))
 }
 
-// Returns each mark and its label, and then the grain line and the name.
+// Returns each mark and its number, and then the grain line and the name.
 fn pen_shapes(piece: Piece, place: Place) -> List<Shape> {
   claim every shape in result { shape.layer != :cut }
   claim result.count(shape => shape.layer == :mark) == piece.ticks.size
-  claim result.count(shape => shape.layer == :label) == piece.ticks.size + 1
+  claim result.count(shape => shape.layer == :lettering) == piece.ticks.size + 1
   claim has_marks(result, piece.ticks, piece, place)
 
   sewing = LineIndex(ring_through(piece.sewing))
@@ -99,22 +99,22 @@ fn pen_shapes(piece: Piece, place: Place) -> List<Shape> {
   midline = Midline(piece)
   name = names.place(piece.name, midline, cut)
   var shapes = List<Shape>()
-  for at, label in labels.place(piece, cut, strokes, name) {
+  for at, number in numbers.place(piece, cut, strokes, name) {
     invariant shapes.size == 2 * at and has_marks(shapes, piece.ticks[..at], piece, place)
     invariant shapes.count(shape => shape.layer == :mark) == at
-    invariant shapes.count(shape => shape.layer == :label) == at
+    invariant shapes.count(shape => shape.layer == :lettering) == at
 
     shapes.push(Shape {
       layer: :mark,
       figure: stroke(strokes[at].from, strokes[at].to, piece, place),
     })
 
-    shapes.push(Shape { layer: :label, figure: words(label, piece, place) })
+    shapes.push(Shape { layer: :lettering, figure: written(number, piece, place) })
   }
 
   (from, to) = midline.grain_line()
   shapes.push(Shape { layer: :grain, figure: stroke(from, to, piece, place) })
-  shapes.push(Shape { layer: :label, figure: words(name, piece, place) })
+  shapes.push(Shape { layer: :lettering, figure: written(name, piece, place) })
   shapes
 }
 
@@ -123,6 +123,6 @@ fn stroke(from: Point, to: Point, piece: Piece, place: Place) -> Figure {
 }
 
 // Lettering turns with its piece, so that 1-6 isn't read as 9-1 beside its mate.
-fn words(label: Words, piece: Piece, place: Place) -> Figure {
-  :words(Words { ..label, center: place.of(piece, label.center), is_turned: place.is_turned })
+fn written(words: Words, piece: Piece, place: Place) -> Figure {
+  :words(Words { ..words, center: place.of(piece, words.center), is_turned: place.is_turned })
 }

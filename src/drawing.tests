@@ -1,4 +1,5 @@
 import ./design { Allowance, Angle, Panel, Segment }
+import ./lines { Line }
 import ./marks { Mark }
 import ./outline { Outline }
 import ./plan
@@ -22,7 +23,7 @@ test "a mark runs from the cut to just inside the sewing line" {
   shapes =
     of_piece(Piece(panel, Outline(panel), [0, 0, 15 * mm, 0], [mark]), Place { start: 1000 * mm })
   expect on_layer(shapes, :mark) == [Figure.stroke(at_mm(1800, 515), at_mm(1800, 490))]
-  expect on_layer(shapes, :label)[0]
+  expect on_layer(shapes, :lettering)[0]
     == Figure.words(Words { text: "1-2", center: at_mm(1800, 472), height: 12 * mm })
 }
 
@@ -59,7 +60,7 @@ fn moved(figure: Figure, is_turned: Bool, move: fn(Point) -> Point) -> Figure {
   match figure {
     :ring(corners) => :ring(corners.map(corner => move(corner)))
     :stroke(from, to) => :stroke(move(from), move(to))
-    :words(label) => :words(Words { ..label, center: move(label.center), is_turned })
+    :words(words) => :words(Words { ..words, center: move(words.center), is_turned })
   }
 }
 
@@ -75,11 +76,11 @@ fn reaches_of(piece: Piece) -> List<(F64, F64)> {
   })
 }
 
-// Returns the same for the marks with this label, in millimetres.
-fn describe_reaches(piece: Piece, label: Str) -> List<Text> {
+// Returns the same for the marks with this number, in millimetres.
+fn describe_reaches(piece: Piece, number: Str) -> List<Text> {
   var found = List<Text>()
   for at, (out, back) in reaches_of(piece) {
-    if piece.ticks[at].label == label {
+    if piece.ticks[at].number == number {
       found.push("{(out.abs() / 1000.0).to_fixed(2)} out, {(back.abs() / 1000.0).to_fixed(2)} in")
     }
   }
@@ -116,45 +117,45 @@ test "a sliver with no width left on its grain can still be drawn" {
   expect of_piece(plain_piece(sliver), at_start).size == 4
 }
 
-// Returns the labels of a piece's marks, which come before its name.
-fn labels_of(piece: Piece) -> List<Words> {
-  labels = on_layer(of_piece(piece, at_start), :label).filter_map(figure => {
+// Returns the numbers of a piece's marks, which come before its name.
+fn numbers_of(piece: Piece) -> List<Words> {
+  written = on_layer(of_piece(piece, at_start), :lettering).filter_map(figure => {
     if figure is :words(words) { words } else { none }
   })
 
-  expect labels.map(label => label.text) == piece.ticks.map(tick => tick.label) + [piece.name]
-  labels[..piece.ticks.size]
+  expect written.map(words => words.text) == piece.ticks.map(tick => tick.number) + [piece.name]
+  written[..piece.ticks.size]
 }
 
-// Takes each character to be as wide as it's high. A label that touches the cut doesn't count,
+// Takes each character to be as wide as it's high. Words that touch the cut don't count,
 // unless there's a micrometre of slack.
-fn is_on_cloth(label: Words, piece: Piece, slack: Int = 1) -> Bool {
-  (x, y) = (label.text.size * label.height / 2 - slack, label.height / 2 - slack)
-  box = [(-x, -y), (x, -y), (x, y), (-x, y)].map(((right, up)) => label.center.plus(Point {
+fn is_on_cloth(words: Words, piece: Piece, slack: Int = 1) -> Bool {
+  (x, y) = (words.text.size * words.height / 2 - slack, words.height / 2 - slack)
+  box = [(-x, -y), (x, -y), (x, y), (-x, y)].map(((right, up)) => words.center.plus(Point {
     x: right,
     y: up,
   }))
 
   rings = piece.openings + [piece.cut]
   cuts = rings.flat_map(corners => ring_through(corners))
-  is_kept(rings, label.center)
+  is_kept(rings, words.center)
     and not ring_through(box).any(side => cuts.any(cut => cut.touches(side)))
     and not cuts.any(cut => encloses(box, F64(cut.from.x), F64(cut.from.y)))
 }
 
-fn is_by_its_mark(label: Words, own: Tick, piece: Piece) -> Bool {
-  gap = own.point.minus(label.center).vector().length()
-  piece.ticks.count(tick => tick.point.minus(label.center).vector().length() <= gap) == 1
+fn is_by_its_mark(number: Words, own: Tick, piece: Piece) -> Bool {
+  gap = own.point.minus(number.center).vector().length()
+  piece.ticks.count(tick => tick.point.minus(number.center).vector().length() <= gap) == 1
 }
 
 const gores_json: [u8] = embed "../test/designs/gores.json"
 
 test "each number on a narrow gore is on the cloth, by its own mark" {
   for entry in plan.make(Sail(source.parse(gores_json))) {
-    labels = labels_of(entry.piece)
-    expect labels.filter(label => not is_on_cloth(label, entry.piece)) == []
-    for at, label in labels {
-      expect is_by_its_mark(label, entry.piece.ticks[at], entry.piece)
+    numbers = numbers_of(entry.piece)
+    expect numbers.filter(number => not is_on_cloth(number, entry.piece)) == []
+    for at, number in numbers {
+      expect is_by_its_mark(number, entry.piece.ticks[at], entry.piece)
     }
   }
 }
@@ -167,7 +168,7 @@ fn marked_piece(panel: Panel, allowances: [Allowance], counts: [Int]) -> Piece {
     for pair in 0..count {
       distance = outline.length(edge) * (2 * pair + 1) / (2 * count)
 
-      // So the labels are from three to six characters long.
+      // So the numbers are from three to six characters long.
       marks.push(Mark { seam: 33 * edge, pair, edge: edge_id(0, u32(edge)), distance })
     }
   }
@@ -175,55 +176,56 @@ fn marked_piece(panel: Panel, allowances: [Allowance], counts: [Int]) -> Piece {
   Piece(panel, outline, allowances, marks)
 }
 
-// Tries a label that's a little over the smallest size, all around a mark.
+// Tries a number that's a little over the smallest size, all around a mark.
 fn has_room(tick: Tick, piece: Piece) -> Bool {
   for x in -10 * mm..=10 * mm by 200 {
     for y in -10 * mm..=10 * mm by 200 {
-      label = Words { text: tick.label, center: tick.point.plus(Point { x, y }), height: 600 }
-      if is_on_cloth(label, piece) and is_by_its_mark(label, tick, piece) { return true }
+      number = Words { text: tick.number, center: tick.point.plus(Point { x, y }), height: 600 }
+      if is_on_cloth(number, piece) and is_by_its_mark(number, tick, piece) { return true }
     }
   }
 
   false
 }
 
-// Whether a stroke passes through a label's box, and doesn't just touch it.
-fn runs_through(stroke: Figure, label: Words) -> Bool {
+// Whether a stroke passes through a number's box, and doesn't just touch it.
+fn runs_through(stroke: Figure, number: Words) -> Bool {
   :stroke(from, to) = stroke else panic("a mark is a stroke")
-  (x, y) = (label.text.size * label.height / 2, label.height / 2)
-  (start, end) = (from.minus(label.center), to.minus(label.center))
+  (x, y) = (number.text.size * number.height / 2, number.height / 2)
+  (start, end) = (from.minus(number.center), to.minus(number.center))
   if min(start.x, end.x) >= x or max(start.x, end.x) <= -x { return false }
   if min(start.y, end.y) >= y or max(start.y, end.y) <= -y { return false }
 
   sides = [(-x, -y), (x, -y), (x, y), (-x, y)].map(((right, up)) => {
-    lines.Line { from: start, to: end }.side_of(Point { x: right, y: up })
+    Line { from: start, to: end }.side_of(Point { x: right, y: up })
   })
 
   sides.has(1) and sides.has(-1)
 }
 
-// What the pen draws on a piece, with a stroke and a label for each mark.
-type Ink { strokes: List<Figure>, labels: List<Words>, name: Words }
+// What the pen draws on a piece, with a stroke and a number for each mark.
+type Ink { strokes: List<Figure>, numbers: List<Words>, name: Words }
 
-fn Ink.is_clear(self, mark: Int, label: Words) -> Bool {
-  for other in 0..@labels.size {
-    if other != mark and (overlap(label, @labels[other]) or runs_through(@strokes[other], label)) {
+fn Ink.is_clear(self, mark: Int, number: Words) -> Bool {
+  for other in 0..@numbers.size {
+    if other != mark
+        and (overlap(number, @numbers[other]) or runs_through(@strokes[other], number)) {
       return false
     }
   }
 
-  not overlap(label, @name)
+  not overlap(number, @name)
 }
 
-// Tries a label that's a little larger than this one, on a grid around its mark.
+// Tries a number that's a little larger than this one, on a grid around its mark.
 fn Ink.has_clear_place(self, mark: Int, piece: Piece) -> Bool {
-  (tick, label) = (piece.ticks[mark], @labels[mark])
+  (tick, number) = (piece.ticks[mark], @numbers[mark])
   for x in -30 * mm..=30 * mm by mm {
     for y in -30 * mm..=30 * mm by mm {
       moved = Words {
-        ..label,
+        ..number,
         center: tick.point.plus(Point { x, y }),
-        height: label.height * 11 / 10,
+        height: number.height * 11 / 10,
       }
 
       if @is_clear(mark, moved)
@@ -239,55 +241,55 @@ fn Ink.has_clear_place(self, mark: Int, piece: Piece) -> Bool {
 }
 
 // The next piece's marks may be just 20 mm past either end of this one.
-fn is_before_next_piece(label: Words, tick: Tick, piece: Piece) -> Bool {
-  to_next_piece = min(label.center.x, piece.length - label.center.x) + 20 * mm
-  label.center.minus(tick.point).vector().length() < F64(to_next_piece)
+fn is_before_next_piece(number: Words, tick: Tick, piece: Piece) -> Bool {
+  to_next_piece = min(number.center.x, piece.length - number.center.x) + 20 * mm
+  number.center.minus(tick.point).vector().length() < F64(to_next_piece)
 }
 
-fn check_labels(piece: Piece) {
+fn check_numbers(piece: Piece) {
   drawn = Ink {
     strokes: on_layer(of_piece(piece, at_start), :mark),
-    labels: labels_of(piece),
+    numbers: numbers_of(piece),
     name: name_of(piece),
   }
 
   unmoved = Ink {
     ..drawn,
-    labels: piece.ticks.map(tick => Words {
-      text: tick.label,
+    numbers: piece.ticks.map(tick => Words {
+      text: tick.number,
       center: along(tick, -28_000.0),
       height: 12 * mm,
     }),
   }
 
-  for at, label in drawn.labels {
+  for at, number in drawn.numbers {
     tick = piece.ticks[at]
-    expect is_by_its_mark(label, tick, piece) and 500 <= label.height <= 12 * mm
-    if not is_on_cloth(label, piece) {
-      expect (label.center, label.height) == (tick.point, 500) and not has_room(tick, piece)
+    expect is_by_its_mark(number, tick, piece) and 500 <= number.height <= 12 * mm
+    if not is_on_cloth(number, piece) {
+      expect (number.center, number.height) == (tick.point, 500) and not has_room(tick, piece)
     }
 
-    expect is_before_next_piece(label, tick, piece)
-    move = label.center.minus(tick.point).vector()
+    expect is_before_next_piece(number, tick, piece)
+    move = number.center.minus(tick.point).vector()
     expect max(move.dot(tick.outward).abs(), move.cross(tick.outward).abs()) <= 100_000.0
 
     // Only a small number is drawn over other ink, and only for want of a place.
-    for other, words in drawn.labels {
-      expect other == at or not overlap(label, words) or min(label.height, words.height) <= 4 * mm
+    for other, words in drawn.numbers {
+      expect other == at or not overlap(number, words) or min(number.height, words.height) <= 4 * mm
     }
 
-    if label.height > 4 * mm {
-      expect not overlap(label, drawn.name)
-      for other, stroke in drawn.strokes { expect other == at or not runs_through(stroke, label) }
+    if number.height > 4 * mm {
+      expect not overlap(number, drawn.name)
+      for other, stroke in drawn.strokes { expect other == at or not runs_through(stroke, number) }
     } else {
-      expect drawn.is_clear(at, label) or not drawn.has_clear_place(at, piece)
+      expect drawn.is_clear(at, number) or not drawn.has_clear_place(at, piece)
     }
 
-    usual = unmoved.labels[at]
+    usual = unmoved.numbers[at]
     if not unmoved.is_clear(at, usual) {
-      expect label != usual
+      expect number != usual
     } else if is_on_cloth(usual, piece, slack: 0) and is_by_its_mark(usual, tick, piece) {
-      expect label == usual
+      expect number == usual
     }
   }
 }
@@ -320,14 +322,14 @@ test "on any panel, each number is by its mark, on clear cloth, and moves only i
     counts[2],
     min(counts[3], narrow / 5),
   ])
-  check_labels(piece)
+  check_numbers(piece)
 }
 
 // The generated test found these. One has very little room, and the other has none.
 test "at a point with no allowance, a number crosses the cut only if there's no room" {
   (length, grain, count) = each((200, 32_324, 4), (100, -29_082, 11))
   drawn = panel_of("p", [(0, 0, 0), (length, 0, 0), (length, 10, 0), (0, 1, 0)])
-  check_labels(marked_piece(Panel { ..drawn, grain }, [0; 4], [0, 0, count, 0]))
+  check_numbers(marked_piece(Panel { ..drawn, grain }, [0; 4], [0, 0, count, 0]))
 }
 
 fn along(tick: Tick, distance: F64) -> Point { tick.point.moved(tick.outward * distance) }
@@ -477,32 +479,33 @@ fn overlap(one: Words, other: Words) -> Bool {
 
 test "on a narrow gore, the numbers keep their size and stay clear of each other" {
   for entry in plan.make(Sail(source.parse(gores_json))) {
-    labels = labels_of(entry.piece)
-    expect labels.all(label => label.height == 12 * mm)
-    expect labels.all(label => labels.count(other => overlap(label, other)) == 1)
+    numbers = numbers_of(entry.piece)
+    expect numbers.all(number => number.height == 12 * mm)
+    expect numbers.all(number => numbers.count(other => overlap(number, other)) == 1)
   }
 }
 
 test "on ordinary gores, no number is drawn over another, or over the name" {
   for piece in pieces_of(each(radial_json, lapped_json, dart_json)) {
-    words = labels_of(piece) + [name_of(piece)]
+    words = numbers_of(piece) + [name_of(piece)]
     expect words.filter(one => words.count(other => overlap(one, other)) > 1) == []
-    check_labels(piece)
+    check_numbers(piece)
   }
 }
 
 test "numbers whose usual places only touch stay there, and ones that overlap both move" {
   (width, inset) = each((68, 28), (67, 12))
   piece = marked_piece(rectangle("p", 900, width), [0; 4], [2, 0, 2, 0])
-  for at, label in labels_of(piece) {
-    expect (label.height, (label.center.y - piece.ticks[at].point.y).abs()) == (12 * mm, inset * mm)
+  for at, number in numbers_of(piece) {
+    expect (number.height, (number.center.y - piece.ticks[at].point.y).abs())
+      == (12 * mm, inset * mm)
   }
 }
 
 // The generated test found this.
 test "a number finds a clear place that's only a small pocket" {
   gore = panel_of("p", [(0, 0, 0), (80, -1, 0), (80, 1, 0)])
-  check_labels(marked_piece(gore, [0, 0, 6 * mm], [5, 0, 4]))
+  check_numbers(marked_piece(gore, [0, 0, 6 * mm], [5, 0, 4]))
 }
 
 type Crowd = Int where 4 <= it <= 10
@@ -515,7 +518,7 @@ test "on a small gore with many marks, a number crosses other ink only for want 
   counts: [Crowd; 2],
 ) {
   drawn = panel_of("p".repeat(letters), [(0, 0, 0), (80, -breadth, 0), (80, breadth, 0)])
-  check_labels(marked_piece(Panel { ..drawn, grain }, widths.map(width => 3 * mm * width), [
+  check_numbers(marked_piece(Panel { ..drawn, grain }, widths.map(width => 3 * mm * width), [
     counts[0],
     0,
     counts[1],
@@ -524,9 +527,9 @@ test "on a small gore with many marks, a number crosses other ink only for want 
 
 test "on a thin strip, the numbers are as large as its width allows" {
   (width, height) = each((30, 12), (14, 12), (9, 8), (3, 2))
-  labels = labels_of(marked_piece(rectangle("p", 900, width), [0; 4], [3, 0, 3, 0]))
-  expect labels.map(label => label.height) == [height * mm; 6]
-  expect labels.all(label => labels.count(other => overlap(label, other)) == 1)
+  numbers = numbers_of(marked_piece(rectangle("p", 900, width), [0; 4], [3, 0, 3, 0]))
+  expect numbers.map(number => number.height) == [height * mm; 6]
+  expect numbers.all(number => numbers.count(other => overlap(number, other)) == 1)
 }
 
 test "a number stays out of a slot that's behind its mark" {
@@ -541,22 +544,22 @@ test "a number stays out of a slot that's behind its mark" {
     (0, 200, 0),
   ])
   piece = marked_piece(slotted, [0; 8], [2])
-  expect labels_of(piece).all(label => is_on_cloth(label, piece) and label.center.y < 15 * mm)
+  expect numbers_of(piece).all(number => is_on_cloth(number, piece) and number.center.y < 15 * mm)
 }
 
 test "with no room at all, a number is drawn at the smallest size, on its mark" {
   var sliver = rectangle("p", 900, 1)
   for edge in [2, 3] { sliver.edges[edge].segments[0].y = 400 }
   piece = marked_piece(sliver, [0; 4], [2, 0, 2, 0])
-  expect labels_of(piece)
-    == piece.ticks.map(tick => Words { text: tick.label, center: tick.point, height: 500 })
+  expect numbers_of(piece)
+    == piece.ticks.map(tick => Words { text: tick.number, center: tick.point, height: 500 })
 }
 
 test "marks that fall on one point both keep their numbers" {
   var panel = panel_of("p", [(0, 0, 0), (0, 0, 0), (900, 0, 0), (0, 500, 0)])
   panel.edges[1].segments[0].x = 1
   piece = marked_piece(panel, [0; 4], [2])
-  [one, other] = labels_of(piece) else panic("there are two marks")
+  [one, other] = numbers_of(piece) else panic("there are two marks")
   expect not overlap(one, other) and min(one.height, other.height) >= 4 * mm
   expect is_on_cloth(one, piece) and is_on_cloth(other, piece)
 }
@@ -565,7 +568,7 @@ test "marks that fall on one point both keep their numbers" {
 test "the numbers at a dart's point are clear of each other, and can be read" {
   sail = Sail(source.parse(oddments_json))
   foot = plan.make(sail, Rules { curve_spacing: 20 * mm })[4].piece
-  [one, other] = labels_of(foot).filter(label => label.text == "1-51") else panic("it's a pair")
+  [one, other] = numbers_of(foot).filter(number => number.text == "1-51") else panic("it's a pair")
   expect not overlap(one, other) and min(one.height, other.height) >= 4 * mm
 }
 
@@ -593,18 +596,18 @@ test "however close two marks are, their numbers can be read, each on its own st
   piece = marked_piece(Panel { ..panel, grain }, [40 * mm; 7], [count, count])
   drawn = Ink {
     strokes: on_layer(of_piece(piece, at_start), :mark),
-    labels: labels_of(piece),
+    numbers: numbers_of(piece),
     name: name_of(piece),
   }
 
   reaches = reaches_of(piece)
-  for at, label in drawn.labels {
-    expect label.height >= 4 * mm and is_on_cloth(label, piece) and drawn.is_clear(at, label)
+  for at, number in drawn.numbers {
+    expect number.height >= 4 * mm and is_on_cloth(number, piece) and drawn.is_clear(at, number)
     tick = piece.ticks[at]
-    offset = label.center.minus(tick.point).vector()
+    offset = number.center.minus(tick.point).vector()
     expect piece.ticks.all(other => {
       other.point == tick.point
-        or offset.length() < label.center.minus(other.point).vector().length()
+        or offset.length() < number.center.minus(other.point).vector().length()
     })
 
     if piece.ticks.count(other => other.point == tick.point) > 1 {
@@ -620,7 +623,7 @@ test "however close two marks are, their numbers can be read, each on its own st
 
 fn name_of(piece: Piece) -> Words {
   :words(name) =
-    on_layer(of_piece(piece, at_start), :label).last() else panic("the name comes last")
+    on_layer(of_piece(piece, at_start), :lettering).last() else panic("the name comes last")
   name
 }
 
@@ -776,7 +779,7 @@ test "the knife leaves all of a panel and its allowances, and no cloth that's fa
 test "an opening is cut after the pen's work, and before the outer cut" {
   piece = plain_piece(square_collar(20))
   expect of_piece(piece, at_start).map(shape => shape.layer)
-    == [:sewing, :grain, :label, :cut, :cut]
+    == [:sewing, :grain, :lettering, :cut, :cut]
   expect knife_rings(piece) == [piece.openings[0], piece.cut]
 }
 
@@ -806,7 +809,7 @@ test "no number or stroke goes into an opening" {
   piece =
     marked_piece(Panel { ..frame, grain: each(0, 33_333) }, allowances, [5, 5, 0, 0, 0, 0, 0, 2])
   expect piece.openings.size == 1
-  expect labels_of(piece).all(label => is_on_cloth(label, piece))
+  expect numbers_of(piece).all(number => is_on_cloth(number, piece))
   for at, (out, _) in reaches_of(piece) {
     expect is_kept(knife_rings(piece), along(piece.ticks[at], out - 120.0))
   }

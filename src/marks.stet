@@ -159,8 +159,8 @@ pub proof fn no_marks_are_lost(sail: Sail, seam: Seam, curve_spacing: Spacing) {
 // The mark at position `pair` of the seam at position `seam`, on one of its sides.
 pub data Mark { seam: Int, pair: Int, edge: EdgeId, distance: Size }
 
-// Both marks of a pair have the same label, and no others have it.
-pub fn Mark.label(self) -> Text { "{@seam + 1}-{@pair + 1}" }
+// Both marks of a pair have the same number, and no others have it.
+pub fn Mark.number(self) -> Text { "{@seam + 1}-{@pair + 1}" }
 
 // Returns the marks that go on each panel.
 pub fn of_panels(sail: Sail, curve_spacing: Spacing?) -> List<List<Mark>> {

@@ -33,7 +33,7 @@ test "paired marks land together, whichever way round each panel is drawn" {
   sail = Sail(design_of([lower, upper], [seam_of((0, 0), (1, 0))]))
   marks = of_panels(sail, none)
   for side in marks {
-    expect side.map(mark => mark.label()) == ["1-1", "1-2", "1-3", "1-4"]
+    expect side.map(mark => mark.number()) == ["1-1", "1-2", "1-3", "1-4"]
   }
 
   for at in 0..4 {
@@ -48,7 +48,7 @@ test "a panel that's sewn to itself gets both sides' marks" {
   sail = Sail(design_of([rectangle("sleeve", 400, 100)], [seam_of((0, 0), (0, 2))]))
   points = of_panels(sail, none)[0].map(mark => {
     point = sail.outlines[0].spot(mark.edge.edge, mark.distance).point
-    "{mark.label()} at {point.x / mm}, {point.y / mm}"
+    "{mark.number()} at {point.x / mm}, {point.y / mm}"
   })
 
   expect points == ["1-1 at 100, 0", "1-1 at 100, 100", "1-2 at 300, 0", "1-2 at 300, 100"]
@@ -182,7 +182,7 @@ test "along any seam of lines and arcs, paired marks are evenly spaced and land 
   expect count == max(2, sail.length(below).ceil_div(spacing))
   for at in 0..count {
     (one, other) = (marks[below.panel][at], marks[above.panel][at])
-    expect one.label() == "1-{at + 1}" and other.label() == "1-{at + 1}"
+    expect one.number() == "1-{at + 1}" and other.number() == "1-{at + 1}"
 
     spot = sail.outlines[below.panel].spot(below.edge, one.distance)
     facing = sail.outlines[above.panel].spot(above.edge, other.distance)

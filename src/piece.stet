@@ -24,7 +24,7 @@ pub type Piece {
   claim @cut.any(corner => corner.y == 0) and @cut.any(corner => corner.y == @width)
 
 // A mark on the sewing line, with the way out of the panel and its edge's allowance.
-pub data Tick { label: Text, point: Point, outward: Vector, allowance: Allowance }
+pub data Tick { number: Text, point: Point, outward: Vector, allowance: Allowance }
 
 pub fn Piece.new(panel: Panel, outline: Outline, allowances: [Allowance], marks: [Mark]) -> Piece {
   claim is_made_from(result, panel, outline, allowances, marks)
@@ -43,7 +43,7 @@ pub fn Piece.new(panel: Panel, outline: Outline, allowances: [Allowance], marks:
   ticks = marks.map(mark => {
     spot = outline.spot(mark.edge.edge, mark.distance)
     Tick {
-      label: mark.label(),
+      number: mark.number(),
       point: onto_grain(spot.point, panel.grain).minus(low),
       outward: rotated(spot.outward, -radians(panel.grain)),
       allowance: allowances[mark.edge.edge],
@@ -108,7 +108,7 @@ pub spec fn is_made_from(
     })
     and every at, mark in marks {
       (tick, spot) = (piece.ticks[at], outline.spot(mark.edge.edge, mark.distance))
-      tick.label == mark.label()
+      tick.number == mark.number()
         and is_laid(tick.point, spot.point, panel.grain, piece.origin)
         and identical(tick.outward, turned_back(spot.outward, panel.grain))
         and tick.allowance == allowances[mark.edge.edge]

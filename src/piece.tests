@@ -26,7 +26,7 @@ test "the sewing line and the marks turn with the cut" {
   piece = piece_of(rectangle("p", 900, 500), 90_000, [10 * mm, 0, 0, 0], [mark])
   expect piece.sewing == [at_mm(10, 900), at_mm(10, 0), at_mm(510, 0), at_mm(510, 900)]
   [tick] = piece.ticks else panic("there's one mark")
-  expect (tick.label, tick.point, tick.allowance) == ("3-1", at_mm(10, 800), 10 * mm)
+  expect (tick.number, tick.point, tick.allowance) == ("3-1", at_mm(10, 800), 10 * mm)
   expect (tick.outward - vec2(-1.0, 0.0)).length() < 1e-12
 }
 

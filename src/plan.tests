@@ -128,6 +128,6 @@ test "closer marks change no cut, place or flag, and take no marks away" (
       == (other.piece.cut, other.piece.sewing, other.place)
     expect (entry.is_too_wide, entry.has_mismatched_seam)
       == (other.is_too_wide, other.has_mismatched_seam)
-    expect other.piece.ticks.all(tick => entry.piece.ticks.any(own => own.label == tick.label))
+    expect other.piece.ticks.all(tick => entry.piece.ticks.any(own => own.number == tick.number))
   }
 }

@@ -14,12 +14,12 @@ const margin = 100_000
 const caption_height = 45_000
 
 table color(layer: Layer, is_held: Bool) -> Str {
-  :cut    | true  => "#d02020"
-  :cut    | false => "#101820"
-  :sewing | _     => "#8090a0"
-  :mark   | _     => "#0060d0"
-  :grain  | _     => "#208040"
-  :label  | _     => "#101820"
+  :cut       | true  => "#d02020"
+  :cut       | false => "#101820"
+  :sewing    | _     => "#8090a0"
+  :mark      | _     => "#0060d0"
+  :grain     | _     => "#208040"
+  :lettering | _     => "#101820"
 }
 
 // Strips of roll go down the page. `bottom` is the y of the last one's lower edge.

@@ -1,4 +1,4 @@
-// Keeps the marks' labels on their piece's cloth, and apart. For each one, a search proposes
+// Keeps the marks' numbers on their piece's cloth, and apart. For each one, a search proposes
 // places, and `is_right` and `is_clear` have the last word.
 import ./fence { Fence }
 import ./lettering { Words, half_size, legible_height, smallest_height }
@@ -15,107 +15,107 @@ const usual_height = 12_000
 const heights: List<Int> =
   [smallest_height, 1000, 1500] + List.filled_by(11, step => 2000 + 1000 * step)
 
-// How far a label's center may be from its mark, along the seam or across.
+// How far a number's center may be from its mark, along the seam or across.
 const max_move = 100_000
 const halfway_margin = 50.0  // How far it stays short of halfway to another mark.
-const rounding_margin = 2    // How far a label stays from ink that it's just clear of.
+const rounding_margin = 2    // How far a number stays from ink that it's just clear of.
 
 // The search follows this many lines on each side of where it starts, further and further apart.
 const scan_lines = 16
 
-// What a label keeps clear of, from the best to the last resort.
+// What a number keeps clear of, from the best to the last resort.
 type Care =
   | with_margin  // all ink, with some space around it
   | just_clear   // all ink
   | others_only  // all ink but its own mark's stroke
   | cut_only
 
-// `strokes` and `labels` have an item for each of the piece's marks.
+// `strokes` and `numbers` have an item for each of the piece's marks.
 type Sheet {
   piece: read Piece,
   cut: read LineIndex,
   strokes: LineIndex,
   name: read Words,
-  labels: List<Words>,
-  label_reach: Int,  // No part of a label is further than this from its mark.
+  numbers: List<Words>,
+  number_reach: Int,  // No part of a number is further than this from its mark.
 }
 
-// Where the center of a mark's label may go: inside the ring `cell`, and best of all at `best`.
+// Where the center of a mark's number may go: inside the ring `cell`, and best of all at `best`.
 type Room { mark: Int, cell: List<Line>, best: Vector }
 
-// Returns a label for each of a piece's marks, given its cut, their strokes and its name.
+// Returns a number for each of a piece's marks, given its cut, their strokes and its name.
 pub fn place(piece: Piece, cut: LineIndex, strokes: [Line], name: Words) -> List<Words> {
-  // However a label is moved or shrunk, none is dropped or given to another mark.
+  // However a number is moved or shrunk, none is dropped or given to another mark.
   claim are_of_ticks(result, piece.ticks)
 
-  widest = piece.ticks.map(tick => half_size(tick.label, usual_height).x).max() else 0
+  widest = piece.ticks.map(tick => half_size(tick.number, usual_height).x).max() else 0
   var sheet = Sheet {
     piece,
     cut,
     strokes: LineIndex(strokes),
     name,
-    labels: piece.ticks.map(usual_label),
-    label_reach: 3 * max_move / 2 + widest,
+    numbers: piece.ticks.map(usual_number),
+    number_reach: 3 * max_move / 2 + widest,
   }
 
-  // This is decided while every label is still in its usual place.
+  // This is decided while every number is still in its usual place.
   stays = List.filled_by(piece.ticks.size, mark => {
-    sheet.is_right(mark, sheet.labels[mark]) and sheet.is_clear(mark, sheet.labels[mark])
+    sheet.is_right(mark, sheet.numbers[mark]) and sheet.is_clear(mark, sheet.numbers[mark])
   })
 
-  // A label that has to move starts out on its mark, and stays there if there's no room at all.
+  // A number that has to move starts out on its mark, and stays there if there's no room at all.
   var rooms = List<Room>()
   for mark, tick in piece.ticks {
     if stays[mark] { continue }
-    sheet.labels[mark] = Words { text: tick.label, center: tick.point, height: smallest_height }
+    sheet.numbers[mark] = Words { text: tick.number, center: tick.point, height: smallest_height }
     if sheet.room_for(mark) is some(room) { rooms.push(room) }
   }
 
   // They grow a step at a time, so that none takes all the room from its neighbors.
   var growing = copy rooms
   for height in heights {
-    // Up to the legible height, a label would rather cross other ink than be smaller.
+    // Up to the legible height, a number would rather cross other ink than be smaller.
     last_resort: Care = if height <= legible_height { :cut_only } else { :with_margin }
     growing.retain(room => sheet.move(room, height, last_resort))
   }
 
-  // A label that crosses other ink may have a clear place now that its neighbors have moved. Each
+  // A number that crosses other ink may have a clear place now that its neighbors have moved. Each
   // move leaves fewer that cross, so this loop ends.
   var has_moved = true
   while has_moved {
     has_moved = false
     for room in rooms {
-      label = sheet.labels[room.mark]
-      if not sheet.is_clear(room.mark, label) and sheet.move(room, label.height, :others_only) {
+      number = sheet.numbers[room.mark]
+      if not sheet.is_clear(room.mark, number) and sheet.move(room, number.height, :others_only) {
         has_moved = true
       }
     }
   }
 
-  sheet.labels
+  sheet.numbers
 }
 
-spec fn are_of_ticks(labels: [Words], ticks: [Tick]) -> Bool {
-  labels.size == ticks.size and every at, label in labels { label.text == ticks[at].label }
+spec fn are_of_ticks(numbers: [Words], ticks: [Tick]) -> Bool {
+  numbers.size == ticks.size and every at, number in numbers { number.text == ticks[at].number }
 }
 
-fn usual_label(tick: Tick) -> Words {
+fn usual_number(tick: Tick) -> Words {
   center = tick.point.moved(tick.outward * F64(-usual_inset))
-  Words { text: tick.label, center, height: usual_height }
+  Words { text: tick.number, center, height: usual_height }
 }
 
 fn distance_between(one: Point, other: Point) -> F64 { one.minus(other).vector().length() }
 
-fn Sheet.is_right(self, mark: Int, label: Words) -> Bool {
-  label.is_on_cloth(@cut) and @is_nearest(mark, label.center)
+fn Sheet.is_right(self, mark: Int, number: Words) -> Bool {
+  number.is_on_cloth(@cut) and @is_nearest(mark, number.center)
 }
 
-// Whether a mark's label is off the panel's name, and every other mark's stroke and label.
-fn Sheet.is_clear(self, mark: Int, label: Words) -> Bool {
-  not label.overlaps(@name)
-    and label.lines_through(@strokes).all(other => other == mark)
-    and @marks_near(label.bounds(), @label_reach)
-      .all(other => other == mark or not label.overlaps(@labels[other]))
+// Whether a mark's number is off the panel's name, and every other mark's stroke and number.
+fn Sheet.is_clear(self, mark: Int, number: Words) -> Bool {
+  not number.overlaps(@name)
+    and number.lines_through(@strokes).all(other => other == mark)
+    and @marks_near(number.bounds(), @number_reach)
+      .all(other => other == mark or not number.overlaps(@numbers[other]))
 }
 
 fn Sheet.is_nearest(self, mark: Int, center: Point) -> Bool {
@@ -123,7 +123,7 @@ fn Sheet.is_nearest(self, mark: Int, center: Point) -> Bool {
   distance = distance_between(center, own)
 
   // The marks of other pieces are at least this far away when they go end to end as usual. The
-  // layout that was asked for has no say, since nesting may not move a label on its piece.
+  // layout that was asked for has no say, since nesting may not move a number on its piece.
   elsewhere = min(center.x, @piece.length - center.x) + usual_gap
   distance < F64(elsewhere) and @marks_near(Bounds.at(center), nearest(distance) + 1).all(other => {
     rival = @piece.ticks[other].point
@@ -176,7 +176,7 @@ fn Sheet.room_for(self, mark: Int) -> Room? {
 
     cell = halfway.clip(cell)
 
-    // A label is best just inside the sewing line, and plainly on its own mark's side.
+    // A number is best just inside the sewing line, and plainly on its own mark's side.
     inset = min(inset, apart / 4.0)
   }
 
@@ -185,25 +185,25 @@ fn Sheet.room_for(self, mark: Int) -> Room? {
   Room { mark, cell: sides, best: tick.point.vector() - tick.outward * inset }
 }
 
-// Gives a mark's label this height and a new place, with as much care as it can, down to
+// Gives a mark's number this height and a new place, with as much care as it can, down to
 // `last_resort`. Returns false, and leaves it as it was, if no place is found.
 fn Sheet.move(edit self, room: Room, height: Int, last_resort: Care) -> Bool {
-  claim if are_of_ticks(old @labels, @piece.ticks) { are_of_ticks(@labels, @piece.ticks) }
+  claim if are_of_ticks(old @numbers, @piece.ticks) { are_of_ticks(@numbers, @piece.ticks) }
 
   for care in Care.all[..=Int(last_resort)] {
-    @labels[room.mark] = @search(room, height, care) else continue
+    @numbers[room.mark] = @search(room, height, care) else continue
     return true
   }
 
   false
 }
 
-// Returns where the center of a label of this height mustn't be: first for the cell and the cut,
+// Returns where the center of a number of this height mustn't be: first for the cell and the cut,
 // and then for ink.
 fn Sheet.obstacles(self, room: Room, height: Int, care: Care) -> (List<Obstacle>, List<Obstacle>) {
-  half = half_size(@piece.ticks[room.mark].label, height)
+  half = half_size(@piece.ticks[room.mark].number, height)
 
-  // The margins keep a label off the knife's path, and apart from what's next to it.
+  // The margins keep a number off the knife's path, and apart from what's next to it.
   (to_cut, spaced) = (half.plus(square(height / 40)), half.plus(square(height / 4)))
   to_ink = if care == :with_margin { spaced } else { half.plus(square(rounding_margin)) }
   area = covering(room.cell.map(side => Bounds.at(side.from))).grown(spaced)
@@ -215,9 +215,9 @@ fn Sheet.obstacles(self, room: Room, height: Int, care: Care) -> (List<Obstacle>
     .filter(at => at != room.mark or care != :others_only)
     .map(at => beside_line(@strokes.lines[at], to_ink))
   ink.push(@name.obstacle(to_ink))
-  for other in @marks_near(area, @label_reach) {
-    if other != room.mark and @labels[other].bounds().overlaps(area) {
-      ink.push(@labels[other].obstacle(to_ink))
+  for other in @marks_near(area, @number_reach) {
+    if other != room.mark and @numbers[other].bounds().overlaps(area) {
+      ink.push(@numbers[other].obstacle(to_ink))
     }
   }
 
@@ -230,7 +230,7 @@ fn Sheet.obstacles(self, room: Room, height: Int, care: Care) -> (List<Obstacle>
 
 // Looks along straight lines, for the clear place that's nearest the best.
 fn Sheet.search(self, room: Room, height: Int, care: Care) -> Words? {
-  claim if result is some(label) { label.text == @piece.ticks[room.mark].label }
+  claim if result is some(number) { number.text == @piece.ticks[room.mark].number }
 
   tick = @piece.ticks[room.mark]
   (limits, ink) = @obstacles(room, height, care)
@@ -252,11 +252,11 @@ fn Sheet.search(self, room: Room, height: Int, care: Care) -> Words? {
       cost = cost_of(spot - room.best, tick)
       if cost >= lowest_cost { continue }
 
-      label = Words { text: tick.label, center: Point { x: 0, y: 0 }.moved(spot), height }
-      if is_within_move(label.center, tick)
-          and @is_right(room.mark, label)
-          and (care == :cut_only or @is_clear(room.mark, label)) {
-        found = label
+      number = Words { text: tick.number, center: Point { x: 0, y: 0 }.moved(spot), height }
+      if is_within_move(number.center, tick)
+          and @is_right(room.mark, number)
+          and (care == :cut_only or @is_clear(room.mark, number)) {
+        found = number
         lowest_cost = cost
       }
     }
