@@ -1,7 +1,7 @@
 import ./lines { ring_through }
-import ./samples { at_mm, encloses }
+import ./measure { encloses }
+import ./samples { at_mm, points }
 
-fn points(pairs: [(Int, Int)]) -> List<Point> { pairs.map(((x, y)) => at_mm(x, y)) }
 fn ring(pairs: [(Int, Int)]) -> List<Line> { ring_through(points(pairs)) }
 
 fn boundary_of(lines: [Line]) -> Boundary {

@@ -1,5 +1,6 @@
 import ./design { Panel }
-import ./samples { Star, at_mm, encloses, mm, panel_of, plain_piece, rectangle, star }
+import ./measure { encloses }
+import ./samples { Star, at_mm, mm, panel_of, plain_piece, rectangle, star }
 
 fn cut_of(panel: Panel) -> List<Point> { plain_piece(panel).cut }
 

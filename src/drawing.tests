@@ -1,15 +1,13 @@
 import ./design { Allowance, Angle, Panel, Segment }
 import ./lines { Line }
 import ./marks { Mark }
+import ./measure { distance_to_ring, encloses }
 import ./outline { Outline }
 import ./plan
 import ./rules { Rules }
 import ./sail { Sail }
 import ./source
-import ./samples {
-  Collar, square_collar, at_mm, distance_to, edge_id, encloses, mm, panel_of, plain_piece,
-  rectangle,
-}
+import ./samples { Collar, square_collar, at_mm, edge_id, mm, panel_of, plain_piece, rectangle }
 
 const at_start = Place { start: 0 }
 
@@ -335,12 +333,7 @@ test "at a point with no allowance, a number crosses the cut only if there's no 
 fn along(tick: Tick, distance: F64) -> Point { tick.point.moved(tick.outward * distance) }
 
 // Whether a point is on a ring, give or take some rounding.
-fn is_on(ring: [Point], point: Point) -> Bool {
-  ring_through(ring).any(side => {
-    (step, offset) = (side.step().vector(), point.minus(side.from).vector())
-    (offset - step * (offset.dot(step) / step.dot(step)).clamp(0.0, 1.0)).length() < 4.0
-  })
-}
+fn is_on(ring: [Point], point: Point) -> Bool { distance_to_ring(point.vector(), ring) < 4.0 }
 
 // Whether the way from a mark to a point this far out stays on its own side of the sewing line. It
 // leaves out 0.02 mm at each end, since the sewing line only roughly follows an arc.
@@ -759,13 +752,13 @@ test "the knife leaves all of a panel and its allowances, and no cloth that's fa
 ) {
   panel = collar.panel()
   piece = plain_piece(panel)
-  (rings, sides) = (knife_rings(piece), ring_through(piece.sewing))
+  rings = knife_rings(piece)
   hems = panel.edges.map(edge => edge.hem)
   (narrowest, widest) = (F64(hems.min() else 0), F64(hems.max() else 0))
   for x in 0..piece.length by 19_007 {
     for y in 0..piece.width by 19_007 {
       probe = Point { x, y }
-      distance = sides.map(side => distance_to(probe, side.from, side.to)).min() else 0.0
+      distance = distance_to_ring(probe.vector(), piece.sewing)
       if distance < 5.0 { continue }
       if encloses(piece.sewing, F64(x), F64(y)) or distance < narrowest - 50.0 {
         expect is_kept(rings, probe)

@@ -1,4 +1,4 @@
-import ./samples
+import ./measure
 
 type Cell = Int where 0 <= it <= 4
 
@@ -32,5 +32,5 @@ test "the index agrees with a plain count on what a ring encloses" (
   corners = cells.map(((column, row)) => Point { x: 2 * column, y: 2 * row })
   (ring, probe) = (ring_through(corners), Point { x: 2 * x, y: 2 * y + 1 })
   if ring.is_empty() or ring.any(side => side.side_of(probe) == 0) { return }
-  expect LineIndex(ring).encloses(probe) == samples.encloses(corners, F64(probe.x), F64(probe.y))
+  expect LineIndex(ring).encloses(probe) == measure.encloses(corners, F64(probe.x), F64(probe.y))
 }

@@ -1,9 +1,9 @@
 import math { pi }
 import vectors { vec2 }
 import ./design { Edge, Panel, Segment }
-import ./lines { Line }
+import ./measure { distance_to_ring, encloses }
 import ./point { Vector, direction, right_of }
-import ./samples { at_mm, encloses, mm, panel_of, rectangle }
+import ./samples { at_mm, mm, panel_of, points, rectangle }
 
 fn cutting_line(outline: Outline, allowances: [Allowance]) -> List<Point> {
   cutting_lines(outline, allowances).outer
@@ -12,8 +12,6 @@ fn cutting_line(outline: Outline, allowances: [Allowance]) -> List<Point> {
 fn cut(panel: Panel, allowances: [Int]) -> List<Point> {
   cutting_line(Outline(panel), allowances.map(allowance => allowance * mm))
 }
-
-fn points(pairs: [(Int, Int)]) -> List<Point> { pairs.map(((x, y)) => at_mm(x, y)) }
 
 test "each edge moves out by its own allowance, whichever way the panel is drawn" {
   expected = points([(-40, -10), (320, -10), (320, 200), (-40, 200)])
@@ -123,11 +121,6 @@ fn grow_panel(starts: [(Cell, Cell, Bow)]) -> Panel {
   panel_of("p", kept)
 }
 
-fn distance(point: Vector, line: Line) -> F64 {
-  (offset, step) = (point - line.from.vector(), line.step().vector())
-  (offset - step * (offset.dot(step) / step.dot(step)).clamp(0.0, 1.0)).length()
-}
-
 // Whether a point is beyond the narrower cutting line of an outside corner between unequal
 // allowances, and no further from the corner than that line may run on.
 fn is_in_ear(point: Vector, outline: Outline, allowances: [Allowance]) -> Bool {
@@ -153,26 +146,24 @@ test "any panel gets all of each allowance but its ears, and no cloth that's far
   outline = Outline(grow_panel(starts))
   allowances: List<Allowance> = widths.map(width => width * 5 * mm)
   corners = cutting_line(outline, allowances)
-  cuts = ring_through(corners)
   for side in outline.sides {
     sewn = side.line.from.vector()
-    expect encloses(corners, sewn.x, sewn.y) or cuts.any(line => distance(sewn, line) <= 2.0)
+    expect encloses(corners, sewn.x, sewn.y) or distance_to_ring(sewn, corners) <= 2.0
 
     outward = right_of(direction(side.line.from, side.line.to))
     for (along, across) in [(0.02, 1.0), (0.5, 1.0), (0.98, 1.0), (0.3, 0.4)] {
       depth = F64(allowances[side.edge]) * across
       probe = side.line.from.vector() + side.line.step().vector() * along + outward * depth
       if is_in_ear(probe, outline, allowances) { continue }
-      expect encloses(corners, probe.x, probe.y) or cuts.any(line => distance(probe, line) <= 2.0)
+      expect encloses(corners, probe.x, probe.y) or distance_to_ring(probe, corners) <= 2.0
     }
   }
 
   // The furthest is the corner of a tip that was cut off, at one width out and two along.
   widest = F64(allowances.max() else 0)
+  sewing = outline.sides.map(side => side.line.from)
   for corner in corners {
-    expect outline.sides.any(
-      side => distance(corner.vector(), side.line) <= widest * 5.0.sqrt() + 2.0
-    )
+    expect distance_to_ring(corner.vector(), sewing) <= widest * 5.0.sqrt() + 2.0
   }
 }
 
@@ -436,8 +427,7 @@ test "a panel's mirror image is cut to the mirror image" {
     corners = cut(panel, allowances)
     image = cut(mirrored(panel), allowances).map(corner => Point { ..corner, x: -corner.x })
     for (one, other) in [(corners, image), (image, corners)] {
-      lines = ring_through(other)
-      expect one.all(corner => lines.any(line => distance(corner.vector(), line) <= 2.0))
+      expect one.all(corner => distance_to_ring(corner.vector(), other) <= 2.0)
     }
   }
 }
@@ -448,9 +438,8 @@ test "a mitre never cuts into the panel" (x: Cell, y: Cell, bow: Bow, widths: [W
   panel.edges[0].segments[0].bow = bow * 500
   outline = Outline(panel)
   corners = cutting_line(outline, widths.map(width => width * width * 9 * mm))
-  cuts = ring_through(corners)
   for side in outline.sides {
     sewn = side.line.from.vector()
-    expect encloses(corners, sewn.x, sewn.y) or cuts.any(line => distance(sewn, line) <= 2.0)
+    expect encloses(corners, sewn.x, sewn.y) or distance_to_ring(sewn, corners) <= 2.0
   }
 }

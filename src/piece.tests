@@ -1,9 +1,10 @@
 import vectors { vec2 }
 import ./design { Edge, Segment }
 import ./lines { ring_through }
+import ./measure { encloses }
 import ./point { direction, right_of }
 import ./samples {
-  Collar, square_collar, at_mm, edge_id, encloses, mm, panel_of, rectangle, relisted, reversed,
+  Collar, square_collar, at_mm, edge_id, mm, panel_of, plain_piece, rectangle, relisted, reversed,
 }
 
 fn piece_of(panel: Panel, grain: Angle, allowances: [Allowance], marks: [Mark]) -> Piece {
@@ -46,16 +47,12 @@ test "an edge that's drawn along the grain lies along the roll, and isn't mirror
   }
 }
 
-fn hemmed_piece(panel: Panel) -> Piece {
-  piece_of(panel, panel.grain, panel.edges.map(edge => edge.hem), [])
-}
-
 // Tries each edge first, both ways round. The sewing line may start at any of its corners.
 fn check_every_listing(panel: Panel) {
-  expected = hemmed_piece(panel)
+  expected = plain_piece(panel)
   for first in 0..panel.edges.size {
     for listing in [relisted(panel, first), reversed(relisted(panel, first))] {
-      piece = hemmed_piece(listing)
+      piece = plain_piece(listing)
       expect (piece.cut, piece.openings, piece.length, piece.width)
         == (expected.cut, expected.openings, expected.length, expected.width)
       start = piece.sewing.find(expected.sewing[0]) else panic("it has the same corners")
@@ -67,7 +64,7 @@ fn check_every_listing(panel: Panel) {
 test "a short hem between a step and a mitre is cut the same however it's listed" {
   var panel = panel_of("p", [(0, 0, 0), (1000, 0, 0), (1150, 70, 0), (1250, 370, 0), (0, 370, 0)])
   for edge, hem in [12, 80, 12, 12, 12] { panel.edges[edge].hem = hem * mm }
-  expect hemmed_piece(panel).width == 454_495
+  expect plain_piece(panel).width == 454_495
   check_every_listing(panel)
 }
 
@@ -134,7 +131,7 @@ test "a hem that starts partway along a straight side is kept when that side is 
       segments: [drawn_at(grain, 1000, 400), drawn_at(grain, 0, 400)],
     },
   ]
-  expect (hemmed_piece(Panel { name: "p", grain, edges }).width - 492 * mm).abs() <= 2
+  expect (plain_piece(Panel { name: "p", grain, edges }).width - 492 * mm).abs() <= 2
 }
 
 // The outline turns by 0.1 degrees where the hem starts, 60 mm before the corner.
@@ -148,10 +145,10 @@ test "a hem's short first stretch is kept, whether or not it's an edge of its ow
   }
 
   hem = Edge { name: "leech", hem: 80 * mm, segments: [start, corner] }
-  expect hemmed_piece(Panel { name: "p", grain: 0, edges: [foot, hem, rest] }).width == 492 * mm
+  expect plain_piece(Panel { name: "p", grain: 0, edges: [foot, hem, rest] }).width == 492 * mm
 
   (stretch, leech) = (Edge { ..hem, segments: [start] }, Edge { ..hem, segments: [corner] })
-  expect hemmed_piece(Panel { name: "p", grain: 0, edges: [foot, stretch, leech, rest] }).width
+  expect plain_piece(Panel { name: "p", grain: 0, edges: [foot, stretch, leech, rest] }).width
     == 492 * mm
 }
 
@@ -187,7 +184,7 @@ test "at whatever angle a rectangle is drawn, each stretch of its sides gets jus
     widths.push(edges[edges.size - 1].hem)
   }
 
-  piece = hemmed_piece(Panel { name: "p", grain, edges })
+  piece = plain_piece(Panel { name: "p", grain, edges })
   for at, side in ring_through(piece.sewing) {
     middle = side.from.plus(side.to).vector() / 2.0
     outward = right_of(direction(side.from, side.to))
@@ -198,17 +195,17 @@ test "at whatever angle a rectangle is drawn, each stretch of its sides gets jus
 }
 
 test "an opening is cut at its allowance once the slot has closed, and isn't counted as cloth" {
-  piece = hemmed_piece(square_collar(each(1, 20, 24)))
+  piece = plain_piece(square_collar(each(1, 20, 24)))
   [opening] = piece.openings else panic("there's one opening")
   expect opening.sorted_by(corner => (corner.x, corner.y))
     == [at_mm(174, 174), at_mm(174, 450), at_mm(450, 174), at_mm(450, 450)]
   expect piece.cut.size == 4 and piece.double_area() == i128(2 * (624 * 624 - 276 * 276) * mm * mm)
-  expect hemmed_piece(square_collar(25)).openings.is_empty()
+  expect plain_piece(square_collar(25)).openings.is_empty()
 }
 
 test "a collar's openings are cut exactly the same however it's listed" (collar: Collar) {
   panel = collar.panel()
-  expect hemmed_piece(reversed(relisted(panel, 7))).openings == hemmed_piece(panel).openings
+  expect plain_piece(reversed(relisted(panel, 7))).openings == plain_piece(panel).openings
 }
 
 // The slot's mouth is narrower. Behind that, its allowances just meet, give or take some rounding.
@@ -227,7 +224,7 @@ test "no slit is cut where allowances meet, along a slot that's drawn aslant or 
   // These arcs are as far apart at their middles as at their ends, so they leave no room between.
   (segments[7].bow, segments[13].bow) = (bow * 2 * mm, -bow * 2 * mm)
   piece =
-    hemmed_piece(Panel { name: "p", grain, edges: [Edge { name: "e", hem: 12 * mm, segments }] })
+    plain_piece(Panel { name: "p", grain, edges: [Edge { name: "e", hem: 12 * mm, segments }] })
   expect piece.openings.size == if has_chamber { 1 } else { 0 }
   for opening in piece.openings { expect opening.all(corner => corner.y < 301 * mm) }
 }

@@ -1,6 +1,7 @@
 import ./design { Angle, Design, Panel }
+import ./measure { are_cuts_apart }
 import ./point { Point }
-import ./samples { Star, are_cuts_apart, design_of, mm, panel_of, rectangle, seam_of, star }
+import ./samples { Star, design_of, mm, panel_of, rectangle, seam_of, star }
 
 test "pieces go end to end, and one that's held back takes no cloth" {
   panels = [rectangle("a", 900, 500), rectangle("b", 1200, 1001), rectangle("c", 300, 1000)]

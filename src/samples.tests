@@ -9,6 +9,8 @@ pub const mm = 1000
 
 pub fn at_mm(x: Int, y: Int) -> Point { Point { x: x * mm, y: y * mm } }
 
+pub fn points(pairs: [(Int, Int)]) -> List<Point> { pairs.map(((x, y)) => at_mm(x, y)) }
+
 // Returns a panel with an edge for each (x, y, bow). Its edges are named e0, e1 and so on.
 pub fn panel_of(name: Str, starts: [(Int, Int, Int)]) -> Panel {
   edges = List.filled_by(starts.size, at => {
@@ -71,7 +73,7 @@ pub fn Collar.panel(self) -> Panel {
   Panel { ..panel, grain: @grain }
 }
 
-// The ticket's collar, with a 300 mm opening behind a slot of this width, and a 12 mm hem.
+// Returns a 600 mm collar with a 12 mm hem, and a 300 mm opening behind a slot of this width.
 pub fn square_collar(slot: Int) -> Panel {
   (left, right) = (300 - slot / 2, 300 - slot / 2 + slot)
   inside = [(right, 450), (450, 450), (450, 150), (150, 150), (150, 450), (left, 450)]
@@ -81,6 +83,7 @@ pub fn square_collar(slot: Int) -> Panel {
   panel
 }
 
+// Returns a piece that has its hems, and no seams or marks.
 pub fn plain_piece(panel: Panel) -> Piece {
   Piece(panel, Outline(panel), panel.edges.map(edge => edge.hem), [])
 }
@@ -102,49 +105,6 @@ pub fn design_of(panels: [Panel], seams: [Seam]) -> Design {
     panels,
     seams,
   }
-}
-
-// Counts the crossings of a ray, which shares nothing with the program's own geometry.
-pub fn encloses(corners: [Point], x: F64, y: F64) -> Bool {
-  var is_inside = false
-  for at, from in corners {
-    to = corners[(at + 1) % corners.size]
-    if (F64(from.y) > y) != (F64(to.y) > y)
-        and x < F64(from.x) + (y - F64(from.y)) * F64(to.x - from.x) / F64(to.y - from.y) {
-      is_inside = not is_inside
-    }
-  }
-
-  is_inside
-}
-
-// Measures every pair of sides in floats, and shares nothing with the program's own geometry.
-pub fn are_cuts_apart(one: [Point], other: [Point], gap: Int) -> Bool {
-  for at, from in one {
-    to = one[(at + 1) % one.size]
-    for other_at, start in other {
-      end = other[(other_at + 1) % other.size]
-      if is_between(from, to, start, end) and is_between(start, end, from, to) { return false }
-      if min(distance_to(from, start, end), distance_to(start, from, to)) < F64(gap) - 0.000_001 {
-        return false
-      }
-    }
-  }
-
-  not encloses(one, F64(other[0].x), F64(other[0].y))
-    and not encloses(other, F64(one[0].x), F64(one[0].y))
-}
-
-// Whether the line through `from` and `to` passes between two points.
-fn is_between(from: Point, to: Point, one: Point, other: Point) -> Bool {
-  step = to.minus(from).vector()
-  step.cross(one.minus(from).vector()) * step.cross(other.minus(from).vector()) < 0.0
-}
-
-pub fn distance_to(point: Point, from: Point, to: Point) -> F64 {
-  (step, offset) = (to.minus(from).vector(), point.minus(from).vector())
-  share = if from == to { 0.0 } else { (offset.dot(step) / step.dot(step)).clamp(0.0, 1.0) }
-  (offset - step * share).length()
 }
 
 // Returns the same panel, with another of its edges listed first.

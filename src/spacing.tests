@@ -1,4 +1,5 @@
-import ./samples { Star, are_cuts_apart, mm, panel_of, plain_piece, rectangle, star }
+import ./measure { are_cuts_apart }
+import ./samples { Star, mm, panel_of, plain_piece, rectangle, star }
 
 fn laid(piece: Piece, start: Int, across: Int) -> Laid {
   Laid { piece, place: Place { start, across } }
