@@ -3,7 +3,7 @@ import server/scenarios {
   CommandResult, check_all_or_nothing, read_file, read_file_bytes, run_command, write_file,
 }
 import ./design { Panel, Seam, SeamKind }
-import ./samples { design_of, mm, rectangle, seam_of, square_collar }
+import ./samples { design_file, design_of, mm, rectangle, seam_of, square_collar }
 
 const jib_json: [u8] = embed "../examples/jib.json"
 
@@ -173,13 +173,6 @@ test "a report writes all of its counts without commas" with scenarios {
       "\n1000 seams mismatched, 1001 panels too wide.\n0 of 1001 panels can be cut, from 0 mm of cloth.\n"
     )
   })
-}
-
-const designs = embed "../test/designs/"
-
-fn design_file(name: Str) -> Text {
-  (_, contents) = designs.first_where(file => file.0 == name) else panic("it's in test/designs")
-  contents.utf8_lossy()
 }
 
 // Runs a test's commands on a machine that has one of test/designs, as design.sail.

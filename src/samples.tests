@@ -1,9 +1,13 @@
 // Small designs for the tests, given in whole millimetres.
 import math { tau }
-import ./design { Angle, Design, Edge, EdgeId, Panel, Seam, SeamKind, Segment }
+import ./design { Allowance, Angle, Design, Edge, EdgeId, Panel, Seam, SeamKind, Segment }
+import ./marks { Mark }
 import ./outline { Outline }
 import ./piece { Piece }
+import ./plan
 import ./point { Point, nearest }
+import ./sail { Sail }
+import ./source
 
 pub const mm = 1000
 
@@ -88,6 +92,31 @@ pub fn plain_piece(panel: Panel) -> Piece {
   Piece(panel, Outline(panel), panel.edges.map(edge => edge.hem), [])
 }
 
+// Returns a piece with this many marks on each edge, at the middles of equal parts.
+pub fn marked_piece(panel: Panel, allowances: [Allowance], counts: [Int]) -> Piece {
+  outline = Outline(panel)
+  var marks = List<Mark>()
+  for edge, count in counts {
+    for pair in 0..count {
+      distance = outline.length(edge) * (2 * pair + 1) / (2 * count)
+
+      // So the numbers are from three to six characters long.
+      marks.push(Mark { seam: 33 * edge, pair, edge: edge_id(0, u32(edge)), distance })
+    }
+  }
+
+  Piece(panel, outline, allowances, marks)
+}
+
+// These are what tests generate for such pieces: names, counts of marks, allowances and sizes.
+pub type Letters = Int where 1 <= it <= 30
+pub type Count = Int where 0 <= it <= 12
+pub type Width = Int where 0 <= it <= 2
+pub type Hundreds = Int where 1 <= it <= 30
+pub type Tens = Int where 1 <= it <= 30
+pub type Narrow = Int where 1 <= it <= 30
+pub type Skew = Int where -20 <= it <= 20
+
 pub fn edge_id(panel: u32, edge: u32) -> EdgeId { EdgeId { panel, edge } }
 
 pub fn seam_of(first: (u32, u32), second: (u32, u32)) -> Seam {
@@ -122,4 +151,17 @@ pub fn reversed(panel: Panel) -> Panel {
   })
 
   Panel { ..panel, edges: edges.reversed() }
+}
+
+const designs = embed "../test/designs/"
+
+pub fn design_file(name: Str) -> Text {
+  (_, contents) = designs.first_where(file => file.0 == name) else panic("it's in test/designs")
+  contents.utf8_lossy()
+}
+
+pub fn sail_named(name: Str) -> Sail { Sail(source.parse(design_file("{name}.json"))) }
+
+pub fn pieces_named(name: Str) -> List<Piece> {
+  plan.make(sail_named(name)).map(entry => entry.piece)
 }
