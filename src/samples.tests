@@ -2,10 +2,11 @@
 import math { tau }
 import ./design { Allowance, Angle, Design, Edge, EdgeId, Panel, Seam, SeamKind, Segment }
 import ./marks { Mark }
+import ./offset
 import ./outline { Outline }
 import ./piece { Piece }
 import ./plan
-import ./point { Point, nearest }
+import ./point { Point, nearest, rotated }
 import ./sail { Sail }
 import ./source
 
@@ -14,6 +15,13 @@ pub const mm = 1000
 pub fn at_mm(x: Int, y: Int) -> Point { Point { x: x * mm, y: y * mm } }
 
 pub fn points(pairs: [(Int, Int)]) -> List<Point> { pairs.map(((x, y)) => at_mm(x, y)) }
+
+// Returns where a corner is, in a drawing whose grain is at this angle. Lengths are in millimetres.
+pub fn drawn_at(grain: Angle, along: Int, across: Int) -> Segment {
+  corner =
+    at_mm(0, 0).moved(rotated(at_mm(along, across).vector(), (F64(grain) / 1000.0).to_radians()))
+  Segment { x: corner.x, y: corner.y }
+}
 
 // Returns a panel with an edge for each (x, y, bow). Its edges are named e0, e1 and so on.
 pub fn panel_of(name: Str, starts: [(Int, Int, Int)]) -> Panel {
@@ -87,6 +95,16 @@ pub fn square_collar(slot: Int) -> Panel {
   panel
 }
 
+// Returns the corners of the outer cut.
+pub fn cutting_line(outline: Outline, allowances: [Allowance]) -> List<Point> {
+  offset.cutting_lines(outline, allowances).outer
+}
+
+// Returns the same, for allowances in millimetres.
+pub fn cut(panel: Panel, allowances: [Int]) -> List<Point> {
+  cutting_line(Outline(panel), allowances.map(allowance => allowance * mm))
+}
+
 // Returns a piece that has its hems, and no seams or marks.
 pub fn plain_piece(panel: Panel) -> Piece {
   Piece(panel, Outline(panel), panel.edges.map(edge => edge.hem), [])
@@ -151,6 +169,16 @@ pub fn reversed(panel: Panel) -> Panel {
   })
 
   Panel { ..panel, edges: edges.reversed() }
+}
+
+// A mirror image also runs the other way round.
+pub fn mirrored(panel: Panel) -> Panel {
+  edges = panel.edges.map(edge => Edge {
+    ..edge,
+    segments: edge.segments.map(segment => Segment { ..segment, x: -segment.x, bow: -segment.bow }),
+  })
+
+  Panel { ..panel, edges }
 }
 
 const designs = embed "../test/designs/"
