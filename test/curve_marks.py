@@ -2,20 +2,19 @@
 # Runs the built program with --curve-marks, and measures what it writes. Lengths are in millimetres.
 import cmath
 import math
-import os
 import random
-import subprocess
 import sys
 
 sys.dont_write_bytecode = True
-from cutting import read_pieces, write_design
-from nesting import HERE, check_same_piece
+from helpers.design_file import write_design
+from helpers.layouts import check_same_piece
+from helpers.outputs import read_pieces
+from helpers.program import pack, run
 
 
 # Returns the report and the file that the command wrote.
-def run(command, *options):
-    arguments = [os.environ["PROGRAM"], command, "test.sail", "-o", "out", *options]
-    report = subprocess.run(arguments, check=True, capture_output=True, timeout=120).stdout
+def output_of(command, *options):
+    report = run(command, "test.sail", "-o", "out", *options, seconds=120)
     with open("out", "rb") as file:
         return report, file.read()
 
@@ -28,9 +27,9 @@ def check_same_as_packed(count, spacing):
     seams = [(at, 2, at + 1, 0) for at in range(count - 1)]
     for command in ("cut", "draw"):
         write_design(panels, seams, roll=600, spacing=spacing)
-        packed = run(command)
+        packed = output_of(command)
         write_design(panels, seams, roll=600, spacing=500)
-        assert run(command, "--curve-marks", str(spacing)) == packed
+        assert output_of(command, "--curve-marks", str(spacing)) == packed
 
 
 # Two discs are sewn together by both halves. Only the last of each one's segments is an arc, and it's
@@ -40,7 +39,7 @@ def check_traced_seams(count):
     segments[-1] = (segments[-1][0], -0.001)
     disc = (0, [(0, segments[:count // 2]), (0, segments[count // 2:])])
     write_design([disc, disc], [(0, 0, 1, 0), (0, 1, 1, 1)], roll=50_000, spacing=500)
-    run("cut", "--curve-marks", "10")
+    output_of("cut", "--curve-marks", "10")
 
     first, second = read_pieces("out")
     straight, curved = [f"1-{at}" for at in range(1, 127)], [f"2-{at}" for at in range(1, 6285)]
@@ -48,7 +47,7 @@ def check_traced_seams(count):
         assert list(piece["marks"]) == straight + curved
 
         # Half of the circle makes 6,284 parts of 9.9987 mm. The file's points are rounded to 0.001.
-        strokes = [piece["marks"][label] for label in curved]
+        strokes = [piece["marks"][number] for number in curved]
         sewn = [inner + (outer - inner) / abs(outer - inner) * 10 for outer, inner in strokes]
         assert all(9.99 < abs(one - other) < 10.003 for one, other in zip(sewn, sewn[1:]))
 
@@ -56,11 +55,10 @@ def check_traced_seams(count):
 # Closer marks move no cut, and a panel has the same ones nested or not.
 def check_nested_mainsail(spacing):
     def pieces(*options):
-        run("cut", *options)
+        output_of("cut", *options)
         return read_pieces("out")
 
-    pack = [os.environ["PROGRAM"], "pack", f"{HERE}/designs/mainsail.json", "-o", "test.sail"]
-    subprocess.run(pack, check=True)
+    pack("test/designs/mainsail.json")
     usual, closer = pieces("--nest"), pieces("--nest", "--curve-marks", spacing)
     for key in ("name", "CUT", "SEW"):
         assert [piece[key] for piece in closer] == [piece[key] for piece in usual]

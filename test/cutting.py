@@ -2,117 +2,12 @@
 # Writes designs by FORMAT.md, runs the built program on them, and measures its cutting files.
 # Lengths are in millimetres.
 import math
-import os
 import random
-import struct
-import subprocess
-import zlib
-from xml.etree import ElementTree
+import sys
 
-
-def name(text):
-    return bytes([len(text)]) + text.encode()
-
-
-def thousandths(*numbers):
-    return b"".join(struct.pack("<i", round(number * 1000)) for number in numbers)
-
-
-def counted(items):
-    return struct.pack("<I", len(items)) + b"".join(items)
-
-
-# A panel is (grain, edges), an edge is (hem, segments), and a segment is (complex point, bow).
-def write_design(panels, seams, roll, spacing=300):
-    def edge(hem, segments):
-        starts = [thousandths(point.real, point.imag, bow) for point, bow in segments]
-        return name("edge") + thousandths(hem) + counted(starts)
-
-    body = b"SAIL\1" + name("test") + thousandths(roll, 1, spacing)
-    body += counted([name("felled") + thousandths(10, 20)])
-    body += counted([
-        name(f"p{at}") + thousandths(grain) + counted([edge(*each) for each in edges])
-        for at, (grain, edges) in enumerate(panels)
-    ])
-    body += counted([struct.pack("<5I", 0, *seam) for seam in seams])
-    with open("test.sail", "wb") as file:
-        file.write(body + struct.pack("<I", zlib.crc32(body)))
-
-
-def cut(panels, seams, roll, spacing=300):
-    write_design(panels, seams, roll, spacing)
-    for command, out in [("draw", "test.svg"), ("cut", "test.dxf")]:
-        run = [os.environ["PROGRAM"], command, "test.sail", "-o", out]
-        subprocess.run(run, check=True, stdout=subprocess.DEVNULL, timeout=60)
-    return read_pieces("test.dxf")
-
-
-# Returns each piece's rings by layer, and its marks' strokes and labels by their text. A label is
-# its centre and its height. A SEW ring starts a piece, and its last CUT ring is the outer one.
-def read_pieces(path):
-    with open(path) as file:
-        lines = file.read().splitlines()
-    entities = []
-    for code, value in zip(lines[::2], lines[1::2]):
-        if code == "0":
-            entities.append({})
-        if entities:
-            entities[-1][int(code)] = value
-    assert entities[-1][0] == "EOF"
-
-    def point(entity, code):
-        return complex(float(entity[code]), float(entity[code + 10]))
-
-    pieces = []
-    for before, entity in zip(entities, entities[1:]):
-        if entity[0] == "POLYLINE" and entity[8] == "SEW":
-            piece = {"SEW": [], "openings": [], "marks": {}, "labels": {}}
-            pieces.append(piece)
-        elif entity[0] == "POLYLINE":
-            start_cut(piece, [])
-        elif entity[0] == "VERTEX":
-            piece[entity[8]].append(point(entity, 10))
-        elif before.get(8) == "MARK":
-            assert entity[1] not in piece["marks"]
-            piece["marks"][entity[1]] = (point(before, 10), point(before, 11))
-            piece["labels"][entity[1]] = (point(entity, 11), float(entity[40]))
-        elif before.get(8) == "GRAIN":
-            piece["name"] = (entity[1], (point(entity, 11), float(entity[40])))
-    return pieces
-
-
-def start_cut(piece, ring):
-    if "CUT" in piece:
-        piece["openings"].append(piece["CUT"])
-    piece["CUT"] = ring
-
-
-# Returns the same from the picture, where y points down and a font is 1.4 times its digits' height.
-def read_picture(path):
-    def points(element):
-        return [complex(*map(float, pair.split(","))) for pair in element.get("points").split()]
-
-    def words(element):
-        height = float(element.get("font-size")) / 1.4
-        return complex(float(element.get("x")), float(element.get("y")) - height / 2), height
-
-    pieces, elements = [], list(ElementTree.parse(path).getroot())
-    for before, element in zip(elements, elements[1:]):
-        if element.get("stroke") == "#8090a0":
-            pieces.append({"SEW": points(element), "openings": [], "marks": {}, "labels": {}})
-        elif element.tag.endswith("polygon"):
-            start_cut(pieces[-1], points(element))
-        elif before.get("stroke") == "#0060d0":
-            pieces[-1]["marks"][element.text] = points(before)
-            pieces[-1]["labels"][element.text] = words(element)
-        elif before.get("stroke") == "#208040":
-            pieces[-1]["name"] = (element.text, words(element))
-    return pieces
-
-
-def box(points):
-    xs, ys = [point.real for point in points], [point.imag for point in points]
-    return complex(min(xs), min(ys)), complex(max(xs), max(ys))
+sys.dont_write_bytecode = True
+from helpers.geometry import box, sides_of
+from helpers.outputs import cut, read_picture
 
 
 # Cuts a sheet 2 m long into strips 500 mm wide along arcs. Each strip is drawn at its own angle,
@@ -142,10 +37,10 @@ def check_sheet(count):
         end = high.real
         assert abs(sewn_high - sewn_low - complex(2000, 500 + bows[at + 1])) < 0.02
         assert abs(high.imag - sewn_high.imag - (10 if at < count - 1 else 0)) < 0.02
-        for label, (outer, inner) in piece["marks"].items():
+        for number, (outer, inner) in piece["marks"].items():
             allowance = abs(outer - inner) - 10
             sewn = inner + (outer - inner) / abs(outer - inner) * 10
-            marks.setdefault(label, []).append((round(allowance, 1), sewn - sewn_low + 500j * at))
+            marks.setdefault(number, []).append((round(allowance, 1), sewn - sewn_low + 500j * at))
 
     assert set(marks) == {f"{seam}-{mark}" for seam in range(1, count) for mark in range(1, 8)}
     for (first_allowance, first), (second_allowance, second) in marks.values():
@@ -175,10 +70,6 @@ def check_largest_panel():
     assert len(piece["marks"]) == 40_000
 
 
-def sides_of(ring):
-    return list(zip(ring, ring[1:] + ring[:1]))
-
-
 # In a convex piece, each stroke has to go 10 mm in or halfway across. Returns where each mark is.
 def check_strokes(piece):
     sewn = {}
@@ -194,11 +85,11 @@ def check_strokes(piece):
     return sewn
 
 
-# In a convex piece, each label has to be inside every side of the cut, and nearest to its own mark.
-def check_labels(piece, sewn):
+# In a convex piece, each number has to be inside every side of the cut, and nearest to its own mark.
+def check_numbers(piece, sewn):
     sides = sides_of(piece["CUT"])
     middle = sum(piece["CUT"]) / len(sides)
-    for text, (center, height) in piece["labels"].items():
+    for text, (center, height) in piece["numbers"].items():
         corners = [center + complex(x * len(text), y) * height / 2 for x in (-1, 1) for y in (-1, 1)]
         for start, end in sides:
             is_left = {((point - start) / (end - start)).imag > 0 for point in corners + [middle]}
@@ -206,10 +97,10 @@ def check_labels(piece, sewn):
         assert min(sewn, key=lambda other: abs(sewn[other] - center)) == text
 
 
-# No label may be drawn over the name, another label or another mark. The picture rounds its sizes.
+# No number may be drawn over the name, another number or another mark. The picture rounds its sizes.
 def check_clear(piece):
-    words = list(piece["labels"].items()) + [piece["name"]]
-    for text, (center, height) in piece["labels"].items():
+    words = list(piece["numbers"].items()) + [piece["name"]]
+    for text, (center, height) in piece["numbers"].items():
         width = len(text) * height
         for other, (other_center, other_height) in words:
             apart = 2 * (center - other_center)
@@ -228,9 +119,9 @@ def check_gores(count, spacing, marks):
     panels = [(random.uniform(-180, 180), gore) for _ in range(count)]
     seams = [(at, 2, (at + 1) % count, 0) for at in range(count)]
     pieces = cut(panels, seams, roll=4000, spacing=spacing) + read_picture("test.svg")
-    assert [len(piece["labels"]) for piece in pieces] == [2 * marks] * 2 * count
+    assert [len(piece["numbers"]) for piece in pieces] == [2 * marks] * 2 * count
     for piece in pieces:
-        check_labels(piece, check_strokes(piece))
+        check_numbers(piece, check_strokes(piece))
         check_clear(piece)
 
     # The picture shows each cut where the cutting file has it, measured from the roll's lower edge.
@@ -241,10 +132,9 @@ def check_gores(count, spacing, marks):
             assert abs(point - (shown - edge).conjugate()) < 0.0005
 
 
-if __name__ == "__main__":
-    random.seed(1)
-    check_sheet(1000)
-    check_traced_outline(100_000)
-    check_largest_panel()
-    check_gores(200, spacing=300, marks=11)
-    check_gores(200, spacing=400, marks=8)
+random.seed(1)
+check_sheet(1000)
+check_traced_outline(100_000)
+check_largest_panel()
+check_gores(200, spacing=300, marks=11)
+check_gores(200, spacing=400, marks=8)

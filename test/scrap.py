@@ -5,7 +5,8 @@ import sys
 import time
 
 sys.dont_write_bytecode = True
-from cutting import box, cut, read_picture
+from helpers.geometry import box
+from helpers.outputs import cut, read_picture
 
 
 # Each keyhole is a 20 mm square behind a 2 mm slot, which the 2 mm hem closes.
