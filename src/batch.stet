@@ -1,7 +1,7 @@
 // Lays a few pieces on a board, one after another, each at its first place. It keeps making small
 // changes to their order and to which way round they go, and keeps the best layout that it meets.
 import random
-import ./board { Board, Spot }
+import ./board { Board, Pin }
 import ./place { Place }
 import ./point
 
@@ -14,7 +14,7 @@ type Way = either | upright | turned
 type Step { pattern: Int, way: Way, floors: List<Int>, is_high: Bool = false }
 
 // A batch in some order, with the layout that comes of it.
-type Trial { steps: List<Step>, spots: List<Spot>, length: Int, cost: Int }
+type Trial { steps: List<Step>, pins: List<Pin>, length: Int, cost: Int }
 
 // A few pieces have few orders, so there's no use in more tries than this for each pair of them.
 const tries_per_pair = 50
@@ -30,7 +30,7 @@ pub fn lay(edit board: Board, patterns: [Int], is_one_way: Bool, effort: Int) {
   longest =
     patterns.map(pattern => board.patterns[pattern].size.x).max() else panic("there are some")
   shortest_possible = max(board.length(), longest)
-  start = current.spots.map(spot => spot.place.start).min() else panic("there are some")
+  start = current.pins.map(pin => pin.place.start).min() else panic("there are some")
   setback = max_setback * F64(current.length - start)
 
   // The seed is fixed and no clock is read, so the same pieces always get the same layout.
@@ -43,11 +43,11 @@ pub fn lay(edit board: Board, patterns: [Int], is_one_way: Bool, effort: Int) {
     limit = current.cost + point.nearest(setback * (1.0 - spent) * rng.float())
     var changed = copy current.steps
     kept = change(edit changed, is_one_way, edit rng)
-    current = trial(edit board, changed, current.spots[..kept], limit) else continue
+    current = trial(edit board, changed, current.pins[..kept], limit) else continue
     if (current.length, current.cost) < (best.length, best.cost) { best = current }
   }
 
-  board.spots.extend(best.spots)
+  board.pins.extend(best.pins)
 }
 
 fn first_step(edit board: Board, pattern: Int, is_one_way: Bool) -> Step {
@@ -75,23 +75,23 @@ fn change(edit steps: List<Step>, is_one_way: Bool, edit rng: random.Rng) -> Int
   min(one, other)
 }
 
-// Lays the steps that come after those whose spots are `known`, and takes them all off the board
+// Lays the steps that come after those whose pins are `known`, and takes them all off the board
 // again. Returns none if they cost more than `limit`.
-fn trial(edit board: Board, steps: [Step], known: [Spot], limit: Int) -> Trial? {
-  first = board.spots.size
-  board.spots.extend(known)
+fn trial(edit board: Board, steps: [Step], known: [Pin], limit: Int) -> Trial? {
+  first = board.pins.size
+  board.pins.extend(known)
   for step in steps[known.size..] {
     place = place_for(edit board, step)
-    board.spots.push(Spot { pattern: step.pattern, place })
+    board.pins.push(Pin { pattern: step.pattern, place })
   }
 
   length = board.length()
-  spots = board.spots.split_off(first)
+  pins = board.pins.split_off(first)
 
   // Most changes leave the last end where it was. The average rewards those that make room.
-  ends = spots.map(spot => board.end_of(spot))
+  ends = pins.map(pin => board.end_of(pin))
   cost = (ends.max() else panic("there are some")) + ends.sum() / ends.size
-  if cost > limit { none } else { Trial { steps, spots, length, cost } }
+  if cost > limit { none } else { Trial { steps, pins, length, cost } }
 }
 
 fn place_for(edit board: Board, step: Step) -> Place {

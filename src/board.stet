@@ -24,29 +24,30 @@ fn Pattern.parts(self, is_turned: Bool) -> [Convex] {
   if is_turned { @turned } else { @upright }
 }
 
-pub data Spot { pattern: Int, place: Place }
+// A pattern that's been laid on the board.
+pub data Pin { pattern: Int, place: Place }
 
-// The roll before `floor` is closed, and `spots` leaves out the pieces that are there.
+// The roll before `floor` is closed, and `pins` leaves out the pieces that are there.
 // `work` counts the steps that its searches have taken, so that they can be limited with no clock.
 pub data Board {
   patterns: [Pattern],
   roll_width: Int,
   gap: Int,
-  spots: List<Spot> = [],
+  pins: List<Pin> = [],
   floor: Int = 0,
   work: Int = 0,
 }
 
-pub fn Board.end_of(self, spot: Spot) -> Int { spot.place.start + @patterns[spot.pattern].size.x }
-pub fn Board.length(self) -> Int { @spots.map(spot => @end_of(spot)).max() else 0 }
+pub fn Board.end_of(self, pin: Pin) -> Int { pin.place.start + @patterns[pin.pattern].size.x }
+pub fn Board.length(self) -> Int { @pins.map(pin => @end_of(pin)).max() else 0 }
 
 // Closes the roll up to the end of all but the last few pieces, and returns those that are done
 // with.
-pub fn Board.close_all_but(edit self, count: Int) -> List<Spot> {
-  by_end = @spots.sorted_by(spot => @end_of(spot))
+pub fn Board.close_all_but(edit self, count: Int) -> List<Pin> {
+  by_end = @pins.sorted_by(pin => @end_of(pin))
   closed = by_end[..max(0, by_end.size - count)]
   if closed.last() is some(last) { @floor = @end_of(last) + @gap }
-  @spots = by_end[closed.size..]
+  @pins = by_end[closed.size..]
   closed
 }
 
@@ -71,17 +72,17 @@ pub fn Board.first_place(
   }
 
   hunt.run()
-  @work += hunt.work + @spots.size + zones.sum(zone => zone.walls.size + 16)
+  @work += hunt.work + @pins.size + zones.sum(zone => zone.walls.size + 16)
   Place { start: hunt.best.x, across: hunt.best.y, is_turned }
 }
 
 // Returns the zones that reach the stretch of roll that's being searched, in order along it.
 fn Board.zones(self, moving: Pattern, is_turned: Bool, floor: Int, top: Int) -> List<Zone> {
   var zones = List<Zone>()
-  for spot in @spots {
-    if @end_of(spot) + @gap <= floor { continue }
-    shift = Point { x: spot.place.start, y: spot.place.across }.minus(moving.size)
-    for fixed in @patterns[spot.pattern].parts(spot.place.is_turned) {
+  for pin in @pins {
+    if @end_of(pin) + @gap <= floor { continue }
+    shift = Point { x: pin.place.start, y: pin.place.across }.minus(moving.size)
+    for fixed in @patterns[pin.pattern].parts(pin.place.is_turned) {
       for turned in moving.parts(not is_turned) {
         box = no_go.bounds(fixed, turned, shift, @gap)
         if box.high.x > floor and box.high.y > 0 and box.low.y < top {

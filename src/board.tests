@@ -1,8 +1,8 @@
 import ./design { Panel }
+import ./gap_check { Laid }
 import ./piece { Piece }
 import ./rules { Gap }
 import ./samples { Star, mm, panel_of, plain_piece, rectangle, star }
-import ./spacing { Laid }
 
 fn patterns_of(pieces: [Piece]) -> List<Pattern> {
   covers = cover.of_cuts(pieces.map(piece => piece.cut), 100.0, 20)
@@ -18,10 +18,10 @@ fn lay(panels: [(Panel, Bool)], roll_width: Int, gap: Int, is_high: Bool = false
   var board = Board { patterns, roll_width, gap }
   for pattern, (_, is_turned) in panels {
     place = board.first_place(pattern, is_turned, 0, is_high)
-    board.spots.push(Spot { pattern, place })
+    board.pins.push(Pin { pattern, place })
   }
 
-  board.spots.map(spot => spot.place)
+  board.pins.map(pin => pin.place)
 }
 
 fn corners_of(places: [Place]) -> List<(Int, Int)> {
@@ -83,7 +83,7 @@ test "each place is on the roll, and keeps the gap from all before it" (
   for at, place in places {
     expect place.start >= 0 and 0 <= place.across <= roll_width - pieces[at].width
     for other in 0..at {
-      expect spacing.keeps_gap(
+      expect gap_check.keeps_gap(
         Laid { piece: pieces[at], place },
         Laid { piece: pieces[other], place: places[other] },
         gap,
@@ -94,9 +94,9 @@ test "each place is on the roll, and keeps the gap from all before it" (
 
 test "a piece isn't laid on the part of the roll that's closed" {
   patterns = patterns_of([plain_piece(rectangle("p", 500, 100))])
-  spots = [1040, 0, 520].map(start => Spot { pattern: 0, place: Place { start: start * mm } })
-  var board = Board { patterns, roll_width: 900 * mm, gap: 20 * mm, spots }
+  pins = [1040, 0, 520].map(start => Pin { pattern: 0, place: Place { start: start * mm } })
+  var board = Board { patterns, roll_width: 900 * mm, gap: 20 * mm, pins }
   expect board.close_all_but(3).is_empty() and board.floor == 0
-  expect board.close_all_but(1) == spots[1..] and board.spots == spots[..1]
+  expect board.close_all_but(1) == pins[1..] and board.pins == pins[..1]
   expect board.first_place(0, false, board.floor) == Place { start: 1040 * mm, across: 120 * mm }
 }

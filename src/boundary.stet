@@ -18,22 +18,22 @@ fn Fraction.is_below(self, other: Fraction) -> Bool {
   i128(@over) * i128(other.under) < i128(other.over) * i128(@under)
 }
 
-// A place on a line, facing the line's end.
-type Place { line: Line, along: Fraction }
+// Where the walk stands on a line, facing the line's end.
+type Footing { line: Line, along: Fraction }
 
-fn Place.point(self) -> Point {
+fn Footing.point(self) -> Point {
   @line.from.moved(@line.step().vector() * F64(@along.over) / F64(@along.under))
 }
 
 // Where lines overlap, the walk may come back to its start on another line than it left by.
-fn Place.is_back_at(self, start: Place) -> Bool {
+fn Footing.is_back_at(self, start: Footing) -> Bool {
   @along.over == 0
     and @line.from == start.line.from
     and turn(start.line.step(), @line.step()) == :straight
 }
 
-// A place to go on from, which is at `along` on the line that's being walked.
-type Turning { along: Fraction, onto: Place }
+// A footing to go on from, which is at `along` on the line that's being walked.
+type Turning { along: Fraction, onto: Footing }
 
 // The outer corners run counterclockwise, and those of each hole clockwise.
 pub data Boundary { outer: List<Point>, holes: List<List<Point>> }
@@ -44,7 +44,7 @@ pub data Cloth { layers: Int, is_buried: Bool = false }
 
 // `cloth` has an item for each line. `turns` has every corner that a walk has taken so far, with
 // its position in that order.
-type Tangle { index: LineIndex, cloth: [Cloth], turns: Map<Place, Int> = Map() }
+type Tangle { index: LineIndex, cloth: [Cloth], turns: Map<Footing, Int> = Map() }
 
 // The lines have to be connected, and to make closed rings. A hole is where there are no layers.
 pub fn of(take lines: List<Line>, cloth: [Cloth]) -> Boundary {
@@ -55,17 +55,17 @@ pub fn of(take lines: List<Line>, cloth: [Cloth]) -> Boundary {
 }
 
 fn Tangle.walk_outside(edit self) -> List<Point> {
-  start = first_place(@index.lines)
-  var corners: List<Point> = [start.line.from], place = start
+  start = first_footing(@index.lines)
+  var corners: List<Point> = [start.line.from], footing = start
   loop {
-    next = next_place(@index, place)
+    next = next_footing(@index, footing)
     if next.is_back_at(start) { break }
-    if turn(place.line.step(), next.line.step()) != :straight {
+    if turn(footing.line.step(), next.line.step()) != :straight {
       corners.push(next.point())
       @turns[next] = @turns.size
     }
 
-    place = next
+    footing = next
   }
 
   corners.dedup()
@@ -73,12 +73,12 @@ fn Tangle.walk_outside(edit self) -> List<Point> {
 }
 
 // Returns the corners of the space on the right of `start`, unless it's been walked around already.
-fn Tangle.walk_hole(edit self, start: Place) -> List<Point>? {
+fn Tangle.walk_hole(edit self, start: Footing) -> List<Point>? {
   first = @turns.size
-  var corners = List<Point>(), place = start
+  var corners = List<Point>(), footing = start
   loop {
-    next = next_place(@index, place)
-    if turn(place.line.step(), next.line.step()) != :straight {
+    next = next_footing(@index, footing)
+    if turn(footing.line.step(), next.line.step()) != :straight {
       if @turns.get(next) is some(earlier) {
         return if earlier < first { none } else { corners[earlier - first..] }
       }
@@ -87,15 +87,15 @@ fn Tangle.walk_hole(edit self, start: Place) -> List<Point>? {
       @turns[next] = @turns.size
     }
 
-    place = next
+    footing = next
   }
 }
 
 // A floor is a line with more cloth below it than above, and every hole has one. This goes along
-// each floor, a hair above it, and counts the layers. It returns the places where they run out.
-fn Tangle.bare_floors(self, leftmost: Point) -> List<Place> {
-  var found = List<Place>(), here = leftmost.minus(Point { x: 1, y: 0 }), layers = 0
-  var is_found = false  // Whether a place has been found since a line was last crossed.
+// each floor, a hair above it, and counts the layers. It returns the footings where they run out.
+fn Tangle.bare_floors(self, leftmost: Point) -> List<Footing> {
+  var found = List<Footing>(), here = leftmost.minus(Point { x: 1, y: 0 }), layers = 0
+  var is_found = false  // Whether a footing has been found since a line was last crossed.
   for at, drawn in @index.lines {
     floor = if @cloth[at].layers > 0 { drawn } else { drawn.reversed() }
     if floor.step().x >= 0 or @cloth[at].is_buried { continue }
@@ -108,7 +108,7 @@ fn Tangle.bare_floors(self, leftmost: Point) -> List<Place> {
     crossings.sort_with((one, other) => one.along.is_below(other.along))
     for crossing in crossings + [Crossing { along: end, layers: 0 }] {
       if layers == 0 and not is_found and passed.is_below(crossing.along) {
-        found.push(Place { line: floor, along: passed })
+        found.push(Footing { line: floor, along: passed })
         is_found = true
       }
 
@@ -150,7 +150,7 @@ fn nudged_side(line: Line, point: Point, way: Int) -> Int {
 }
 
 // The leftmost point is sure to be on the outside, and a counterclockwise walk heads down there.
-fn first_place(lines: [Line]) -> Place {
+fn first_footing(lines: [Line]) -> Footing {
   both_ways = lines.flat_map(line => [line, line.reversed()])
   var first = both_ways.min_by(line => (line.from.x, line.from.y)) else panic("there are lines")
   for line in both_ways {
@@ -159,19 +159,21 @@ fn first_place(lines: [Line]) -> Place {
     }
   }
 
-  Place { line: first, along: beginning }
+  Footing { line: first, along: beginning }
 }
 
 // Walks to the next junction on this line, and returns the way on that's furthest to the right.
-fn next_place(index: LineIndex, place: Place) -> Place {
-  line = place.line
+fn next_footing(index: LineIndex, footing: Footing) -> Footing {
+  line = footing.line
 
   // If nothing else is met, the walk turns back at the end.
-  var best = Turning { along: end, onto: Place { line: line.reversed(), along: beginning } }
+  var best = Turning { along: end, onto: Footing { line: line.reversed(), along: beginning } }
   for at in index.touching(line) {
     for other in [index.lines[at], index.lines[at].reversed()] {
       turning = turning_onto(line, other) else continue
-      if not place.along.is_below(turning.along) or best.along.is_below(turning.along) { continue }
+      if not footing.along.is_below(turning.along) or best.along.is_below(turning.along) {
+        continue
+      }
 
       // Before the end of the line, going straight on beats any left turn.
       if turning.along.is_below(end) and turn(line.step(), other.step()) != :right { continue }
@@ -188,16 +190,16 @@ fn next_place(index: LineIndex, place: Place) -> Place {
 // Returns where a walk along `line` can leave it by `other`, which touches it.
 fn turning_onto(line: Line, other: Line) -> Turning? {
   (step, other_step) = (line.step(), other.step())
-  gap = other.from.minus(line.from)
+  apart = other.from.minus(line.from)
   spread = step.cross(other_step)
   (along, other_along) = if spread != 0 {
-    (ratio(gap.cross(other_step), spread), ratio(gap.cross(step), spread))
+    (ratio(apart.cross(other_step), spread), ratio(apart.cross(step), spread))
   } else {
     (end, ratio(line.to.minus(other.from).dot(other_step), other_step.dot(other_step)))
   }
 
   if other_along.is_below(beginning) or not other_along.is_below(end) { return none }
-  Turning { along, onto: Place { line: other, along: other_along } }
+  Turning { along, onto: Footing { line: other, along: other_along } }
 }
 
 // These are in the order that the walk prefers them.

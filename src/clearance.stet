@@ -31,16 +31,16 @@ pub fn of_tick(tick: Tick, sewing: LineIndex, depth: Int) -> Clearance {
   // The next side that's met, in either direction, can't face the way that the mark's own does.
   others = meetings.filter(meeting => not faces_like(meeting.side, tick))
   Clearance {
-    inside: others.filter(other => other.is_inward(own)).map(other => gap(-other.distance)).min(),
+    inside: others.filter(other => other.is_inward(own)).map(other => room(-other.distance)).min(),
     outside: others
       .filter(other => not other.is_inward(own))
-      .map(other => gap(other.distance))
+      .map(other => room(other.distance))
       .min(),
   }
 }
 
 // A side can be a little short of the mark, by `stray`, and so leave no room at all.
-fn gap(distance: F64) -> Size { max(0, nearest(distance)) }
+fn room(distance: F64) -> Size { max(0, nearest(distance)) }
 
 fn faces_like(side: Line, tick: Tick) -> Bool {
   tick.outward.cross(direction(side.from, side.to)) > min_sine

@@ -1,10 +1,10 @@
 // What the knife and the pen do for each piece, in no particular file format.
 import ./clearance
-import ./numbers
 import ./lettering { Words }
 import ./lines { LineIndex, ring_through }
 import ./midline { Midline }
 import ./names
+import ./numbers
 import ./piece { Piece, Tick }
 import ./place { Place }
 import ./point { Point }

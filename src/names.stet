@@ -91,7 +91,7 @@ fn fit(text: Str, height: Int, sides: [Line], cut: LineIndex) -> Fit? {
     }
 
     for track in tracks {
-      for center in clear_points(track, half, cut) {
+      for center in clear_centers(track, half, cut) {
         words = Words { text, center, height }
         if words.is_on_cloth(cut) { return Fit { words, side } }
       }
@@ -110,11 +110,11 @@ fn ends_at_peak(side: Line, cut: LineIndex) -> Bool {
 }
 
 // Returns a point in each stretch of a track where a box is clear of the cut, on either side of it.
-fn clear_points(track: Line, half: Point, cut: LineIndex) -> List<Point> {
+fn clear_centers(track: Line, half: Point, cut: LineIndex) -> List<Point> {
   (from, to) = (track.from.vector(), track.to.vector())
   ends = [from, to].map(end => obstacle.near_line(end, end, vec2(0.5, 0.5)))
   near = cut.near(track.bounds().grown(half)).map(at => beside_line(cut.lines[at], half))
-  obstacle.gaps(near + ends, from.mix(to, 0.5), direction(track.from, track.to))
-    .map(spot => Point { x: nearest(spot.x), y: nearest(spot.y) })
+  obstacle.clear_points(near + ends, from.mix(to, 0.5), direction(track.from, track.to))
+    .map(center => Point { x: nearest(center.x), y: nearest(center.y) })
     .filter(center => track.bounds().overlaps(Bounds.at(center)))
 }

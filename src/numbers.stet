@@ -248,11 +248,11 @@ fn Sheet.search(self, room: Room, height: Int, care: Care) -> Words? {
   for (origin, heading) in tracks {
     if least_cost(origin - room.best, heading, tick) >= lowest_cost { continue }
 
-    for spot in obstacle.gaps(obstacles, origin, heading) {
-      cost = cost_of(spot - room.best, tick)
+    for center in obstacle.clear_points(obstacles, origin, heading) {
+      cost = cost_of(center - room.best, tick)
       if cost >= lowest_cost { continue }
 
-      number = Words { text: tick.number, center: Point { x: 0, y: 0 }.moved(spot), height }
+      number = Words { text: tick.number, center: Point { x: 0, y: 0 }.moved(center), height }
       if is_within_move(number.center, tick)
           and @is_right(room.mark, number)
           and (care == :cut_only or @is_clear(room.mark, number)) {

@@ -1,4 +1,5 @@
-// Convex regions to keep a point out of, and the gaps that they leave along a straight line.
+// Convex regions to keep a point out of, and the clear stretches that they leave along a straight
+// line.
 import vectors { vec2 }
 import ./lines { Line }
 import ./point { Point, Vector, right_of }
@@ -60,7 +61,7 @@ fn Obstacle.span(self, origin: Vector, heading: Vector) -> (F64, F64)? {
 
 // Returns the point that's nearest to `origin` in each clear stretch of a line, between two
 // obstacles.
-pub fn gaps(obstacles: [Obstacle], origin: Vector, heading: Vector) -> List<Vector> {
+pub fn clear_points(obstacles: [Obstacle], origin: Vector, heading: Vector) -> List<Vector> {
   var spans = obstacles.filter_map(obstacle => obstacle.span(origin, heading))
   spans.sort_by(span => span.0)
 

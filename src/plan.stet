@@ -1,13 +1,13 @@
 // Decides which panels are cut, and where on the roll. They go end to end, or are nested.
 import parallel
 import ./design { Seam, Spacing }
+import ./gap_check { Laid }
 import ./marks
-import ./nest
 import ./piece { Piece }
 import ./place { Place }
 import ./rules { Gap, Rules }
 import ./sail { Sail }
-import ./spacing { Laid }
+import ./search
 
 // `place` is none if the piece is held back.
 pub data Entry { piece: Piece, is_too_wide: Bool, has_mismatched_seam: Bool, place: Place? }
@@ -34,7 +34,7 @@ pub fn make(sail: Sail, rules: Rules = Rules {}) -> List<Entry> {
   }
 
   // No two cuts are closer than the gap, and no piece is cut out of another.
-  claim are_spaced(result, rules.gap)
+  claim have_gaps(result, rules.gap)
 
   // Nesting never takes more cloth than going end to end.
   claim every entry in result {
@@ -62,7 +62,7 @@ pub fn make(sail: Sail, rules: Rules = Rules {}) -> List<Entry> {
     prove is_piece_of(pieces_of(sail, rules.curve_spacing)[panel], sail, rules.curve_spacing, panel)
   }
 
-  prove are_spaced(entries, rules.gap)
+  prove have_gaps(entries, rules.gap)
   if not rules.is_nested { return entries }
 
   layout = shortest_nesting(entries, sail.design.roll_width, rules)
@@ -98,7 +98,7 @@ fn shortest_nesting(entries: [Entry], roll_width: Int, rules: Rules) -> List<Ent
 fn checked_nesting(entries: [Entry], roll_width: Int, rules: Rules) -> List<Entry> {
   claim is_nesting_of(result, entries, roll_width, rules)
 
-  proposal = nested(entries, roll_width, rules, nest.usual_effort)
+  proposal = nested(entries, roll_width, rules, search.usual_effort)
   if is_allowed(proposal, roll_width, rules) { proposal } else { entries }
 }
 
@@ -172,7 +172,8 @@ fn nested(entries: [Entry], roll_width: Int, rules: Rules, effort: Int) -> List<
   claim every at, entry in result { is_only_moved(entry, entries[at]) }
 
   order = cutting_order(entries)
-  places = nest.arrange(order.map(placed => entries[placed.panel].piece), roll_width, rules, effort)
+  places =
+    search.arrange(order.map(placed => entries[placed.panel].piece), roll_width, rules, effort)
   var moved = copy entries
   for step, placed in order { moved[placed.panel].place = places[step] }
 
@@ -195,7 +196,7 @@ fn is_allowed(entries: [Entry], roll_width: Int, rules: Rules) -> Bool {
     if not (0 <= place.start <= longest - entry.piece.length)
         or not (0 <= place.across <= roll_width - entry.piece.width)
         or (place.is_turned and rules.is_one_way)
-        or not entries[..at].all(other => keep_gap(other, entry, rules.gap)) {
+        or not entries[..at].all(other => are_gap_apart(other, entry, rules.gap)) {
       return false
     }
   }
@@ -204,7 +205,7 @@ fn is_allowed(entries: [Entry], roll_width: Int, rules: Rules) -> Bool {
 }
 
 spec fn keeps_the_rules(entries: [Entry], roll_width: Int, rules: Rules) -> Bool {
-  are_spaced(entries, rules.gap) and every entry in entries {
+  have_gaps(entries, rules.gap) and every entry in entries {
     if entry.place is some(place) {
       0 <= place.start <= with_gaps(entries, rules.gap) - rules.gap - entry.piece.length
         and 0 <= place.across <= roll_width - entry.piece.width
@@ -213,21 +214,21 @@ spec fn keeps_the_rules(entries: [Entry], roll_width: Int, rules: Rules) -> Bool
   }
 }
 
-fn keep_gap(one: Entry, other: Entry, gap: Gap) -> Bool {
+fn are_gap_apart(one: Entry, other: Entry, gap: Gap) -> Bool {
   place = one.place else return true
   other_place = other.place else return true
-  spacing.keeps_gap(
+  gap_check.keeps_gap(
     Laid { piece: one.piece, place },
     Laid { piece: other.piece, place: other_place },
     gap,
   )
 }
 
-spec fn are_spaced(entries: [Entry], gap: Gap) -> Bool {
+spec fn have_gaps(entries: [Entry], gap: Gap) -> Bool {
   every later, entry in entries {
     every other in entries[..later] {
       if other.place is some(first) and entry.place is some(second) {
-        spacing.is_spaced(
+        gap_check.is_gap_between(
           Laid { piece: other.piece, place: first },
           Laid { piece: entry.piece, place: second },
           gap,

@@ -1,7 +1,7 @@
 // Searches for a short layout. It only proposes one, and the plan checks it before it's used.
 // The pieces are laid in batches, longest first, and the search tries many orders for each batch.
 import ./batch
-import ./board { Board, Pattern, Spot }
+import ./board { Board, Pattern, Pin }
 import ./cover
 import ./piece { Piece }
 import ./place { Place }
@@ -26,14 +26,14 @@ pub fn arrange(pieces: [Piece], roll_width: Int, rules: Rules, effort: Int) -> L
   patterns = patterns_of(pieces)
   order = List.filled_by(pieces.size, at => at).sorted_by(at => -pieces[at].length)
   batches = pieces.size.ceil_div(max_batch)
-  var board = Board { patterns, roll_width, gap: rules.gap }, spots = List<Spot>()
+  var board = Board { patterns, roll_width, gap: rules.gap }, pins = List<Pin>()
   for number in 0..batches {
-    spots.append(board.close_all_but(max(max_batch, max_pairs / pieces.size)))
+    pins.append(board.close_all_but(max(max_batch, max_pairs / pieces.size)))
     waiting = order[number * pieces.size / batches..(number + 1) * pieces.size / batches]
     batch.lay(edit board, waiting, rules.is_one_way, effort / batches)
   }
 
-  (spots + board.spots).sorted_by(spot => spot.pattern).map(spot => spot.place)
+  (pins + board.pins).sorted_by(pin => pin.pattern).map(pin => pin.place)
 }
 
 fn patterns_of(pieces: [Piece]) -> List<Pattern> {

@@ -9,7 +9,7 @@ import ./rules { Gap }
 pub data Laid { piece: read Piece, place: Place }
 
 pub fn keeps_gap(one: Laid, other: Laid, gap: Gap) -> Bool {
-  claim if result { is_spaced(one, other, gap) }
+  claim if result { is_gap_between(one, other, gap) }
 
   if are_boxes_apart(one.bounds(), other.bounds(), gap) { return true }
   (sides, other_sides) = (one.sides(), other.sides())
@@ -20,7 +20,7 @@ pub fn keeps_gap(one: Laid, other: Laid, gap: Gap) -> Bool {
 
 // Either the boxes around the two cuts are the gap apart, or every side of one is that far from
 // every side of the other and neither cut is inside the other.
-pub spec fn is_spaced(one: Laid, other: Laid, gap: Gap) -> Bool {
+pub spec fn is_gap_between(one: Laid, other: Laid, gap: Gap) -> Bool {
   are_boxes_apart(one.bounds(), other.bounds(), gap)
     or ((every side in one.sides() {
       every far in other.sides() { are_apart(side, far, gap) }

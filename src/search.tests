@@ -1,9 +1,9 @@
 import ./design { Panel }
+import ./gap_check { Laid }
 import ./plan
 import ./sail { Sail }
 import ./samples { mm, panel_of, plain_piece, rectangle }
 import ./source
-import ./spacing { Laid }
 
 // Tests aren't optimized, so they search less than the command does. test/nesting.py runs that.
 const test_effort = 5_000_000
@@ -17,7 +17,11 @@ fn nested_length(pieces: [Piece], roll_width: Int, rules: Rules) -> Int {
     expect place.start >= 0 and 0 <= place.across <= roll_width - pieces[at].width
     expect not (place.is_turned and rules.is_one_way)
     for other in 0..at {
-      expect spacing.keeps_gap(laid, Laid { piece: pieces[other], place: places[other] }, rules.gap)
+      expect gap_check.keeps_gap(
+        laid,
+        Laid { piece: pieces[other], place: places[other] },
+        rules.gap,
+      )
     }
 
     length = max(length, place.start + pieces[at].length)
