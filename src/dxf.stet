@@ -1,15 +1,16 @@
 // Writes the cutting file, as ASCII DXF R12 in millimetres.
+import ./cutting_order
 import ./drawing { Shape }
-import ./plan { Entry }
+import ./layout { Entry }
 import ./point { Point }
 import ./report { millimetres }
 import ./sail { Sail }
 
 pub fn cutting_file(sail: Sail, entries: [Entry]) -> Text {
   // The pieces that are drawn are those that the plan cuts, each once, in order and at its place.
-  claim drawing.of_piece.calls.size == plan.cutting_order(entries).size
+  claim drawing.of_piece.calls.size == cutting_order.of(entries).size
   claim before drawing.of_piece(piece, place) {
-    any step, placed in plan.cutting_order(entries) {
+    any step, placed in cutting_order.of(entries) {
       identical(entries[placed.panel].piece, piece)
         and entries[placed.panel].place == place
         and drawing.of_piece.calls.size == step
@@ -26,7 +27,7 @@ pub fn cutting_file(sail: Sail, entries: [Entry]) -> Text {
 
   out.add("0\nSECTION\n2\nHEADER\n9\n$ACADVER\n1\nAC1009\n9\n$INSUNITS\n70\n4\n0\nENDSEC\n")
   out.add("0\nSECTION\n2\nENTITIES\n")
-  for step, placed in plan.cutting_order(entries) {
+  for step, placed in cutting_order.of(entries) {
     invariant drawing.of_piece.calls.size == step
 
     for shape in drawing.of_piece(entries[placed.panel].piece, placed.place) {

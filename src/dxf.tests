@@ -1,4 +1,5 @@
 import ./place { Place }
+import ./plan
 import ./samples { design_of, mm, rectangle }
 
 // Each word is a line of the file. The first panel has a 10 mm hem below it, and the second starts
@@ -31,7 +32,7 @@ test "panels are cut in the order in which they start, and a turned one's name i
   entries[0].place = Place { start: 140 * mm }
   entries[1].place = Place { start: 0, across: 80 * mm, is_turned: true }
   entries[2].place = Place { start: 0 }
-  expect plan.cutting_order(entries).map(placed => placed.panel) == [1, 2, 0]
+  expect cutting_order.of(entries).map(placed => placed.panel) == [1, 2, 0]
   expect cutting_file(sail, entries)
     .lines()
     .join(" ")

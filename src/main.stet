@@ -7,7 +7,8 @@ import ./design_reader
 import ./design_writer
 import ./dxf
 import ./file_kind { Kind }
-import ./plan { Entry }
+import ./layout { Entry }
+import ./plan
 import ./report
 import ./rules { Rules, usual_gap }
 import ./sail { Invalid, Sail }
@@ -126,7 +127,7 @@ fn print_report(sail: Sail, entries: [Entry], rules: Rules) -> u8 {
   }
 
   io.write_stdout(report.describe(sail, entries, rules))
-  if plan.is_all_cut(entries) { 0 } else { exit_flagged }
+  if layout.is_all_cut(entries) { 0 } else { exit_flagged }
 }
 
 fn load(file: cli.File, roll: source.RollWidth?) -> Sail {

@@ -1,8 +1,8 @@
 // What the command tells its user about a design.
 import unicode
 import ./design { Seam }
+import ./layout { Entry }
 import ./marks
-import ./plan { Entry }
 import ./rules { Rules }
 import ./sail { Sail, edge_name }
 import ./source { Thousandths }
@@ -23,15 +23,15 @@ pub fn describe(sail: Sail, entries: [Entry], rules: Rules) -> Text {
   text.add("{panel_table(sail, entries)}\n")
 
   mismatched = design.seams.count(seam => sail.is_mismatched(seam))
-  too_wide = entries.count(entry => entry.is_too_wide)
+  too_wide = entries.count(entry => entry.flags.is_too_wide)
   text.add("{counted(mismatched, "seam")} mismatched, ")
   text.add("{counted(too_wide, "panel")} too wide.\n")
 
   ready = entries.count(entry => entry.place is not none)
   text.add("{ready} of {counted(entries.size, "panel")} can be cut, ")
-  text.add("from {short(plan.cloth_length(entries))} of cloth.\n")
+  text.add("from {short(layout.cloth_length(entries))} of cloth.\n")
   if rules.is_nested {
-    saving = plan.end_to_end_length(entries, rules.gap) - plan.cloth_length(entries)
+    saving = layout.end_to_end_length(entries, rules.gap) - layout.cloth_length(entries)
     text.add("Nesting saves {short(saving)}, ")
     text.add("and the panels take {percent_used(entries, design.roll_width)}% of the cloth.\n")
   }
@@ -41,7 +41,7 @@ pub fn describe(sail: Sail, entries: [Entry], rules: Rules) -> Text {
 
 // This is rounded down.
 fn percent_used(entries: [Entry], roll_width: Int) -> i128 {
-  cloth = i128(plan.cloth_length(entries)) * i128(roll_width)
+  cloth = i128(layout.cloth_length(entries)) * i128(roll_width)
   if cloth == 0 { return 0 }
 
   50 * entries.sum(entry => if entry.place is none { i128(0) } else { entry.piece.double_area() })
@@ -91,10 +91,10 @@ fn panel_table(sail: Sail, entries: [Entry]) -> Text {
 
 pub fn why_held(entry: Entry, roll_width: Int) -> Text {
   var reasons = List<Text>()
-  if entry.is_too_wide {
+  if entry.flags.is_too_wide {
     reasons.push("too wide by {short(entry.piece.width - roll_width)}")
   }
 
-  if entry.has_mismatched_seam { reasons.push("mismatched seam") }
+  if entry.flags.has_mismatched_seam { reasons.push("mismatched seam") }
   reasons.join(", ")
 }

@@ -1,4 +1,4 @@
-// Searches for a short layout. It only proposes one, and the plan checks it before it's used.
+// Searches for a short layout. It only proposes one, and that's checked before it's used.
 // The pieces are laid in batches, longest first, and the search tries many orders for each batch.
 import ./batch
 import ./board { Board, Pattern, Pin }

@@ -2,9 +2,9 @@
 // the panels that were held back, in red, each on a strip of roll of its own.
 import markup
 import ./drawing { Layer, Shape }
+import ./layout { Entry }
 import ./lettering { Words }
 import ./place { Place }
-import ./plan { Entry }
 import ./point { Point }
 import ./report { millimetres }
 import ./sail { Sail }
@@ -27,7 +27,7 @@ type Page { roll_width: Int, parts: List<Html> = [], right: Int = 0, bottom: Int
 
 pub fn picture(sail: Sail, entries: [Entry]) -> Text {
   var page = Page { roll_width: sail.design.roll_width }
-  page.add_strip(sail.design.name, plan.cloth_length(entries), page.roll_width)
+  page.add_strip(sail.design.name, layout.cloth_length(entries), page.roll_width)
   for entry in entries {
     if entry.place is some(place) { page.add_shapes(drawing.of_piece(entry.piece, place), false) }
   }

@@ -1,3 +1,4 @@
+import ./plan
 import ./samples { design_of, mm, rectangle }
 
 // The roll's lower edge is 1,200 mm down the page, and the turned name's center is 20 mm above it.
