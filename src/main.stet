@@ -22,12 +22,12 @@ claim never uses files except [files.read, save_output]
 data Options { command: Command }
 
 type Command =
-  | check(design: cli.File, CheckOptions)  // report on a design's seams and panels
+  | check(design: cli.File, PlanOptions)   // report on a design's seams and panels
   | cut(design: cli.File, OutputOptions)   // report, and write the cutting file as DXF
   | draw(design: cli.File, OutputOptions)  // report, and write a picture of the roll as SVG
   | pack(source: cli.File, PackOptions)    // make a binary design from one written in JSON
 
-data CheckOptions {
+data PlanOptions {
   roll: source.RollWidth?,       // the roll's width in mm, in place of the design's
   gap: source.Gap?,              // the least distance between two cuts in mm, or else 20
   nest: Bool,                    // lay the panels out on as short a length of roll as can be found
@@ -36,28 +36,22 @@ data CheckOptions {
 }
 
 data OutputOptions {
-  out: cli.File,                 // the file to write
-  roll: source.RollWidth?,       // the roll's width in mm, in place of the design's
-  gap: source.Gap?,              // the least distance between two cuts in mm, or else 20
-  nest: Bool,                    // lay the panels out on as short a length of roll as can be found
-  one_way: Bool,                 // with --nest, turn no panel end for end
-  curve_marks: source.Spacing?,  // the most that marks may be apart on a curved edge, in mm
+  out: cli.File,  // the file to write
+  plan: PlanOptions,
 }
 
+// A field's comment is its help, and pack words this one differently.
 data PackOptions {
   out: cli.File,  // the design file to write
 }
 
 Options is cli.Cli { command as "COMMAND" }
 
-CheckOptions is cli.Cli {
+PlanOptions is cli.Cli {
   roll as "--roll MM", gap as "--gap MM", curve_marks as "--curve-marks MM"
 }
 
-OutputOptions is cli.Cli {
-  out as "-o --out", roll as "--roll MM", gap as "--gap MM", curve_marks as "--curve-marks MM"
-}
-
+OutputOptions is cli.Cli { out as "-o --out" }
 PackOptions is cli.Cli { out as "-o --out" }
 
 // The command couldn't do its job.
@@ -85,49 +79,52 @@ fn run(command: Command) -> u8 {
       or (command is :pack(_, _) and last kind_at(saved) returned Kind.design)
   }
 
+  // The limits in package.stet let this program write only to --out. The compiler can tell that a
+  // file is that option only if it's taken from its record here, so it's passed on by itself.
   match command {
-    :check(file, options) => {
-      sail = load(file, options.roll)
-      rules = rules_of(options.gap, options.nest, options.one_way, options.curve_marks)
-      print_report(sail, plan.make(sail, rules), rules)
-    }
-    :cut(file, options) => write_plan(file, options, options.out, dxf.cutting_file)
-    :draw(file, options) => write_plan(file, options, options.out, svg.picture)
+    :check(file, options) => print_report(Job(file, options))
+    :cut(file, options) => write_plan(file, options.plan, options.out, dxf.cutting_file)
+    :draw(file, options) => write_plan(file, options.plan, options.out, svg.picture)
     :pack(file, options) => pack(file, options.out)
   }
 }
 
-fn rules_of(
-  gap: source.Gap?,
-  is_nested: Bool,
-  is_one_way: Bool,
-  curve_marks: source.Spacing?,
-) -> Rules {
-  Rules { gap: gap?.units else usual_gap, is_nested, is_one_way, curve_spacing: curve_marks?.units }
+// What check, cut and draw all start from.
+type Job { sail: Sail, rules: Rules, entries: List<Entry> }
+
+fn Job.new(file: cli.File, options: PlanOptions) -> Job {
+  sail = load(file, options.roll)
+  rules = Rules {
+    gap: options.gap?.units else usual_gap,
+    is_nested: options.nest,
+    is_one_way: options.one_way,
+    curve_spacing: options.curve_marks?.units,
+  }
+
+  entries = plan.make(sail, rules)
+  Job { sail, rules, entries }
 }
 
 fn write_plan(
   file: cli.File,
-  options: OutputOptions,
+  options: PlanOptions,
   out: cli.File,
   render: fn(Sail, [Entry]) -> Text,
 ) -> u8 {
-  sail = load(file, options.roll)
-  rules = rules_of(options.gap, options.nest, options.one_way, options.curve_marks)
-  entries = plan.make(sail, rules)
-  save_output(file.path(), out.path(), render(sail, entries), may_replace_design: false)
-  print_report(sail, entries, rules)
+  job = Job(file, options)
+  save_output(file.path(), out.path(), render(job.sail, job.entries), may_replace_design: false)
+  print_report(job)
 }
 
 // Returns the exit code.
-fn print_report(sail: Sail, entries: [Entry], rules: Rules) -> u8 {
+fn print_report(job: Job) -> u8 {
   // A script can't take a cutting file for complete if a panel was left out of it.
   claim if succeeds {
-    result == if entries.any(entry => entry.place is none) { 1 } else { 0 }
+    result == if job.entries.any(entry => entry.place is none) { 1 } else { 0 }
   }
 
-  io.write_stdout(report.describe(sail, entries, rules))
-  if layout.is_all_cut(entries) { 0 } else { exit_flagged }
+  io.write_stdout(report.describe(job.sail, job.entries, job.rules))
+  if layout.is_all_cut(job.entries) { 0 } else { exit_flagged }
 }
 
 fn load(file: cli.File, roll: source.RollWidth?) -> Sail {
