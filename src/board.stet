@@ -4,7 +4,7 @@ import ./cover { Part }
 import ./lines { Bounds }
 import ./no_go { Convex, Wall, Zone, slack }
 import ./place { Place }
-import ./point { Point, Vector, nearest }
+import ./point { Point, Vector, rounded, square }
 
 // A piece as the search sees it. `size` is its length and its width.
 pub type Pattern { pub readonly size: Point, upright: List<Convex>, turned: List<Convex> }
@@ -109,7 +109,7 @@ fn Hunt.run(edit self) {
 
   for zone in @zones {
     if zone.bounds.low.x >= @best.x { break }
-    near = @zones_near(zone.bounds.grown(Point { x: zone.overhang, y: zone.overhang }))
+    near = @zones_near(zone.bounds.grown(square(zone.overhang)))
     for wall in zone.walls {
       if wall.outward.x > 0.0 { @walk(wall, edit near) }
     }
@@ -152,7 +152,7 @@ fn Hunt.walk(edit self, wall: Wall, edit near: List<Int>) {
     point = origin + heading * along
     if point.x > F64(@best.x) + slack { return }
     along += @way_out(point, heading, edit near) else {
-      found = Point { x: 0, y: 0 }.moved(point)
+      found = rounded(point)
       if @rank(found) < @rank(@best) { @best = found }
       return
     }

@@ -2,7 +2,7 @@
 import ./curve { flatness }
 import ./lines { Bounds, Line, LineIndex, covering }
 import ./piece { Tick }
-import ./point { Point, direction, nearest, rounding }
+import ./point { direction, nearest, rounding, square }
 
 // A mark and a corner are each rounded, so they may miss each other by this much.
 pub const slack = 2.0 * rounding
@@ -22,7 +22,7 @@ type Meeting { side: Line, distance: F64 }
 // Looks at least `depth` into the panel, and out across the mark's allowance.
 pub fn of_tick(tick: Tick, sewing: LineIndex, depth: Int) -> Clearance {
   ends = [-depth, tick.allowance].map(far => Bounds.at(tick.point.moved(tick.outward * F64(far))))
-  area = covering(ends).grown(Point { x: nearest(stray), y: nearest(stray) })
+  area = covering(ends).grown(square(nearest(stray)))
   meetings = sewing.near(area).flat_map(at => meetings_with(sewing.lines[at], tick))
   own = meetings
     .filter(meeting => faces_like(meeting.side, tick) and meeting.distance.abs() <= stray)

@@ -17,13 +17,13 @@ pub fn Curve.new(from: Point, to: Point, bow: Int) -> Curve fails Flaw {
   if from == to { fail :no_length }
 
   // The extra micrometre lets in a half circle whose radius had to be rounded.
-  if F64(bow.abs()) > to.minus(from).vector().length() / 2.0 + 1.0 { fail :too_round }
+  if F64(bow.abs()) > from.distance_to(to) / 2.0 + 1.0 { fail :too_round }
   Curve { from, to, bow }
 }
 
 pub fn Curve.reversed(self) -> Curve { Curve { from: @to, to: @from, bow: -@bow } }
 
-fn Curve.chord(self) -> F64 { @to.minus(@from).vector().length() }
+fn Curve.chord(self) -> F64 { @from.distance_to(@to) }
 
 // The angle from the chord to the curve at its start, which is half of the angle that it spans.
 fn Curve.half_angle(self) -> F64 { 2.0 * (2.0 * F64(@bow) / @chord()).atan() }

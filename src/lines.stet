@@ -4,6 +4,7 @@ import ./point { Point }
 pub data Line { from: Point, to: Point } where from != to
 
 pub fn Line.step(self) -> Point { @to.minus(@from) }
+pub fn Line.length(self) -> F64 { @from.distance_to(@to) }
 pub fn Line.reversed(self) -> Line { Line { from: @to, to: @from } }
 
 // Returns 1 for a point on the left, -1 for one on the right, and 0 for one that's in line.

@@ -4,7 +4,7 @@ import ./lettering { Words, half_size, legible_height, smallest_height }
 import ./lines { Bounds, Line, LineIndex }
 import ./midline { Midline }
 import ./obstacle { beside_line }
-import ./point { Point, direction, nearest }
+import ./point { Point, direction, rounded, square }
 
 const max_height = 50_000  // In micrometres.
 
@@ -78,8 +78,8 @@ fn roomiest(first: Fit, limit: Int, longest: [Line], cut: LineIndex) -> Words {
 // scrap. So this slides their box along each side, and over each peak.
 fn fit(text: Str, height: Int, sides: [Line], cut: LineIndex) -> Fit? {
   // Of these margins, one allows for rounding, and the other keeps the box off the side itself.
-  half = half_size(text, height).plus(Point { x: 2, y: 2 })
-  reach = half.plus(Point { x: 1, y: 1 })
+  half = half_size(text, height).plus(square(2))
+  reach = half.plus(square(1))
   for side in sides {
     inward = Point { x: -side.step().y.sign() * reach.x, y: side.step().x.sign() * reach.y }
     var tracks: List<Line> = [Line { from: side.from.plus(inward), to: side.to.plus(inward) }]
@@ -115,6 +115,6 @@ fn clear_centers(track: Line, half: Point, cut: LineIndex) -> List<Point> {
   ends = [from, to].map(end => obstacle.near_line(end, end, vec2(0.5, 0.5)))
   near = cut.near(track.bounds().grown(half)).map(at => beside_line(cut.lines[at], half))
   obstacle.clear_points(near + ends, from.mix(to, 0.5), direction(track.from, track.to))
-    .map(center => Point { x: nearest(center.x), y: nearest(center.y) })
+    .map(rounded)
     .filter(center => track.bounds().overlaps(Bounds.at(center)))
 }

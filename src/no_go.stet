@@ -3,7 +3,7 @@
 // for end, and a circle whose radius is the gap.
 import ./cover { Part }
 import ./lines { Bounds, covering, ring_through }
-import ./point { Point, Vector, nearest }
+import ./point { Point, Vector, nearest, square }
 
 // A zone's rounded corners have a side that faces each of these ways, and its opposite.
 const compass: List<(Int, Int)> = [
@@ -57,7 +57,7 @@ pub fn bounds(fixed: Convex, turned: Convex, shift: Point, gap: Int) -> Bounds {
   Bounds {
     low: fixed.bounds.low.plus(turned.bounds.low).plus(shift),
     high: fixed.bounds.high.plus(turned.bounds.high).plus(shift),
-  }.grown(Point { x: gap, y: gap })
+  }.grown(square(gap))
 }
 
 // Returns the sum of two parts and the gap, moved by `shift`. It's only right between y = 0 and

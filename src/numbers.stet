@@ -5,7 +5,7 @@ import ./lettering { Words, half_size, legible_height, smallest_height }
 import ./lines { Bounds, Line, LineIndex, covering, ring_through }
 import ./obstacle { Obstacle, beside_line }
 import ./piece { Piece, Tick }
-import ./point { Point, Vector, direction, nearest, right_of, square }
+import ./point { Point, Vector, direction, nearest, right_of, rounded, square }
 import ./rules { usual_gap }
 
 // In micrometres.
@@ -104,8 +104,6 @@ fn usual_number(tick: Tick) -> Words {
   Words { text: tick.number, center, height: usual_height }
 }
 
-fn distance_between(one: Point, other: Point) -> F64 { one.minus(other).vector().length() }
-
 fn Sheet.is_right(self, mark: Int, number: Words) -> Bool {
   number.is_on_cloth(@cut) and @is_nearest(mark, number.center)
 }
@@ -120,14 +118,14 @@ fn Sheet.is_clear(self, mark: Int, number: Words) -> Bool {
 
 fn Sheet.is_nearest(self, mark: Int, center: Point) -> Bool {
   own = @piece.ticks[mark].point
-  distance = distance_between(center, own)
+  distance = center.distance_to(own)
 
   // The marks of other pieces are at least this far away when they go end to end as usual. The
   // layout that was asked for has no say, since nesting may not move a number on its piece.
   elsewhere = min(center.x, @piece.length - center.x) + usual_gap
   distance < F64(elsewhere) and @marks_near(Bounds.at(center), nearest(distance) + 1).all(other => {
     rival = @piece.ticks[other].point
-    if rival != own { return distance < distance_between(center, rival) }
+    if rival != own { return distance < center.distance_to(rival) }
 
     // A stroke's ends are rounded, so it takes a margin to be sure of its side.
     way = @toward(mark, other) else return true
@@ -166,7 +164,7 @@ fn Sheet.room_for(self, mark: Int) -> Room? {
   var inset = F64(usual_height)
   for other in @marks_near(Bounds.at(tick.point), 3 * max_move) {
     outward = @toward(mark, other) else continue
-    apart = distance_between(tick.point, @piece.ticks[other].point)
+    apart = tick.point.distance_to(@piece.ticks[other].point)
     halfway = Fence {
       corner: tick.point,
       heading: right_of(outward),
@@ -252,7 +250,7 @@ fn Sheet.search(self, room: Room, height: Int, care: Care) -> Words? {
       cost = cost_of(center - room.best, tick)
       if cost >= lowest_cost { continue }
 
-      number = Words { text: tick.number, center: Point { x: 0, y: 0 }.moved(center), height }
+      number = Words { text: tick.number, center: rounded(center), height }
       if is_within_move(number.center, tick)
           and @is_right(room.mark, number)
           and (care == :cut_only or @is_clear(room.mark, number)) {

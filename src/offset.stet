@@ -43,8 +43,8 @@ fn are_wedges_buried(strips: [Strip]) -> List<Bool> {
   List.filled_by(strips.size, at => {
     next = ends.partition_point(end => end < at)
     ends.is_empty() or [next - 1, next].all(end => {
-      apart = strips[ends[end.floor_mod(ends.size)]].line.to.minus(strips[at].line.to)
-      apart.vector().length() > (miter_limit + 2.0) * widest
+      end_of_run = strips[ends[end.floor_mod(ends.size)]].line.to
+      strips[at].line.to.distance_to(end_of_run) > (miter_limit + 2.0) * widest
     })
   })
 }

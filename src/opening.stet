@@ -9,7 +9,7 @@ pub fn of(hole: [Point]) -> List<Point>? {
   // A pass can't trim a hairline that it starts in, so a second one starts halfway around.
   once = trimmed(hole)
   corners = trimmed(once[once.size / 2..] + once[..once.size / 2])
-  perimeter = ring_through(corners).sum(side => side.step().vector().length())
+  perimeter = ring_through(corners).sum(side => side.length())
   if F64(-double_area(corners)) > flatness * perimeter { corners } else { none }
 }
 
@@ -20,7 +20,7 @@ fn trimmed(corners: [Point]) -> List<Point> {
       _ = kept.pop()
     }
 
-    if kept.last() is some(last) and corner.minus(last).vector().length() <= flatness { continue }
+    if kept.last() is some(last) and last.distance_to(corner) <= flatness { continue }
     kept.push(corner)
   }
 

@@ -1,7 +1,7 @@
 // A panel's sewing line, once it's known to enclose a piece of cloth.
 import ./curve { Curve, Flaw }
 import ./design { Panel }
-import ./lines { Line, LineIndex }
+import ./lines { Line, LineIndex, double_area }
 import ./point { Point, Vector, nearest, right_of }
 
 pub type Outline {
@@ -33,7 +33,7 @@ pub fn Outline.new(panel: Panel) -> Outline fails BadOutline {
   }
 
   refuse_crossings(sides)
-  is_drawn_clockwise = sides.sum(side => i128(side.line.from.cross(side.line.to))) < 0
+  is_drawn_clockwise = double_area(sides.map(side => side.line.from)) < 0
   if is_drawn_clockwise {
     sides = sides.reversed().map(side => Side { ..side, line: side.line.reversed() })
   }

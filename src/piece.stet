@@ -6,7 +6,7 @@ import ./lines
 import ./marks { Mark }
 import ./offset
 import ./outline { Outline }
-import ./point { Point, Vector, nearest, rotated }
+import ./point { Point, Vector, nearest, rotated, rounded }
 
 // Only this module can make or change one, so nothing that comes later can turn it.
 pub type Piece {
@@ -129,7 +129,7 @@ spec fn turned_back(drawn: Vector, grain: Angle) -> Vector {
 fn radians(angle: Angle) -> F64 { (F64(angle) / 1000.0).to_radians() }
 
 fn onto_grain(point: Point, grain: Angle) -> Point {
-  Point { x: 0, y: 0 }.moved(rotated(point.vector(), -radians(grain)))
+  rounded(rotated(point.vector(), -radians(grain)))
 }
 
 // Returns the lower left and upper right corners of the smallest box around the points.

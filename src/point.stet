@@ -16,14 +16,14 @@ pub fn Point.dot(self, other: Point) -> Int { @x * other.x + @y * other.y }
 pub fn Point.cross(self, other: Point) -> Int { @x * other.y - @y * other.x }
 
 pub fn Point.vector(self) -> Vector { vec2(F64(@x), F64(@y)) }
+pub fn Point.distance_to(self, other: Point) -> F64 { other.minus(self).vector().length() }
 
 // A point that's rounded to the grid moves by less than this.
 pub const rounding = 0.75
 
-// Returns the grid point that's nearest to self + `step`.
-pub fn Point.moved(self, step: Vector) -> Point {
-  @plus(Point { x: nearest(step.x), y: nearest(step.y) })
-}
+// These return the grid point that's nearest to a vector, and to self + `step`.
+pub fn rounded(vector: Vector) -> Point { Point { x: nearest(vector.x), y: nearest(vector.y) } }
+pub fn Point.moved(self, step: Vector) -> Point { @plus(rounded(step)) }
 
 pub fn nearest(length: F64) -> Int { length.round().to_int() else panic("a length is finite") }
 

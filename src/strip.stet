@@ -44,7 +44,7 @@ pub fn turn(before: Strip, after: Strip) -> Int { before.line.step().cross(after
 // Whether two strips are parts of one straight side. If that side is drawn aslant, rounding leaves
 // the point between them a little inside or outside it.
 pub fn is_in_line(before: Strip, after: Strip) -> Bool {
-  span = after.line.to.minus(before.line.from).vector().length()
+  span = before.line.from.distance_to(after.line.to)
   before.heading.dot(after.heading) > 0.9
     and F64(turn(before, after).abs()) <= 2.0 * rounding * span
 }
@@ -52,7 +52,7 @@ pub fn is_in_line(before: Strip, after: Strip) -> Bool {
 // Whether two strips are as wide as each other and almost in line, as they are along an arc, so
 // that their outer sides meet at one point that's well within the length of both.
 pub fn is_gentle(before: Strip, after: Strip) -> Bool {
-  shorter = min(before.line.step().vector().length(), after.line.step().vector().length())
+  shorter = min(before.line.length(), after.line.length())
   before.width == after.width
     and before.heading.dot(after.heading) > 0.9
     and before.width * before.heading.cross(after.heading).abs() <= shorter / 2.0
