@@ -3,8 +3,9 @@ import ./cutting_order
 import ./drawing { Shape }
 import ./layout { Entry }
 import ./point { Point }
-import ./report { millimetres }
+import ./report
 import ./sail { Sail }
+import ./units { millimetres }
 
 pub fn cutting_file(sail: Sail, entries: [Entry]) -> Text {
   // The pieces that are drawn are those that the plan cuts, each once, in order and at its place.

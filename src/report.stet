@@ -5,10 +5,7 @@ import ./layout { Entry }
 import ./marks
 import ./rules { Rules }
 import ./sail { Sail, edge_name }
-import ./source { Thousandths }
-
-// Returns micrometres as millimetres, exactly.
-pub fn millimetres(length: Int) -> Text { Thousandths.units(length).text() }
+import ./units { Thousandths, millimetres }
 
 fn short(length: Int) -> Text { "{millimetres(length).without_trailing_zeros()} mm" }
 

@@ -1,9 +1,8 @@
 // A design written by hand as JSON, with millimetres for lengths and names for references.
 import json { Json }
 import ./design { Design, Edge, EdgeId, Name, Panel, Seam, SeamKind, Segment }
+import ./units { Thousandths }
 
-// With three places, a unit of these is the design file's own: a micrometre, or 0.001 degrees.
-pub type Thousandths = Decimal(3)
 type Coordinate = Thousandths where -200_000 <= it <= 200_000
 type Allowance = Thousandths where 0 <= it <= 1000
 type Tolerance = Thousandths where 0 <= it <= 1_000_000

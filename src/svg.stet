@@ -6,8 +6,9 @@ import ./layout { Entry }
 import ./lettering { Words }
 import ./place { Place }
 import ./point { Point }
-import ./report { millimetres }
+import ./report
 import ./sail { Sail }
+import ./units { millimetres }
 
 // In micrometres.
 const margin = 100_000
