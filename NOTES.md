@@ -21,7 +21,6 @@
 - A design's outlines are always sewing lines, and only the cutting file holds allowances.
 - Every panel is drawn as seen from the same side of the sail, clockwise or not. That decides which ends of two joined edges meet.
 - A design is refused if it has no panels, two panels with one name, an outline that crosses or touches itself, a segment with no length, or an arc of more than a half circle.
-- `pack` checks only ranges and names. Outlines and links are checked by the other commands.
 - A source's byte order mark may be that of UTF-8, UTF-16 or UTF-32, though `pack` reads only UTF-8.
 - An output file that exists and can't be read is refused, since it might be a source.
 - `--roll`, `--gap` and `--curve-marks` are read by their value, so `5.0000` and `1e1` are accepted.
@@ -29,7 +28,6 @@
 
 ### Measuring and cutting
 - A seam that differs by exactly the tolerance matches, and a panel that's exactly as wide as the roll fits.
-- Lengths follow the true arcs. The cutting file has short lines in their place, and a panel's width is measured on those. The sewing line strays by at most about 0.01 mm. The cut can stray by some tenths of a millimetre, at an arc's mitre or around a tight arc with a wide allowance.
 - A sharp tip is cut off where it would run on for more than twice the wider allowance.
 - Past a corner, an arc's cutting line runs straight on.
 - At an inside corner or a dart, the allowances share the cloth, and no slit is cut between them.
@@ -41,8 +39,6 @@
 - The strokes of two marks that face each other each stop halfway, and leave no gap. Across a gore's point or a dart, they look like one line through both sewing lines.
 - Where two numbers' usual places overlap, both move.
 - A number may cross the grain line, the sewing line and its own mark. A mark may cross the panel's name, and a name that has moved may cross the grain line and the sewing line.
-- A number doesn't go below 4 mm to keep clear of other ink. So where marks are about 10 mm apart, or crowd a sharp point, 4 mm numbers can cross although smaller ones might not.
-- A number doesn't keep clear of the marks on the panel that's nested beside it, since nesting moves nothing on a panel. So while the panels are still on the roll, it can be nearer to a neighbor's mark than to its own. It's always inside its own cut.
 
 ### The roll
 - Panels that go end to end lie against the roll's lower edge, and none is turned.

@@ -35,6 +35,13 @@ test "check reports on a good design" with scenarios {
   })
 }
 
+const readme: [u8] = embed "../README.md"
+
+test "README.md shows the example's report as it is" {
+  shown = jib_report.utf8_lossy().lines().map(line => if line == "" { "" } else { "    {line}" })
+  expect readme.contains(shown.join("\n"))
+}
+
 test "check flags a seam whose sides differ" with scenarios {
   with_jib(() => {
     change_jib(`"bow": -16`, `"bow": -60`)
