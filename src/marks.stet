@@ -60,6 +60,7 @@ pub fn pairs(
     is_next_within(first_length, part, count, spacing)
       and is_next_within(second_length, part, count, spacing)
   } by {
+    // Equal parts that are no longer than the spacing have middles that are no further apart.
     middles_are_close(first_length, part, count, spacing)
 
     // The count is enough for the longer side, so the same holds on both.
